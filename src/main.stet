@@ -1,0 +1,51 @@
+// A home file store that lets its disks sleep. NOTES.md lists what must always hold.
+
+import cores
+import settings
+import system
+import server/auth
+import server/config
+import server/http
+import server/members
+import server/rules
+import server/saved_state
+import ./accounts
+import ./reports
+import ./setup
+import ./state { database, owner_role }
+
+fn add_routes(edit router: http.Router<Text>) {
+  accounts.add_routes(edit router)
+  reports.add_routes(edit router)
+  router.health("/healthz", () => true)
+}
+
+fn sign_in(request: http.SignInRequest) -> auth.SignIn<Text> {
+  members.identify_caller(request, database.members())
+}
+
+pub fn main() {
+  system.private_file_modes()  // so that this machine's other users can't read what it saves
+  host = settings.host("HOST") else "127.0.0.1"
+  port = settings.port("PORT") else 8080
+  disks = setup.read()
+  http_config = http.Config { max_body: 65_536, staff_role: owner_role }
+
+  // Check the settings first, since opening the data may upgrade it, and that can't be undone.
+  http_config.validate(host)
+  with saved_state.Store = database.open() {
+    database.change(rules.no_caller(), (state, _) => disks.apply(edit state))
+    members.add_admin_from_env("OWNER_NAME", "OWNER_PASSWORD", database, owner_role)
+    cores.each(config.core_count(port), _ => {
+      http.serve(
+        host,
+        port,
+        http_config,
+        sign_in,
+        http.coded_errors,
+        add_routes,
+        store: database.upkeep(),
+      )
+    })
+  }
+}
