@@ -1,4 +1,5 @@
 // What the scenes share. They run the real server on a simulated network, disk and clock.
+import json
 import server/scenarios { TestClient, anonymous, as_user }
 import ./main
 
@@ -26,3 +27,10 @@ pub fn log_in(name: Str) -> TestClient {
 }
 
 pub fn log_in_owner() -> TestClient { log_in("olga") }
+
+// Has the owner add a member of the family, who then logs in.
+pub fn add_member(name: Str) -> TestClient {
+  member = json.object().put("name", name).put("password", "{name} password").finish()
+  expect log_in_owner().post("/members", member).status() == 201
+  log_in(name)
+}

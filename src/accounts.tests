@@ -1,0 +1,47 @@
+import server/scenarios { anonymous, as_user }
+import ./home
+
+with scenarios
+
+fn path_of(name: Str) -> Text {
+  everyone = json.decode<MembersView>(home.log_in_owner().get("/members").body).members
+  member = everyone.first_where(each => each.name == name) else panic("{name} isn't a member")
+  "/members/{member.id}"
+}
+
+test "only the owner adds, lists and removes members" {
+  home.with_server(() => {
+    (owner, ann) = (home.log_in_owner(), home.add_member("ann"))
+    bo = `{"name":"bo","password":"a long password"}`
+    expect anonymous().post("/members", bo).status() == 401
+    expect ann.post("/members", bo).status() == 403
+    expect ann.get("/members").status() == 403
+    expect ann.delete(path_of("olga")).status() == 403
+    expect owner.get("/members").int_at("members.size") == 2
+
+    anns_path = path_of("ann")
+    expect owner.delete(anns_path).status() == 204
+    expect ann.post("/logout", "").status() == 401
+    expect owner.delete(anns_path).status() == 404
+    expect owner.delete(path_of("olga")).status() == 403
+  })
+}
+
+test "a member whose name has an @ can be removed" {
+  home.with_server(() => {
+    _ = home.add_member("ann@example.com")
+    expect home.log_in_owner().delete(path_of("ann@example.com")).status() == 204
+  })
+}
+
+test "a member changes the password that the owner gave them" {
+  home.with_server(() => {
+    ann = home.add_member("ann")
+    changed = ann.put("/password", `{"password":"ann password","new_password":"only Ann knows"}`)
+    expect changed.status() == 200
+    expect ann.post("/logout", "").status() == 401
+    expect anonymous().post("/login", `{"name":"ann","password":"ann password"}`).status() == 401
+    expect anonymous().post("/login", `{"name":"ann","password":"only Ann knows"}`).status() == 200
+    expect as_user("ann").with_login(changed).post("/logout", "").status() == 204
+  })
+}
