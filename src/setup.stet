@@ -19,19 +19,35 @@ pub fn read() -> Setup {
   settings.json_file<Setup>(settings.path("DISKS") else "disks.json")
 }
 
-// Makes the saved disks those of this setup.
+// Makes the saved disks those of this setup. It fails if that would lose or overfill one.
 pub fn Setup.apply(self, edit state: State) {
   names = [@awake.name] + @sleeping.map(disk => disk.name)
   if Set.of(names).size != names.size {
     fail settings.invalid("DISKS", "two disks have the same name")
   }
 
-  for name in state.disks.all().keys() {
-    if not names.has(name) { state.disks.remove(name) }
+  for (name, disk) in state.disks.all().to_list() {
+    if names.has(name) { continue }
+
+    // An empty file uses no space, so `used` doesn't tell.
+    if disk.used > 0 or state.blobs.all().values().any(blob => blob.disk == name) {
+      fail settings.invalid("DISKS", "disk {name} is missing, but it has files")
+    }
+
+    state.disks.remove(name)
   }
 
-  state.disks.put(@awake.name, Disk { capacity: @awake.capacity, can_sleep: false })
+  put_disk(edit state, @awake.name, @awake.capacity, can_sleep: false)
   for disk in @sleeping {
-    state.disks.put(disk.name, Disk { capacity: disk.capacity, can_sleep: true })
+    put_disk(edit state, disk.name, disk.capacity, can_sleep: true)
   }
+}
+
+fn put_disk(edit state: State, name: Str, capacity: ByteCount, can_sleep: Bool) {
+  used = state.disks.get(name)?.used else 0
+  if used > capacity {
+    fail settings.invalid("DISKS", "disk {name} already holds {used} bytes")
+  }
+
+  state.disks.put(name, Disk { capacity, used, can_sleep })
 }

@@ -1,5 +1,6 @@
 import server/scenarios { anonymous, kill, start, write_file }
 import ./home { log_in_owner, with_server }
+import ./samples
 
 fn parse(text: Str) -> Setup { json.decode<Setup>(text) }
 
@@ -26,4 +27,19 @@ test "two disks can't share a name" {
   var state = State {}
   twins = parse(`{"awake":{"name":"a","capacity":1},"sleeping":[{"name":"a","capacity":1}]}`)
   expect twins.apply(edit state) fails settings.Invalid { .. }
+}
+
+test "a disk can't be dropped or shrunk from under its files" {
+  var state = samples.empty_home()
+  samples.add_file(edit state, "a", "ssd", 30)
+  samples.add_file(edit state, "empty", "left", 0)
+  too_small =
+    parse(`{"awake":{"name":"ssd","capacity":29},"sleeping":[{"name":"left","capacity":0}]}`)
+  no_left = parse(`{"awake":{"name":"ssd","capacity":30},"sleeping":[]}`)
+  just_enough =
+    parse(`{"awake":{"name":"ssd","capacity":30},"sleeping":[{"name":"left","capacity":0}]}`)
+  expect too_small.apply(edit state) fails settings.Invalid { .. }
+  expect no_left.apply(edit state) fails settings.Invalid { .. }
+  just_enough.apply(edit state)
+  expect state.disk("ssd").used == 30
 }

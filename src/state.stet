@@ -1,21 +1,110 @@
-// The stored data, and the rules that every change to it has to pass.
-import server/saved_state
+// The stored data, and the rules that every change to it has to pass. It's all kept beside the
+// awake disk and in memory, so reading it never touches a sleeping one.
+import server/saved_state { Tx }
 import server/store
 
 // Up to a petabyte, which a JSON number still holds exactly.
 pub type ByteCount = Int where 0 <= it <= 1_000_000_000_000_000
 
-pub data Disk { capacity: ByteCount, can_sleep: Bool }
+// `used` is the size of all of the disk's blobs, whatever their status.
+pub data Disk { capacity: ByteCount, used: ByteCount = 0, can_sleep: Bool } where used <= capacity
 
-pub type State { pub disks: store.Table<Text, Disk> = store.Table() }
+// One copy of a file's bytes on one disk. Its row is saved before the first byte is written, and
+// removed after the last is deleted, so the rows always cover what's really on the disk.
+pub data Blob { disk: Text, size: ByteCount, added_at: Moment, status: Status }
+
+// A blob only goes forward through these, though it may skip `holds`.
+pub type Status = writing | holds(file: Text) | unwanted
+
+// Each of these finds a disk's blobs that have one status.
+pub data BlobIndexes { writing: store.Index<Text>, unwanted: store.Index<Text> }
+
+pub BlobIndexes is store.Indexes<Text, Blob> {
+  fn add_keys(edit self, _id: Text, blob: Blob) {
+    match blob.status {
+      :writing => @writing.add(blob.disk)
+      :holds(_) => {}
+      :unwanted => @unwanted.add_amount(blob.disk, blob.size)
+    }
+  }
+}
+
+// `uploader` is a member's id.
+pub data File { blob: Text, sha256: Text, uploader: Text, uploaded_at: Moment }
+
+pub type State {
+  pub disks: store.Table<Text, Disk> = store.Table(),
+  pub blobs: store.Table<Text, Blob, store.InMemory, BlobIndexes> = store.Table(),
+  pub files: store.Table<Text, File> = store.Table(),
+}
+
 pub State is store.Tables
 
 pub const database = saved_state.Database<State>.new()
 
 pub const owner_role = 1
 
+pub fn State.disk(self, name: Str) -> Disk {
+  @disks.get(name) else panic("a disk is only removed when it's empty")
+}
+
+pub fn State.blob_of(self, file: File) -> Blob {
+  @blobs.get(file.blob) else panic("every file has its blob")
+}
+
 pub State is saved_state.Stored {
   keeps_members = true
 
-  fn rules(_before: State, _after: State, edit _tx: saved_state.Tx) {}
+  fn rules(before: State, after: State, edit tx: Tx) {
+    // A new table won't compile until it's listed here. Give it a rule, or write `name: _`.
+    State { disks, blobs, files } = after
+
+    space_adds_up = blobs.totals_match(
+      before.blobs,
+      key: blob => blob.disk,
+      amount: blob => blob.size,
+      totals: disks,
+      totals_before: before.disks,
+      total: disk => disk.used,
+    )
+    tx.guard_rule("a disk's used space is the size of its blobs", space_adds_up)
+
+    blobs_go_forward = blobs.all_changes(before.blobs, (_, was, now) => is_next_step(was, now))
+    tx.guard_rule("a blob is written, then used, then unwanted, then gone", blobs_go_forward)
+
+    has_blob = files.all_changes(before.files, (name, _, now) => {
+      file = now else return true
+      blobs.get(file.blob)?.status == some(:holds(name))
+    })
+
+    tx.guard_rule("a file's blob holds it", has_blob)
+
+    keeps_blob = blobs.all_changes(before.blobs, (id, was, now) => {
+      if was is some(blob) and blob.status is :holds(name) and now != was {
+        files.get(name)?.blob != some(id)
+      } else {
+        true
+      }
+    })
+
+    tx.guard_rule("a blob is kept while its file needs it", keeps_blob)
+
+    by_uploader = files.all_changes(before.files, (_, was, now) => {
+      old_file = was else return true
+      is_just_moved = now is some(file) and file == File { ..old_file, blob: file.blob }
+      is_just_moved or old_file.uploader == tx.user_id or tx.role >= owner_role
+    })
+
+    tx.guard_rule("only its uploader or the owner replaces or deletes a file", by_uploader)
+  }
+}
+
+fn is_next_step(was: Blob?, now: Blob?) -> Bool {
+  match (was, now) {
+    (none, none) => true
+    (none, some(blob)) => blob.status is :writing
+    (some(blob), none) => blob.status is :unwanted
+    (some(first), some(second)) => second == Blob { ..first, status: second.status }
+      and (first.status == second.status or first.status is :writing or second.status is :unwanted)
+  }
 }

@@ -1,0 +1,60 @@
+// The steps in a blob's life, as edits of the saved state. None of them touches the bytes.
+import error
+import server/saved_state { Tx }
+import ./state { Blob, ByteCount, Disk, File, State, owner_role }
+
+pub fn free_space(disk: Disk) -> Int { disk.capacity - disk.used }
+
+// Sets space aside for a new blob, which may then be written.
+pub fn reserve(edit state: State, id: Str, disk_name: Str, size: ByteCount, now: Moment) {
+  disk = state.disk(disk_name)
+  if size > free_space(disk) { panic("the caller has found room on this disk") }
+  state.disks.put(disk_name, Disk { ..disk, used: disk.used + size })
+  state.blobs.insert(id, Blob { disk: disk_name, size, added_at: now, status: :writing })
+}
+
+// Gives up on a blob that isn't finished. It does nothing if the blob was finished after all.
+pub fn abandon(edit state: State, id: Str) {
+  if state.blobs.get(id) is some(blob) and blob.status is :writing {
+    state.blobs.put(id, Blob { ..blob, status: :unwanted })
+  }
+}
+
+// Frees an unwanted blob's space, once its bytes are deleted. Two tasks may both do that.
+pub fn release(edit state: State, id: Str) {
+  blob = state.blobs.get(id) else return
+  if blob.status is not :unwanted { panic("only an unwanted blob is deleted") }
+  disk = state.disk(blob.disk)
+  state.disks.put(blob.disk, Disk { ..disk, used: disk.used - blob.size })
+  state.blobs.remove(id)
+}
+
+pub fn check_may_change(state: State, name: Str, member: Str, role: Int) {
+  if state.files.get(name) is some(file) and file.uploader != member and role < owner_role {
+    fail error.forbidden("only its uploader or the owner can change a file", code: "not_yours")
+  }
+}
+
+// Makes a blob whose bytes are safely on its disk the file of this name.
+pub fn publish(edit state: State, tx: Tx, name: Str, id: Str, sha256: Str) {
+  check_may_change(state, name, tx.user_id, tx.role)
+  put_file(edit state, name, File { blob: id, sha256, uploader: tx.user_id, uploaded_at: tx.now })
+}
+
+pub fn delete(edit state: State, tx: Tx, name: Str) {
+  check_may_change(state, name, tx.user_id, tx.role)
+  discard_blob_of(edit state, error.found(state.files.get(name)))
+  state.files.remove(name)
+}
+
+fn put_file(edit state: State, name: Str, take file: File) {
+  if state.files.get(name) is some(replaced) { discard_blob_of(edit state, replaced) }
+  blob = state.blobs.get(file.blob) else panic("a blob isn't removed while it's pinned")
+  if blob.status is not :writing { panic("a blob isn't abandoned while it's pinned") }
+  state.blobs.put(file.blob, Blob { ..blob, status: :holds(name) })
+  state.files.put(name, file)
+}
+
+fn discard_blob_of(edit state: State, file: File) {
+  state.blobs.put(file.blob, Blob { ..state.blob_of(file), status: :unwanted })
+}

@@ -1,0 +1,55 @@
+// These break each rule in `State.rules` on purpose. The routes never do, so nothing else would
+// notice if a rule were weakened.
+import ./ledger
+import ./samples { add_file, empty_home, noon }
+
+// Returns the rule that this edit breaks, or "", in a home where Ann has the file "a" and the blob
+// "new" is being written.
+fn broken_rule(user_id: Str, make_edit: fn(edit State)) -> Text {
+  var before = empty_home()
+  add_file(edit before, "a", "ssd", 30)
+  ledger.reserve(edit before, "new", "left", 30, noon)
+  var after = copy before, tx = saved_state.fake_tx(user_id, noon)
+  make_edit(edit after)
+  saved_state.run_rules(before, after, edit tx)
+  if tx.broken_rule is some(rule) { "{rule.text()}" } else { "" }
+}
+
+fn set_status(edit state: State, id: Str, status: Status) {
+  expect state.blobs.update(id, blob => { blob.status = status })
+}
+
+fn remove_a(edit state: State) {
+  state.files.remove("a")
+  set_status(edit state, "a@ssd", :unwanted)
+}
+
+test "a disk's used space is the size of its blobs" {
+  uncounted = Blob { disk: "ssd", size: 1, added_at: noon, status: :writing }
+  expect broken_rule("", state => state.blobs.put("b", uncounted)).contains("used space")
+  expect broken_rule("", state => state.disks.remove("ssd")).contains("used space")
+  expect broken_rule("", state => state.disks.remove("right")) == ""
+}
+
+test "a blob only goes forward" {
+  expect broken_rule("", state => set_status(edit state, "new", :unwanted)) == ""
+  expect broken_rule("", state => set_status(edit state, "a@ssd", :writing)).contains("then gone")
+  expect broken_rule("", state => {
+    set_status(edit state, "new", :unwanted)
+    ledger.release(edit state, "new")
+  }).contains("then gone")
+}
+
+test "a file can't lose its blob" {
+  expect broken_rule("ann", state => set_status(edit state, "a@ssd", :unwanted)).contains("is kept")
+  unfinished = File { blob: "new", sha256: "", uploader: "ann", uploaded_at: noon }
+  expect broken_rule("ann", state => state.files.put("b", unfinished)).contains("holds it")
+}
+
+test "only its uploader or the owner replaces or deletes a file" {
+  expect broken_rule("ann", remove_a) == ""
+  expect broken_rule(each("bo", ""), remove_a).contains("uploader")
+  expect broken_rule("bo", state => {
+    expect state.files.update("a", file => { file.sha256 = "other" })
+  }).contains("uploader")
+}
