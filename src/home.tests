@@ -1,6 +1,6 @@
 // What the scenes share. They run the real server on a simulated network, disk and clock.
 import json
-import server/scenarios { TestClient, anonymous, as_user }
+import server/scenarios { Reply, TestClient, anonymous, as_user }
 import ./main
 
 pub const small_disks = `
@@ -33,4 +33,17 @@ pub fn add_member(name: Str) -> TestClient {
   member = json.object().put("name", name).put("password", "{name} password").finish()
   expect log_in_owner().post("/members", member).status() == 201
   log_in(name)
+}
+
+// Returns `size` bytes that start with the name, so that each file's are its own.
+pub fn contents(name: Str, size: Size) -> Text { name.pad_end(size, '.') }
+
+pub fn upload(client: TestClient, name: Str, size: Size) -> Reply {
+  client.put("/files/{name}", contents(name, size), :text)
+}
+
+// The first lines of an upload, for a scene that writes the rest by hand.
+pub fn head_of_upload(client: TestClient, name: Str) -> Text {
+  headers = client.headers.map(((header, value)) => "{header}: {value}\r\n").join("")
+  "PUT /files/{name} HTTP/1.1\r\nhost: localhost\r\n{headers}"
 }

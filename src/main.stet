@@ -10,12 +10,20 @@ import server/members
 import server/rules
 import server/saved_state
 import ./accounts
+import ./catalog
+import ./downloads
+import ./pins { PinnedBlobs, Pins }
 import ./reports
 import ./setup
 import ./state { database, owner_role }
+import ./uploads
+import ./volumes
 
 fn add_routes(edit router: http.Router<Text>) {
   accounts.add_routes(edit router)
+  catalog.add_routes(edit router)
+  uploads.add_routes(edit router)
+  downloads.add_routes(edit router)
   reports.add_routes(edit router)
   router.health("/healthz", () => true)
 }
@@ -29,11 +37,14 @@ pub fn main() {
   host = settings.host("HOST") else "127.0.0.1"
   port = settings.port("PORT") else 8080
   disks = setup.read()
+  root = volumes.read_root()
   http_config = http.Config { max_body: 65_536, staff_role: owner_role }
 
   // Check the settings first, since opening the data may upgrade it, and that can't be undone.
   http_config.validate(host)
-  with saved_state.Store = database.open() {
+  with saved_state.Store = database.open(),
+      settings.Given = settings.give(root),
+      Pins = PinnedBlobs() {
     database.change(rules.no_caller(), (state, _) => disks.apply(edit state))
     members.add_admin_from_env("OWNER_NAME", "OWNER_PASSWORD", database, owner_role)
     cores.each(config.core_count(port), _ => {

@@ -1,0 +1,67 @@
+// Adding and replacing files.
+import error
+import system
+import server/http { Request, SignedIn }
+import server/verbs { Verbs }
+import ./catalog
+import ./ledger
+import ./pins
+import ./state { ByteCount, State, database }
+import ./volumes
+
+pub fn add_routes(edit router: http.Router<Text>) {
+  // The disks' free space is the only limit on a file's size.
+  router.with(http.Options { max_body: system.no_limit, stream_body: true }, group => {
+    group.write_stream("PUT /files/*", upload)
+  })
+}
+
+const max_name_bytes = 1024
+
+// A name is only a key in the catalog, and never a path on a disk. But a client may use it as one.
+fn is_file_name(name: Str) -> Bool {
+  name.size <= max_name_bytes
+    and name.bytes.all(byte => byte >= ' ' and byte != 0x7f and byte != '\\')
+    and name.split('/').all(part => part != "" and part != "." and part != "..")
+}
+
+// Space is reserved before the body is read, so its size has to be known.
+fn declared_size(request: Request) -> ByteCount {
+  if not request.has_body() { return 0 }
+  length = request.header("content-length")?.to_int()
+    else fail error.new(411, "an upload needs a Content-Length", code: "length_required")
+  ByteCount.of(length) else fail no_room()
+}
+
+fn no_room() -> error.Error {
+  error.new(507, "no disk has room for this file", code: "full")
+}
+
+fn choose_disk(state: State, size: ByteCount) -> Text {
+  for (name, disk) in state.disks.all().to_list() {
+    if not disk.can_sleep and size <= ledger.free_space(disk) { return name }
+  }
+
+  fail no_room()
+}
+
+fn upload(caller: SignedIn<Text>, edit out: http.Stream, request: Request, path: http.Rest) {
+  name = path.text
+  error.check(is_file_name(name), "that isn't a valid file name", code: "bad_name")
+  size = declared_size(request)
+  pin = pins.pin_new_blob()
+  disk = database.change(caller, (state, tx) => {
+    ledger.check_may_change(state, name, tx.user_id, tx.role)
+    chosen = choose_disk(state, size)
+    ledger.reserve(edit state, pin.blob, chosen, size, tx.now)
+    chosen
+  })
+
+  sha256 = volumes.write(disk, pin.blob, size, () => out.next_chunk(request))
+  out.send(database.change(caller, (state, tx) => {
+    status: u16 = if state.files.has(name) { 200 } else { 201 }
+    ledger.publish(edit state, tx, name, pin.blob, sha256)
+    file = state.files.get(name) else panic("it was just published")
+    http.json_of(status, catalog.view(state, tx.members, name, file))
+  }))
+}

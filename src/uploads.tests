@@ -1,0 +1,57 @@
+import server/scenarios { anonymous, power_loss, start, write }
+import ./home
+
+test "a name is a relative path with nothing odd in it" {
+  expect is_file_name(each("a", "photos/2026/é 1.jpg", ".hidden", "n".repeat(1024)))
+  expect not is_file_name(
+    each("", "/a", "a/", "a//b", "../a", "a/./b", "a\n", "a\\b", "n".repeat(1025))
+  )
+}
+
+test "an upload is held on the awake disk, and outlasts a power loss" with scenarios {
+  home.with_server(() => {
+    (ann, bo) = (home.add_member("ann"), home.add_member("bo"))
+    saved = ann.put("/files/notes/a%20b.txt", "abc", :text)
+    expect saved.status() == 201 and saved.text_at("name") == "notes/a b.txt"
+    expect saved.text_at("disk") == "ssd" and saved.text_at("uploader") == "ann"
+    expect saved.text_at("sha256")
+      == "ba7816bf8f01cfea414140de5dae2223b00361a396177a9cb410ff61f20015ad"
+
+    power_loss()
+    start([])
+    expect bo.get("/files/notes/a%20b.txt").body == "abc"
+    expect bo.get("/info/notes/a%20b.txt").body == saved.body
+    expect bo.get(each("/files/notes", "/info/notes")).status() == 404
+  })
+}
+
+test "an empty file is a file" with scenarios {
+  home.with_server(() => {
+    ann = home.add_member("ann")
+    expect ann.put("/files/empty", "", :text).int_at("size") == 0
+    got = ann.get("/files/empty")
+    expect got.status() == 200 and got.body == ""
+  })
+}
+
+test "strangers get nothing, and only its uploader or the owner replaces a file" with scenarios {
+  home.with_server(() => {
+    (owner, ann, bo) = (home.log_in_owner(), home.add_member("ann"), home.add_member("bo"))
+    expect home.upload(ann, "a", 5).status() == 201
+    for path in ["/files", "/files/a", "/info/a"] { expect anonymous().get(path).status() == 401 }
+    expect home.upload(anonymous(), "b", 5).status() == 401
+    expect home.upload(bo, "a", 6).status() == 403
+    expect home.upload(ann, "a", 7).status() == 200
+    expect home.upload(owner, "a", 8).status() == 200
+    expect bo.get("/files/a").body == home.contents("a", 8)
+  })
+}
+
+test "an upload that's too large or of unknown size is refused" with scenarios {
+  home.with_server(() => {
+    ann = home.add_member("ann")
+    expect home.upload(ann, "a", 1001).status() == 507
+    chunked = "{home.head_of_upload(ann, "a")}transfer-encoding: chunked\r\n\r\n1\r\na\r\n0\r\n\r\n"
+    expect write("raw", chunked, 2s)[0].status() == 411
+  })
+}

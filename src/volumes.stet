@@ -1,0 +1,46 @@
+// The bytes on the disks. Each disk is a folder, DATA/disks/NAME, with a file for each blob. No
+// other module touches those folders.
+import codec
+import error
+import io
+import settings
+import sha256
+import ./state { ByteCount }
+
+pub data Root { folder: Path }
+
+pub fn read_root() -> Root {
+  data_folder: Path = settings.path("DATA") else "data"
+  Root { folder: "{data_folder}/disks" }
+}
+
+fn folder_of(disk: Str) -> Path { "{settings.Given<Root>.get().folder}/{disk}" }
+
+fn path_of(disk: Str, blob: Str) -> Path { "{folder_of(disk)}/{blob}" }
+
+pub fn open(disk: Str, blob: Str) -> io.File { io.open(path_of(disk, blob)) }
+
+// Writes a new blob of exactly `size` bytes from the chunks of `source`, makes it durable, and
+// returns its SHA-256. It never writes more than that, since no more is reserved.
+pub fn write(
+  disk: Str,
+  blob: Str,
+  size: ByteCount,
+  source: fn() -> List<u8>? fails error.Error,
+) -> Text {
+  // The folder is made here and not at the start, when the disk may be asleep.
+  io.make_folders(folder_of(disk))
+  file = io.create_new(path_of(disk, blob), replacing: none)
+  var hash = sha256.Sha256.new(), remaining: Int = size
+  while source() is some(chunk) {
+    if chunk.size > remaining { fail error.other("blob {blob} is longer than expected") }
+    file.add(chunk)
+    hash.add(chunk)
+    remaining -= chunk.size
+  }
+
+  if remaining > 0 { fail error.other("blob {blob} is shorter than expected") }
+  file.sync()
+  io.sync_parent(path_of(disk, blob))
+  codec.hex(hash.digest())
+}
