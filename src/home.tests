@@ -47,3 +47,11 @@ pub fn head_of_upload(client: TestClient, name: Str) -> Text {
   headers = client.headers.map(((header, value)) => "{header}: {value}\r\n").join("")
   "PUT /files/{name} HTTP/1.1\r\nhost: localhost\r\n{headers}"
 }
+
+// Returns the disk's entry in the owner's report.
+pub fn report_on(owner: TestClient, disk: Str) -> json.Tree {
+  disks = json.parse(owner.get("/disks").body).at("disks").items().map(item => item.tree())
+  disks.first_where(item => item.at("name").text() == disk) else panic("there's no disk {disk}")
+}
+
+pub fn used_on(owner: TestClient, disk: Str) -> Int { report_on(owner, disk).at("used").int() }

@@ -11,6 +11,7 @@ import server/rules
 import server/saved_state
 import ./accounts
 import ./catalog
+import ./chores
 import ./downloads
 import ./pins { PinnedBlobs, Pins }
 import ./reports
@@ -25,6 +26,7 @@ fn add_routes(edit router: http.Router<Text>) {
   uploads.add_routes(edit router)
   downloads.add_routes(edit router)
   reports.add_routes(edit router)
+  chores.add_work(edit router)
   router.health("/healthz", () => true)
 }
 

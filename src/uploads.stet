@@ -1,7 +1,7 @@
-// Adding and replacing files.
+// Adding, replacing and deleting files.
 import error
 import system
-import server/http { Request, SignedIn }
+import server/http { Request, Response, SignedIn }
 import server/verbs { Verbs }
 import ./catalog
 import ./ledger
@@ -10,6 +10,8 @@ import ./state { ByteCount, State, database }
 import ./volumes
 
 pub fn add_routes(edit router: http.Router<Text>) {
+  router.write("DELETE /files/*", delete)
+
   // The disks' free space is the only limit on a file's size.
   router.with(http.Options { max_body: system.no_limit, stream_body: true }, group => {
     group.write_stream("PUT /files/*", upload)
@@ -45,6 +47,14 @@ fn choose_disk(state: State, size: ByteCount) -> Text {
   fail no_room()
 }
 
+// With If-Match or If-None-Match, a client makes sure that it doesn't undo someone else's upload.
+fn check_version(request: Request, state: State, name: Str) {
+  current = state.files.get(name).map(file => http.Version { tag: file.sha256 })
+  if request.check_preconditions(current) is :precondition_failed {
+    fail error.new(412, "the file isn't the version that you expected", code: "changed")
+  }
+}
+
 fn upload(caller: SignedIn<Text>, edit out: http.Stream, request: Request, path: http.Rest) {
   name = path.text
   error.check(is_file_name(name), "that isn't a valid file name", code: "bad_name")
@@ -52,6 +62,7 @@ fn upload(caller: SignedIn<Text>, edit out: http.Stream, request: Request, path:
   pin = pins.pin_new_blob()
   disk = database.change(caller, (state, tx) => {
     ledger.check_may_change(state, name, tx.user_id, tx.role)
+    check_version(request, state, name)
     chosen = choose_disk(state, size)
     ledger.reserve(edit state, pin.blob, chosen, size, tx.now)
     chosen
@@ -59,9 +70,19 @@ fn upload(caller: SignedIn<Text>, edit out: http.Stream, request: Request, path:
 
   sha256 = volumes.write(disk, pin.blob, size, () => out.next_chunk(request))
   out.send(database.change(caller, (state, tx) => {
+    check_version(request, state, name)
     status: u16 = if state.files.has(name) { 200 } else { 201 }
     ledger.publish(edit state, tx, name, pin.blob, sha256)
     file = state.files.get(name) else panic("it was just published")
     http.json_of(status, catalog.view(state, tx.members, name, file))
   }))
+}
+
+// The bytes are deleted later, in the background.
+fn delete(caller: SignedIn<Text>, request: Request, path: http.Rest) -> Response {
+  database.write(request, caller, (state, tx) => {
+    check_version(request, state, path.text)
+    ledger.delete(edit state, tx, path.text)
+    http.empty(204)
+  })
 }

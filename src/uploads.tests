@@ -1,3 +1,4 @@
+import tasks
 import server/scenarios { anonymous, power_loss, start, write }
 import ./home
 
@@ -53,5 +54,20 @@ test "an upload that's too large or of unknown size is refused" with scenarios {
     expect home.upload(ann, "a", 1001).status() == 507
     chunked = "{home.head_of_upload(ann, "a")}transfer-encoding: chunked\r\n\r\n1\r\na\r\n0\r\n\r\n"
     expect write("raw", chunked, 2s)[0].status() == 411
+  })
+}
+
+test "a conditional write doesn't undo another" with scenarios {
+  home.with_server(() => {
+    ann = home.add_member("ann")
+    creator = ann.with_header("if-none-match", "*")
+    expect home.upload(creator, "a", 5).status() == 201
+    expect home.upload(creator, "a", 6).status() == 412
+
+    editor = ann.with_header("if-match", ann.get("/files/a").header("etag"))
+    statuses =
+      simulate(only: [], () => tasks.map([7, 8], size => home.upload(editor, "a", size).status()))
+    expect statuses.sorted() == [200, 412]
+    expect editor.delete("/files/a").status() == 412
   })
 }

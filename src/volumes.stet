@@ -44,3 +44,6 @@ pub fn write(
   io.sync_parent(path_of(disk, blob))
   codec.hex(hash.digest())
 }
+
+// Deletes a blob for good. It may have been only partly written, or not at all.
+pub fn remove(disk: Str, blob: Str) { io.remove(path_of(disk, blob)) }

@@ -1,0 +1,40 @@
+// Deleting the blobs that no file needs: old versions, and transfers that broke off.
+import server/rules
+import ./ledger
+import ./pins { Pins }
+import ./state { database }
+import ./volumes
+
+// A blob that's being written but has no pin has lost its writer. This touches no disk.
+pub fn abandon_unfinished() {
+  orphans = database.state().blobs.all_by(it => it.writing).keys().filter(id => not Pins.has(id))
+  if orphans.is_empty() { return }
+  database.change(
+    rules.no_caller(),
+    (state, _) => for id in orphans { ledger.abandon(edit state, id) },
+  )
+}
+
+const blobs_per_batch = 200
+
+// Deletes the disk's unwanted blobs, except for those that someone is still reading and those in
+// `failed`, to which it adds any that can't be deleted.
+pub fn sweep(disk: Str, edit failed: Set<Text>) {
+  // The order matters: no new reader can pin a blob that was already unwanted.
+  unwanted = database.state().blobs.all_with_key(it => it.unwanted, disk).keys()
+  removable = unwanted.filter(id => not failed.has(id) and not Pins.has(id))
+  for batch in removable.chunks(blobs_per_batch) {
+    for id in batch {
+      volumes.remove(disk, id) catch e {
+        Log.line("couldn't delete a blob: {e}")
+        failed.add(id)
+      }
+    }
+
+    removed = batch.filter(id => not failed.has(id))
+    database.change(
+      rules.no_caller(),
+      (state, _) => for id in removed { ledger.release(edit state, id) },
+    )
+  }
+}
