@@ -3,10 +3,14 @@ import json
 import server/scenarios { Reply, TestClient, anonymous, as_user }
 import ./main
 
+// A lone request to a sleeping disk costs 100 + 60 * 5 = 400 joules.
 pub const small_disks = `
   {
     "awake": { "name": "ssd", "capacity": 100 },
-    "sleeping": [{ "name": "left", "capacity": 1000 }, { "name": "right", "capacity": 1000 }]
+    "sleeping": [
+      { "name": "left", "capacity": 1000, "idle_seconds": 60, "wake_joules": 100 },
+      { "name": "right", "capacity": 1000, "idle_seconds": 60, "wake_joules": 100 }
+    ]
   }
   `
 

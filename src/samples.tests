@@ -1,16 +1,20 @@
 // States for the tests that need no server.
 import server/saved_state
 import ./ledger
+import ./power { Drive, Model }
 import ./state { ByteCount, Disk, State }
 
 pub const noon = Moment.from_seconds(1_800_014_400)
 
+// A lone request costs 100 + 60 * 5 = 400 joules.
+pub const model = Model { idle_seconds: 60, wake_joules: 100, running_watts: 5 }
+
 // The awake disk "ssd" holds 100 bytes, and the sleeping "left" and "right" hold 1,000 each.
 pub fn empty_home() -> State {
   var state = State {}
-  state.disks.put("ssd", Disk { capacity: 100, can_sleep: false })
+  state.disks.put("ssd", Disk { capacity: 100 })
   for name in ["left", "right"] {
-    state.disks.put(name, Disk { capacity: 1000, can_sleep: true })
+    state.disks.put(name, Disk { capacity: 1000, drive: Drive { model } })
   }
 
   state

@@ -1,6 +1,7 @@
 // The file in which the owner describes the disks, and how the saved state follows it.
 import json { Json }
 import settings
+import ./power { Drive, IdleSeconds, Joules, Model, Watts }
 import ./state { ByteCount, Disk, State }
 
 // A disk's name is also its folder's.
@@ -11,7 +12,26 @@ fn is_disk_name(name: Str) -> Bool {
 }
 
 data AwakeDisk { name: DiskName, capacity: ByteCount }
-data SleepingDisk { name: DiskName, capacity: ByteCount }
+
+// The defaults are those of an ordinary 3.5-inch drive.
+data SleepingDisk {
+  name: DiskName,
+  capacity: ByteCount,
+  idle_seconds: IdleSeconds = 600,
+  wake_joules: Joules = 200,
+  running_watts: Watts = 5,
+}
+
+// A drive keeps its counts from one start to the next, even if its model changes.
+fn SleepingDisk.drive(self, saved: Drive?) -> Drive {
+  model = Model {
+    idle_seconds: @idle_seconds,
+    wake_joules: @wake_joules,
+    running_watts: @running_watts,
+  }
+
+  if saved is some(drive) { Drive { ..drive, model } } else { Drive { model } }
+}
 
 pub data Setup is Json { awake: AwakeDisk, sleeping: List<SleepingDisk> }
 
@@ -37,17 +57,17 @@ pub fn Setup.apply(self, edit state: State) {
     state.disks.remove(name)
   }
 
-  put_disk(edit state, @awake.name, @awake.capacity, can_sleep: false)
+  put_disk(edit state, @awake.name, @awake.capacity, drive: none)
   for disk in @sleeping {
-    put_disk(edit state, disk.name, disk.capacity, can_sleep: true)
+    put_disk(edit state, disk.name, disk.capacity, disk.drive(state.disks.get(disk.name)?.drive))
   }
 }
 
-fn put_disk(edit state: State, name: Str, capacity: ByteCount, can_sleep: Bool) {
+fn put_disk(edit state: State, name: Str, capacity: ByteCount, drive: Drive?) {
   used = state.disks.get(name)?.used else 0
   if used > capacity {
     fail settings.invalid("DISKS", "disk {name} already holds {used} bytes")
   }
 
-  state.disks.put(name, Disk { capacity, used, can_sleep })
+  state.disks.put(name, Disk { capacity, used, drive })
 }

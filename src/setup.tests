@@ -8,6 +8,8 @@ test "the owner sees the disks, and they follow the file at each start" with sce
   with_server(() => {
     owner = log_in_owner()
     expect owner.get("/disks").int_at("disks.size") == 3
+    expect home.report_on(owner, "ssd").at("power").text() == "always_awake"
+    expect home.report_on(owner, "left").at("power").text() == "asleep"
     expect anonymous().get("/disks").status() == 401
 
     kill()

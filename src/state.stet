@@ -2,12 +2,15 @@
 // awake disk and in memory, so reading it never touches a sleeping one.
 import server/saved_state { Tx }
 import server/store
+import ./power { Drive }
 
 // Up to a petabyte, which a JSON number still holds exactly.
 pub type ByteCount = Int where 0 <= it <= 1_000_000_000_000_000
 
-// `used` is the size of all of the disk's blobs, whatever their status.
-pub data Disk { capacity: ByteCount, used: ByteCount = 0, can_sleep: Bool } where used <= capacity
+// `used` is the size of all of the disk's blobs, whatever their status. The disk that's always
+// awake has no `drive`.
+pub data Disk { capacity: ByteCount, used: ByteCount = 0, drive: Drive? = none }
+  where used <= capacity
 
 // One copy of a file's bytes on one disk. Its row is saved before the first byte is written, and
 // removed after the last is deleted, so the rows always cover what's really on the disk.

@@ -41,7 +41,7 @@ fn no_room() -> error.Error {
 
 fn choose_disk(state: State, size: ByteCount) -> Text {
   for (name, disk) in state.disks.all().to_list() {
-    if not disk.can_sleep and size <= ledger.free_space(disk) { return name }
+    if disk.drive is none and size <= ledger.free_space(disk) { return name }
   }
 
   fail no_room()

@@ -1,0 +1,66 @@
+// The simulated drive in a disk that can sleep. Energy is what a drive uses beyond what it would
+// asleep, in millijoules, which are watts times milliseconds.
+
+pub type IdleSeconds = Int where 4 <= it <= 86_400
+pub type Joules = Int where 0 <= it <= 1_000_000
+pub type Watts = Int where 0 <= it <= 1_000
+
+// A drive takes `wake_joules` to start, and then `running_watts` until it's been unused for
+// `idle_seconds`.
+pub data Model { idle_seconds: IdleSeconds, wake_joules: Joules, running_watts: Watts }
+
+pub fn Model.idle_time(self) -> Duration { Duration.from_seconds(@idle_seconds) }
+
+// If the clock has been set back to before the last use, the drive is taken to be asleep. Otherwise
+// a date far in the future would leave it running until then.
+pub fn Model.is_running(self, last_used: Moment?, now: Moment) -> Bool {
+  last_used is some(last) and last <= now < last + @idle_time()
+}
+
+// Returns the energy that a use adds, up to when the drive would next fall asleep.
+pub fn Model.cost_of_use(self, last_used: Moment?, now: Moment) -> Int {
+  if last_used is some(last) and @is_running(last, now) {
+    (now.ms() - last.ms()) * @running_watts
+  } else {
+    (@wake_joules + @idle_seconds * @running_watts) * 1000
+  }
+}
+
+// `cleanup` is an upload that only fits once deleted files are cleared off a sleeping disk.
+pub type Cause = download | upload | cleanup
+
+pub data Wakeups { download: Int = 0, upload: Int = 0, cleanup: Int = 0 }
+
+pub fn Wakeups.total(self) -> Int { @download + @upload + @cleanup }
+
+pub data Drive {
+  model: Model,
+  last_used: Moment? = none,
+  wakeups: Wakeups = Wakeups {},
+  millijoules: Int = 0,
+}
+
+pub fn Drive.is_running(self, now: Moment) -> Bool { @model.is_running(@last_used, now) }
+
+// Uses the drive, and wakes it first if it's asleep.
+pub fn Drive.wake(edit self, cause: Cause, now: Moment) {
+  if not @is_running(now) {
+    match cause {
+      :download => @wakeups.download += 1
+      :upload => @wakeups.upload += 1
+      :cleanup => @wakeups.cleanup += 1
+    }
+  }
+
+  @millijoules += @model.cost_of_use(@last_used, now)
+  @last_used = now
+}
+
+// Notes that the drive has been busy from its last use until now, so it can't have slept.
+pub fn Drive.keep_running(edit self, now: Moment) {
+  if @last_used is some(last) and last < now {
+    @millijoules += (now.ms() - last.ms()) * @model.running_watts
+  }
+
+  @last_used = now
+}
