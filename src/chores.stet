@@ -1,14 +1,21 @@
-// The work that's done in the background.
+// The work that's done in the background, on whichever disks happen to be running.
 import tasks
 import server/http
-import ./state { database }
+import ./state { State, database }
 import ./sweeping
 
 pub fn add_work(edit router: http.Router<Text>) { router.background(do_chores) }
 
+fn count_wakeups(state: State) -> Int {
+  state.disks.all().values().sum(disk => disk.drive?.wakeups.total() else 0)
+}
+
 fn do_chores() {
+  // A blob whose chore has failed is left alone until a disk next wakes. Each try uses its disk, so
+  // trying again and again would never let that sleep.
+  var failed = Set<Text>(), wakeups = 0
   while tasks.sleep(1s) is :woke {
-    var failed = Set<Text>()
+    if replace(edit wakeups, count_wakeups(database.state())) != wakeups { failed = Set() }
     sweeping.abandon_unfinished()
     for disk in database.state().disks.all().keys() { sweeping.sweep(disk, edit failed) }
   }

@@ -1,11 +1,14 @@
 // Sending a file's bytes.
 import error
+import tasks
 import server/http { Request, SignedIn }
 import server/verbs { Verbs }
+import ./drives
 import ./pins { Pin, Pins }
 import ./state { Blob, File, database }
 import ./volumes
 
+// A download is a write, since it changes its disk's counts. So the library refuses HEAD here.
 pub fn add_routes(edit router: http.Router<Text>) { router.write_stream("GET /files/*", download) }
 
 // The pin keeps the blob on its disk, even if the file is then moved, replaced or deleted.
@@ -24,10 +27,32 @@ fn pin_file(name: Str) -> PinnedFile {
   }
 }
 
-fn download(_: SignedIn<Text>, edit out: http.Stream, request: Request, path: http.Rest) {
+fn download(caller: SignedIn<Text>, edit out: http.Stream, request: Request, path: http.Rest) {
   found = pin_file(path.text)
   version = http.Version { tag: found.file.sha256, size: found.blob.size }
   base_name = path.text.split('/').last() else path.text
   head = http.download(base_name, []).header("etag", version.etag())
-  out.send_file(request, volumes.open(found.blob.disk, found.pin.blob), head)
+
+  // A reply that has none of the file's bytes comes from the catalog, and lets the disk sleep.
+  wanted = request.check_preconditions(version)
+  if wanted is :not_modified | :precondition_failed | :unsatisfiable {
+    return out.send(wanted.empty_response(version))
+  }
+
+  if found.blob.size == 0 { return out.send(head) }
+
+  disk = found.blob.disk
+  record_download(caller, disk)
+  drives.while_busy([disk], () => out.send_file(request, volumes.open(disk, found.pin.blob), head))
+}
+
+// The family gets its files even when nothing can be saved, as when the awake disk has failed.
+fn record_download(caller: SignedIn<Text>, disk: Str) {
+  database.change(caller, (state, tx) => {
+    tx.allow_when_full()
+    drives.wake(edit state, disk, :download, tx.now)
+  }) catch e {
+    if e.status < 500 or tasks.is_canceled() { fail e }
+    Log.line("a download from {disk} isn't counted: {e}")
+  }
 }

@@ -1,6 +1,6 @@
 // What the scenes share. They run the real server on a simulated network, disk and clock.
 import json
-import server/scenarios { Reply, TestClient, anonymous, as_user }
+import server/scenarios { Reply, TestClient, anonymous, as_user, move_clock, wait }
 import ./main
 
 // A lone request to a sleeping disk costs 100 + 60 * 5 = 400 joules.
@@ -59,3 +59,27 @@ pub fn report_on(owner: TestClient, disk: Str) -> json.Tree {
 }
 
 pub fn used_on(owner: TestClient, disk: Str) -> Int { report_on(owner, disk).at("used").int() }
+
+pub fn power_of(owner: TestClient, disk: Str) -> Text { report_on(owner, disk).at("power").text() }
+
+// The cause may be "total".
+pub fn wakeups_of(owner: TestClient, disk: Str, cause: Str) -> Int {
+  report_on(owner, disk).at("wakeups").at(cause).int()
+}
+
+pub fn disk_of(client: TestClient, name: Str) -> Text { client.get("/info/{name}").text_at("disk") }
+
+// Lets every disk fall asleep.
+pub fn rest() {
+  wait(2s)
+  move_clock(5m)
+}
+
+// Puts the file "l" on left, and then "r" on right, and lets both disks fall asleep. They're too
+// large for the awake disk, and each goes to the emptiest of the others.
+pub fn spread_two_files(client: TestClient, size: Size = 200) {
+  for (name, disk) in [("l", "left"), ("r", "right")] {
+    expect upload(client, name, size).text_at("disk") == disk
+    rest()
+  }
+}

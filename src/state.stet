@@ -12,6 +12,8 @@ pub type ByteCount = Int where 0 <= it <= 1_000_000_000_000_000
 pub data Disk { capacity: ByteCount, used: ByteCount = 0, drive: Drive? = none }
   where used <= capacity
 
+pub fn Disk.is_running(self, now: Moment) -> Bool { @drive?.is_running(now) else true }
+
 // One copy of a file's bytes on one disk. Its row is saved before the first byte is written, and
 // removed after the last is deleted, so the rows always cover what's really on the disk.
 pub data Blob { disk: Text, size: ByteCount, added_at: Moment, status: Status }

@@ -1,5 +1,6 @@
 // Deleting the blobs that no file needs: old versions, and transfers that broke off.
 import server/rules
+import ./drives
 import ./ledger
 import ./pins { Pins }
 import ./state { database }
@@ -17,24 +18,35 @@ pub fn abandon_unfinished() {
 
 const blobs_per_batch = 200
 
-// Deletes the disk's unwanted blobs, except for those that someone is still reading and those in
-// `failed`, to which it adds any that can't be deleted.
+// Deletes the disk's unwanted blobs if it's running, except for those that someone is still reading
+// and those in `failed`, to which it adds any that can't be deleted.
 pub fn sweep(disk: Str, edit failed: Set<Text>) {
+  if not database.state().disk(disk).is_running(Clock.now()) { return }
+
   // The order matters: no new reader can pin a blob that was already unwanted.
   unwanted = database.state().blobs.all_with_key(it => it.unwanted, disk).keys()
   removable = unwanted.filter(id => not failed.has(id) and not Pins.has(id))
   for batch in removable.chunks(blobs_per_batch) {
-    for id in batch {
-      volumes.remove(disk, id) catch e {
-        Log.line("couldn't delete a blob: {e}")
-        failed.add(id)
-      }
-    }
+    is_running = database.change(rules.no_caller(), (state, tx) => {
+      tx.allow_when_full()
+      drives.use_if_running(edit state, [disk], tx.now)
+    })
 
+    if not is_running { return }
+    drives.while_busy([disk], () => remove_bytes(disk, batch, edit failed))
     removed = batch.filter(id => not failed.has(id))
-    database.change(
-      rules.no_caller(),
-      (state, _) => for id in removed { ledger.release(edit state, id) },
-    )
+    database.change(rules.no_caller(), (state, tx) => {
+      tx.allow_when_full()
+      for id in removed { ledger.release(edit state, id) }
+    })
+  }
+}
+
+fn remove_bytes(disk: Str, blobs: [Text], edit failed: Set<Text>) {
+  for id in blobs {
+    volumes.remove(disk, id) catch e {
+      Log.line("couldn't delete a blob: {e}")
+      failed.add(id)
+    }
   }
 }

@@ -4,9 +4,12 @@ import system
 import server/http { Request, Response, SignedIn }
 import server/verbs { Verbs }
 import ./catalog
+import ./drives
 import ./ledger
 import ./pins
+import ./placement
 import ./state { ByteCount, State, database }
+import ./sweeping
 import ./volumes
 
 pub fn add_routes(edit router: http.Router<Text>) {
@@ -39,14 +42,6 @@ fn no_room() -> error.Error {
   error.new(507, "no disk has room for this file", code: "full")
 }
 
-fn choose_disk(state: State, size: ByteCount) -> Text {
-  for (name, disk) in state.disks.all().to_list() {
-    if disk.drive is none and size <= ledger.free_space(disk) { return name }
-  }
-
-  fail no_room()
-}
-
 // With If-Match or If-None-Match, a client makes sure that it doesn't undo someone else's upload.
 fn check_version(request: Request, state: State, name: Str) {
   current = state.files.get(name).map(file => http.Version { tag: file.sha256 })
@@ -55,20 +50,48 @@ fn check_version(request: Request, state: State, name: Str) {
   }
 }
 
+// Returns the disk that the blob is to be written to, which is running.
+fn reserve_space(
+  caller: SignedIn<Text>,
+  request: Request,
+  name: Str,
+  blob: Str,
+  size: ByteCount,
+) -> Text {
+  // If this is a retry, the first try may still have its space.
+  sweeping.abandon_unfinished()
+  var swept = List<Text>(), failed = Set<Text>()
+  loop {
+    choice = database.change(caller, (state, tx) => {
+      ledger.check_may_change(state, name, tx.user_id, tx.role)
+      check_version(request, state, name)
+      chosen = placement.choose(state, size, tx.now, swept) else fail no_room()
+      drives.wake(
+        edit state,
+        chosen.disk,
+        if chosen.needs_sweep { :cleanup } else { :upload },
+        tx.now,
+      )
+      if not chosen.needs_sweep { ledger.reserve(edit state, blob, chosen.disk, size, tx.now) }
+      chosen
+    })
+
+    if not choice.needs_sweep { return choice.disk }
+    sweeping.sweep(choice.disk, edit failed)
+    swept.push(choice.disk)
+  }
+}
+
 fn upload(caller: SignedIn<Text>, edit out: http.Stream, request: Request, path: http.Rest) {
   name = path.text
   error.check(is_file_name(name), "that isn't a valid file name", code: "bad_name")
   size = declared_size(request)
   pin = pins.pin_new_blob()
-  disk = database.change(caller, (state, tx) => {
-    ledger.check_may_change(state, name, tx.user_id, tx.role)
-    check_version(request, state, name)
-    chosen = choose_disk(state, size)
-    ledger.reserve(edit state, pin.blob, chosen, size, tx.now)
-    chosen
+  disk = reserve_space(caller, request, name, pin.blob, size)
+  sha256 = drives.while_busy([disk], () => {
+    volumes.write(disk, pin.blob, size, () => out.next_chunk(request))
   })
 
-  sha256 = volumes.write(disk, pin.blob, size, () => out.next_chunk(request))
   out.send(database.change(caller, (state, tx) => {
     check_version(request, state, name)
     status: u16 = if state.files.has(name) { 200 } else { 201 }
@@ -78,7 +101,7 @@ fn upload(caller: SignedIn<Text>, edit out: http.Stream, request: Request, path:
   }))
 }
 
-// The bytes are deleted later, in the background.
+// The bytes are deleted later, when their disk is running anyway.
 fn delete(caller: SignedIn<Text>, request: Request, path: http.Rest) -> Response {
   database.write(request, caller, (state, tx) => {
     check_version(request, state, path.text)

@@ -1,0 +1,82 @@
+import server/scenarios { kill, set_disk_fault, start, wait }
+import ./home { power_of, wakeups_of }
+
+with scenarios
+
+test "wake-ups are counted by cause, and outlast a restart" {
+  home.with_server(() => {
+    owner = home.log_in_owner()
+    home.spread_two_files(owner)
+    for _ in 0..3 { expect owner.get("/files/l").body == home.contents("l", 200) }
+    expect power_of(owner, "left") == "running" and power_of(owner, "right") == "asleep"
+
+    kill()
+    start([])
+    expect home.report_on(owner, "left").at("wakeups").json()
+      == `{"total":2,"download":1,"upload":1,"cleanup":0}`
+    expect home.report_on(owner, "right").at("joules").float() == 400.0
+    wait(61s)
+    expect power_of(owner, "left") == "asleep"
+  })
+}
+
+test "a request that needs no bytes neither wakes a disk nor touches its folder" {
+  home.with_server(() => {
+    owner = home.log_in_owner()
+    home.spread_two_files(owner)
+    before = owner.get("/disks").body
+
+    // From here on, the server hangs if it touches a disk's folder, even as it starts.
+    set_disk_fault(:stalled("data/disks"))
+    kill()
+    start([])
+
+    expect owner.get("/files").int_at("files.size") == 2
+    etag = "\"{owner.get("/info/l").text_at("sha256")}\""
+    expect owner.call("HEAD", "/files/l", "").status() == 405
+    expect owner.with_header("if-none-match", etag).get("/files/l").status() == 304
+    expect owner.with_header("if-match", `"other"`).get("/files/l").status() == 412
+    expect owner.with_header("range", "bytes=200-").get("/files/l").status() == 416
+    expect home.upload(owner, "huge", 801).status() == 507
+    expect owner.delete("/files/r").status() == 204
+    wait(5s)
+    expect owner.get("/disks").body == before
+
+    expect owner.with_timeout(2s).get("/files/l").end is :gave_up
+    set_disk_fault(:ok)
+    expect owner.with_header("range", "bytes=0-2").get("/files/l").body == "l.."
+    expect power_of(owner, "left") == "running"
+  })
+}
+
+test "a deleted file's bytes wait until their disk runs, or an upload needs the space" {
+  home.with_server(() => {
+    owner = home.log_in_owner()
+    home.spread_two_files(owner, 600)
+    expect owner.delete("/files/l").status() == 204
+    wait(5s)
+    expect home.used_on(owner, "left") == 600
+
+    expect home.upload(owner, "big", 900).text_at("disk") == "left"
+    expect wakeups_of(owner, "left", "cleanup") == 1 and wakeups_of(owner, "left", "total") == 2
+    expect home.used_on(owner, "left") == 900
+  })
+}
+
+test "a disk stays running through a transfer that's longer than its idle time" {
+  home.with_server(() => {
+    owner = home.log_in_owner()
+    expect home.upload(owner.with_slow_body(100s).with_timeout(200s), "a", 200).status() == 201
+    expect owner.get("/files/a").status() == 200
+    expect wakeups_of(owner, "left", "total") == 1
+  })
+}
+
+test "files can be downloaded when nothing can be saved" {
+  home.with_server(() => {
+    owner = home.log_in_owner()
+    home.spread_two_files(owner)
+    set_disk_fault(each(:full, :error))
+    expect owner.get("/files/l").body == home.contents("l", 200)
+  })
+}
