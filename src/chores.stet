@@ -1,7 +1,9 @@
 // The work that's done in the background, on whichever disks happen to be running.
 import tasks
 import server/http
-import ./state { State, database }
+import ./holding
+import ./moving
+import ./state { Move, State, database }
 import ./sweeping
 
 pub fn add_work(edit router: http.Router<Text>) { router.background(do_chores) }
@@ -18,5 +20,16 @@ fn do_chores() {
     if replace(edit wakeups, count_wakeups(database.state())) != wakeups { failed = Set() }
     sweeping.abandon_unfinished()
     for disk in database.state().disks.all().keys() { sweeping.sweep(disk, edit failed) }
+    make_moves(holding.next_batch(database.state(), Clock.now(), failed), edit failed)
+  }
+}
+
+fn make_moves(moves: [Move], edit failed: Set<Text>) {
+  for move in moves {
+    moving.try_move(move) catch e {
+      if tasks.is_canceled() { return }
+      Log.line("couldn't move blob {move.blob} to {move.to}: {e}")
+      failed.add(move.blob)
+    }
   }
 }

@@ -1,7 +1,7 @@
 // The steps in a blob's life, as edits of the saved state. None of them touches the bytes.
 import error
 import server/saved_state { Tx }
-import ./state { Blob, ByteCount, Disk, File, State, owner_role }
+import ./state { Blob, ByteCount, Disk, File, Move, State, owner_role }
 
 pub fn free_space(disk: Disk) -> Int { disk.capacity - disk.used }
 
@@ -45,6 +45,23 @@ pub fn delete(edit state: State, tx: Tx, name: Str) {
   check_may_change(state, name, tx.user_id, tx.role)
   discard_blob_of(edit state, error.found(state.files.get(name)))
   state.files.remove(name)
+}
+
+// Returns the blob that a move copies, or none if its file has since been changed or deleted.
+pub fn source_of(state: State, move: Move) -> Blob? {
+  file = try state.files.get(move.name)
+  if file.blob == move.blob { state.blob_of(file) } else { none }
+}
+
+// Switches a file to its copy `id`, whose bytes are safely on their disk and have this hash. A
+// change that was made to the file during the copy wins.
+pub fn finish_move(edit state: State, move: Move, id: Str, sha256: Str) {
+  if state.files.get(move.name) is some(file) and file.blob == move.blob {
+    if sha256 != file.sha256 { fail error.other("blob {file.blob} is damaged") }
+    put_file(edit state, move.name, File { ..file, blob: id })
+  } else {
+    abandon(edit state, id)
+  }
 }
 
 fn put_file(edit state: State, name: Str, take file: File) {

@@ -11,7 +11,7 @@ pub const model = Model { idle_seconds: 60, wake_joules: 100, running_watts: 5 }
 
 // The awake disk "ssd" holds 100 bytes, and the sleeping "left" and "right" hold 1,000 each.
 pub fn empty_home() -> State {
-  var state = State {}
+  var state = State { bytes_to_keep: 50 }
   state.disks.put("ssd", Disk { capacity: 100 })
   for name in ["left", "right"] {
     state.disks.put(name, Disk { capacity: 1000, drive: Drive { model } })

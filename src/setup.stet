@@ -11,7 +11,11 @@ fn is_disk_name(name: Str) -> Bool {
   1 <= name.size <= 32 and name.bytes.all(byte => byte is 'a'..='z' | '0'..='9' | '_' | '-')
 }
 
-data AwakeDisk { name: DiskName, capacity: ByteCount }
+type Percent = Int where 0 <= it <= 100
+
+// Reading from the awake disk costs nothing, so it keeps its newest files, up to `keep_percent`
+// full.
+data AwakeDisk { name: DiskName, capacity: ByteCount, keep_percent: Percent = 50 }
 
 // The defaults are those of an ordinary 3.5-inch drive.
 data SleepingDisk {
@@ -57,6 +61,7 @@ pub fn Setup.apply(self, edit state: State) {
     state.disks.remove(name)
   }
 
+  state.bytes_to_keep = @awake.capacity * @awake.keep_percent / 100
   put_disk(edit state, @awake.name, @awake.capacity, drive: none)
   for disk in @sleeping {
     put_disk(edit state, disk.name, disk.capacity, disk.drive(state.disks.get(disk.name)?.drive))

@@ -22,13 +22,21 @@ pub data Blob { disk: Text, size: ByteCount, added_at: Moment, status: Status }
 pub type Status = writing | holds(file: Text) | unwanted
 
 // Each of these finds a disk's blobs that have one status.
-pub data BlobIndexes { writing: store.Index<Text>, unwanted: store.Index<Text> }
+pub data BlobIndexes {
+  writing: store.Index<Text>,
+  holding: store.Index<Text>,
+  holding_by_age: store.Index<(Text, Moment)>,
+  unwanted: store.Index<Text>,
+}
 
 pub BlobIndexes is store.Indexes<Text, Blob> {
   fn add_keys(edit self, _id: Text, blob: Blob) {
     match blob.status {
       :writing => @writing.add(blob.disk)
-      :holds(_) => {}
+      :holds(_) => {
+        @holding.add_amount(blob.disk, blob.size)
+        @holding_by_age.add((blob.disk, blob.added_at))
+      }
       :unwanted => @unwanted.add_amount(blob.disk, blob.size)
     }
   }
@@ -37,10 +45,14 @@ pub BlobIndexes is store.Indexes<Text, Blob> {
 // `uploader` is a member's id.
 pub data File { blob: Text, sha256: Text, uploader: Text, uploaded_at: Moment }
 
+// A file that's to go to another disk, if it still has this blob.
+pub data Move { name: Text, blob: Text, to: Text }
+
 pub type State {
   pub disks: store.Table<Text, Disk> = store.Table(),
   pub blobs: store.Table<Text, Blob, store.InMemory, BlobIndexes> = store.Table(),
   pub files: store.Table<Text, File> = store.Table(),
+  pub bytes_to_keep: Int = 0,  // Held files beyond this are passed on from the awake disk.
 }
 
 pub State is store.Tables
@@ -62,7 +74,7 @@ pub State is saved_state.Stored {
 
   fn rules(before: State, after: State, edit tx: Tx) {
     // A new table won't compile until it's listed here. Give it a rule, or write `name: _`.
-    State { disks, blobs, files } = after
+    State { disks, blobs, files, bytes_to_keep: _ } = after
 
     space_adds_up = blobs.totals_match(
       before.blobs,

@@ -5,6 +5,7 @@ import error
 import io
 import settings
 import sha256
+import tasks
 import ./state { ByteCount }
 
 pub data Root { folder: Path }
@@ -22,12 +23,7 @@ pub fn open(disk: Str, blob: Str) -> io.File { io.open(path_of(disk, blob)) }
 
 // Writes a new blob of exactly `size` bytes from the chunks of `source`, makes it durable, and
 // returns its SHA-256. It never writes more than that, since no more is reserved.
-pub fn write(
-  disk: Str,
-  blob: Str,
-  size: ByteCount,
-  source: fn() -> List<u8>? fails error.Error,
-) -> Text {
+pub fn write<E>(disk: Str, blob: Str, size: ByteCount, source: fn() -> List<u8>? fails E) -> Text {
   // The folder is made here and not at the start, when the disk may be asleep.
   io.make_folders(folder_of(disk))
   file = io.create_new(path_of(disk, blob), replacing: none)
@@ -47,3 +43,20 @@ pub fn write(
 
 // Deletes a blob for good. It may have been only partly written, or not at all.
 pub fn remove(disk: Str, blob: Str) { io.remove(path_of(disk, blob)) }
+
+const chunk_bytes = 1 << 20
+
+// Writes a new blob from another, as `write` does.
+pub fn copy_blob(from: Str, old_blob: Str, to: Str, new_blob: Str, size: ByteCount) -> Text {
+  source = open(from, old_blob)
+  var position = 0
+  write(to, new_blob, size, () => {
+    // Requests get their turn between chunks, and a shutdown doesn't wait for a large file.
+    if tasks.sleep(0s) is not :woke { fail error.stopped("the copy was canceled") }
+    if position == size { return none }
+    chunk = source.read_exact(position, min(size - position, chunk_bytes))
+      else fail error.other("blob {old_blob} is shorter than its file")
+    position += chunk.size
+    some(chunk)
+  })
+}

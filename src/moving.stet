@@ -1,0 +1,42 @@
+// Moving a file to another disk. It's read from its old blob until the new one is whole and
+// durable, and then one change switches it over. The old blob is swept up once its last reader has
+// finished.
+import server/rules
+import ./drives
+import ./ledger
+import ./pins { Pins }
+import ./state { Move, State, database }
+import ./volumes
+
+// Returns false unless the file is unchanged, the target has room, and both disks are running.
+fn can_begin(state: State, move: Move, now: Moment) -> Bool {
+  source = ledger.source_of(state, move) else return false
+  target = state.disk(move.to)
+  source.size <= ledger.free_space(target)
+    and target.is_running(now)
+    and state.disk(source.disk).is_running(now)
+}
+
+// Makes the move if it can be made now, and otherwise does nothing.
+pub fn try_move(move: Move) {
+  // Most calls end here, without a turn at the store.
+  if not can_begin(database.state(), move, Clock.now()) { return }
+
+  source_pin = Pins.add(move.blob)
+  target_pin = pins.pin_new_blob()
+  source = database.change(rules.no_caller(), (state, tx) => {
+    if not can_begin(state, move, tx.now) { return none }
+    blob = try ledger.source_of(state, move)
+    if not drives.use_if_running(edit state, [blob.disk, move.to], tx.now) { return none }
+    ledger.reserve(edit state, target_pin.blob, move.to, blob.size, tx.now)
+    some(blob)
+  }) else return
+
+  sha256 = drives.while_busy([source.disk, move.to], () => {
+    volumes.copy_blob(source.disk, source_pin.blob, move.to, target_pin.blob, source.size)
+  })
+
+  database.change(rules.no_caller(), (state, _) => {
+    ledger.finish_move(edit state, move, target_pin.blob, sha256)
+  })
+}
