@@ -4,11 +4,12 @@ import tasks
 import server/http { Request, SignedIn }
 import server/verbs { Verbs }
 import ./drives
+import ./history
 import ./pins { Pin, Pins }
 import ./state { Blob, File, database }
 import ./volumes
 
-// A download is a write, since it changes its disk's counts. So the library refuses HEAD here.
+// A download is a write, since it's recorded. So the library refuses HEAD here.
 pub fn add_routes(edit router: http.Router<Text>) { router.write_stream("GET /files/*", download) }
 
 // The pin keeps the blob on its disk, even if the file is then moved, replaced or deleted.
@@ -42,15 +43,16 @@ fn download(caller: SignedIn<Text>, edit out: http.Stream, request: Request, pat
   if found.blob.size == 0 { return out.send(head) }
 
   disk = found.blob.disk
-  record_download(caller, disk)
+  record_download(caller, path.text, disk)
   drives.while_busy([disk], () => out.send_file(request, volumes.open(disk, found.pin.blob), head))
 }
 
 // The family gets its files even when nothing can be saved, as when the awake disk has failed.
-fn record_download(caller: SignedIn<Text>, disk: Str) {
+fn record_download(caller: SignedIn<Text>, name: Str, disk: Str) {
   database.change(caller, (state, tx) => {
     tx.allow_when_full()
     drives.wake(edit state, disk, :download, tx.now)
+    history.record(edit state, name, tx.now)
   }) catch e {
     if e.status < 500 or tasks.is_canceled() { fail e }
     Log.line("a download from {disk} isn't counted: {e}")

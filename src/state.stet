@@ -48,10 +48,14 @@ pub data File { blob: Text, sha256: Text, uploader: Text, uploaded_at: Moment }
 // A file that's to go to another disk, if it still has this blob.
 pub data Move { name: Text, blob: Text, to: Text }
 
+pub data Download { at: Moment, name: Text }
+
 pub type State {
   pub disks: store.Table<Text, Disk> = store.Table(),
   pub blobs: store.Table<Text, Blob, store.InMemory, BlobIndexes> = store.Table(),
   pub files: store.Table<Text, File> = store.Table(),
+  pub downloads: store.Table<Int, Download> = store.Table(),  // by their number
+  pub downloads_recorded: Int = 0,
   pub bytes_to_keep: Int = 0,  // Held files beyond this are passed on from the awake disk.
 }
 
@@ -74,7 +78,7 @@ pub State is saved_state.Stored {
 
   fn rules(before: State, after: State, edit tx: Tx) {
     // A new table won't compile until it's listed here. Give it a rule, or write `name: _`.
-    State { disks, blobs, files, bytes_to_keep: _ } = after
+    State { disks, blobs, files, downloads: _, downloads_recorded: _, bytes_to_keep: _ } = after
 
     space_adds_up = blobs.totals_match(
       before.blobs,

@@ -1,0 +1,20 @@
+import ./samples { add_file, empty_home, noon }
+
+test "a replay has the downloads of the files that are now on sleeping disks" {
+  var state = empty_home()
+  for (name, disk) in [("a", "right"), ("b", "left"), ("held", "ssd"), ("unread", "left")] {
+    add_file(edit state, name, disk, 10)
+  }
+
+  for name in ["a", "held", "deleted", "b", "a"] { record(edit state, name, noon) }
+  history = gather(state)
+  expect history.disk_names == ["left", "right"] and history.free_space == [980, 990]
+  expect history.file_names == ["a", "b"] and history.layout == [1, 0]
+  expect history.reads.map(request => request.file) == [0, 1, 0]
+}
+
+test "only the latest 20,000 downloads are kept" {
+  var state = State {}
+  for i in 0..20_002 { record(edit state, "{i}", noon) }
+  expect state.downloads.size() == 20_000 and state.downloads.all().values()[0].name == "2"
+}
