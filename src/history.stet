@@ -24,6 +24,12 @@ pub data History {
   reads: List<Read> = [],
 }
 
+// Returns the energy of moving a file from where it is to this disk.
+pub fn History.cost_to_move(self, file: Size, disk: Size) -> Int {
+  if @layout[file] == disk { return 0 }
+  power.cost_of_copy(@sizes[file], @models[@layout[file]], @models[disk])
+}
+
 pub fn gather(state: State) -> History {
   var history = History {}
   for (name, disk) in state.disks.all().to_list() {

@@ -4,10 +4,16 @@
 pub type IdleSeconds = Int where 4 <= it <= 86_400
 pub type Joules = Int where 0 <= it <= 1_000_000
 pub type Watts = Int where 0 <= it <= 1_000
+pub type Speed = Int where 1 <= it <= 100_000
 
 // A drive takes `wake_joules` to start, and then `running_watts` until it's been unused for
 // `idle_seconds`.
-pub data Model { idle_seconds: IdleSeconds, wake_joules: Joules, running_watts: Watts }
+pub data Model {
+  idle_seconds: IdleSeconds,
+  wake_joules: Joules,
+  running_watts: Watts,
+  megabytes_per_second: Speed = 100,
+}
 
 pub fn Model.idle_time(self) -> Duration { Duration.from_seconds(@idle_seconds) }
 
@@ -24,6 +30,12 @@ pub fn Model.cost_of_use(self, last_used: Moment?, now: Moment) -> Int {
   } else {
     (@wake_joules + @idle_seconds * @running_watts) * 1000
   }
+}
+
+// Returns the energy of keeping two drives running while `bytes` are copied between them.
+pub fn cost_of_copy(bytes: Size, from: Model, to: Model) -> Int {
+  ms = bytes.ceil_div(min(from.megabytes_per_second, to.megabytes_per_second) * 1000)
+  ms * (from.running_watts + to.running_watts)
 }
 
 // `cleanup` is an upload that only fits once deleted files are cleared off a sleeping disk.

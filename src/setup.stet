@@ -1,7 +1,7 @@
 // The file in which the owner describes the disks, and how the saved state follows it.
 import json { Json }
 import settings
-import ./power { Drive, IdleSeconds, Joules, Model, Watts }
+import ./power { Drive, IdleSeconds, Joules, Model, Speed, Watts }
 import ./state { ByteCount, Disk, State }
 
 // A disk's name is also its folder's.
@@ -24,6 +24,7 @@ data SleepingDisk {
   idle_seconds: IdleSeconds = 600,
   wake_joules: Joules = 200,
   running_watts: Watts = 5,
+  megabytes_per_second: Speed = 100,
 }
 
 // A drive keeps its counts from one start to the next, even if its model changes.
@@ -32,6 +33,7 @@ fn SleepingDisk.drive(self, saved: Drive?) -> Drive {
     idle_seconds: @idle_seconds,
     wake_joules: @wake_joules,
     running_watts: @running_watts,
+    megabytes_per_second: @megabytes_per_second,
   }
 
   if saved is some(drive) { Drive { ..drive, model } } else { Drive { model } }

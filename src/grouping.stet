@@ -1,0 +1,151 @@
+// The search for a layout that keeps files together if they're read together. It only suggests:
+// proposals.stet decides, by a replay of its own.
+import ./history { History }
+import ./replay
+
+// The search stops with the best that it has after replaying this many reads, in about a second.
+const max_work = 50_000_000
+
+// A run of reads with no gap in which every drive would fall asleep. So a burst's cost doesn't
+// depend on the others, and trying a move only takes replaying the bursts that read its files.
+data Burst { from: Size, to: Size, millijoules: Int }
+
+type Search {
+  history: read History,
+  layout: List<Size>,
+  free_space: List<Int>,
+  bursts: List<Burst>,
+  bursts_of_file: List<List<Size>>,
+  work: Int = 0,
+}
+
+// Some files that are on one disk, and the disk that they'd go to.
+data Step { files: List<Size>, to: Size, saving: Int }
+
+pub fn suggest_layout(history: History) -> List<Size> {
+  var search = start_search(history)
+  groups = search.groups()
+  loop {
+    var has_improved = false
+    for group in groups {
+      while search.best_step(group) is some(step) {
+        search.take_step(step)
+        has_improved = true
+      }
+    }
+
+    if not has_improved { return search.layout }
+  }
+}
+
+fn start_search(history: History) -> Search {
+  longest_idle = history.models.map(model => model.idle_time()).max() else 0s
+  var bursts = List<Burst>(), bursts_of_file = List.filled(history.layout.size, List<Size>())
+  var from = 0
+  for index, request in history.reads {
+    if bursts_of_file[request.file].last() != some(bursts.size) {
+      bursts_of_file[request.file].push(bursts.size)
+    }
+
+    to = index + 1
+    if history.reads.get(to) is some(next) and request.at <= next.at < request.at + longest_idle {
+      continue
+    }
+
+    cost = replay.cost_of(history.reads[from..to], history.layout, history.models)
+    bursts.push(Burst { from, to, millijoules: cost.millijoules })
+    from = to
+  }
+
+  Search { history, layout: history.layout, free_space: history.free_space, bursts, bursts_of_file }
+}
+
+// Returns the sets of files to try gathering. First come the families that overlapping bursts link,
+// such as an album that's browsed a few photos at a time. Then come the files of single bursts,
+// with the commonest first, for when a whole family doesn't fit or isn't worth moving.
+fn Search.groups(self) -> List<List<Size>> {
+  var counts = Map<List<Size>, Int>()
+  for burst in @bursts { counts.increment(Set.of(@files_of(burst)).keys().sorted()) }
+  by_count = counts.entry_list().sorted_by(entry => -entry.value).map(entry => entry.key)
+  (@families() + by_count).filter(group => group.size > 1)
+}
+
+fn Search.files_of(self, burst: Burst) -> List<Size> {
+  @history.reads[burst.from..burst.to].map(request => request.file)
+}
+
+fn Search.families(self) -> List<List<Size>> {
+  var families = List<List<Size>>(), seen_files = Set<Size>(), seen_bursts = Set<Size>()
+  for first in 0..@layout.size {
+    if not seen_files.add(first) { continue }
+    var family = List<Size>(), waiting: List<Size> = [first]
+    while waiting.pop() is some(file) {
+      family.push(file)
+      for burst in @bursts_of_file[file] {
+        if not seen_bursts.add(burst) { continue }
+        for other in @files_of(@bursts[burst]) {
+          if seen_files.add(other) { waiting.push(other) }
+        }
+      }
+    }
+
+    families.push(family)
+  }
+
+  families
+}
+
+// Returns the best way to take the group off one of its disks and onto another of them, if any
+// saves energy. Those disks run together whenever the group is read, so the move will get its
+// chance.
+fn Search.best_step(edit self, group: [Size]) -> Step? {
+  disks = Set.of(group.map(file => @layout[file])).keys()
+  var best: Step? = none
+  for from in disks {
+    files = group.filter(file => @layout[file] == from)
+    for to in disks {
+      if @work > max_work { return best }
+      if to == from or @space_needed(files, to) > @free_space[to] { continue }
+      saving = @try_moving(files, from, to)
+      if saving > (best?.saving else 0) { best = Step { files, to, saving } }
+    }
+  }
+
+  best
+}
+
+// The space that a file leaves isn't counted as free, so a plan's moves fit in any order.
+fn Search.space_needed(self, files: [Size], disk: Size) -> Int {
+  files.sum(file => if @history.layout[file] == disk { 0 } else { @history.sizes[file] })
+}
+
+fn Search.bursts_reading(self, files: [Size]) -> List<Size> {
+  Set.of(files.flat_map(file => copy @bursts_of_file[file])).keys()
+}
+
+fn Search.replay_burst(edit self, index: Size) -> Int {
+  reads = @history.reads[@bursts[index].from..@bursts[index].to]
+  @work += reads.size + @history.models.size
+  replay.cost_of(reads, @layout, @history.models).millijoules
+}
+
+// Returns the energy that moving these files would save, after paying for the move.
+fn Search.try_moving(edit self, files: [Size], from: Size, to: Size) -> Int {
+  var saving =
+    files.sum(file => @history.cost_to_move(file, from) - @history.cost_to_move(file, to))
+  for file in files { @layout[file] = to }
+  for index in @bursts_reading(files) {
+    saving += @bursts[index].millijoules - @replay_burst(index)
+  }
+
+  for file in files { @layout[file] = from }
+  saving
+}
+
+fn Search.take_step(edit self, step: Step) {
+  from = @layout[step.files[0]]
+  @free_space[from] += @space_needed(step.files, from)
+  @free_space[step.to] -= @space_needed(step.files, step.to)
+  for file in step.files { @layout[file] = step.to }
+  for index in @bursts_reading(step.files) { @bursts[index].millijoules = @replay_burst(index) }
+}

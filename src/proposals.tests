@@ -1,0 +1,95 @@
+import ./power { Model }
+import ./replay { Read }
+import ./samples { model }
+import ./state { ByteCount }
+
+// Three like disks, and files of 100 bytes. Each visit reads its files at once, an hour after the
+// last.
+fn history_of(
+  layout: [Size],
+  visits: [List<Size>],
+  free_space: [Int] = [1000, 1000, 1000],
+) -> History {
+  var reads = List<Read>()
+  for hour, files in visits {
+    for file in files {
+      reads.push(Read { at: Moment.from_seconds(hour * 3600), file })
+    }
+  }
+
+  sizes = layout.map(_ => ByteCount(100))
+  History { models: [model, model, model], free_space, sizes, layout, reads }
+}
+
+test "files that are read together are gathered on one disk" {
+  proposal = propose(history_of([0, 1, 2, 2], [[0, 1, 2], [3], [2, 1, 0]])) else panic("it saves")
+  expect Set.of(proposal.layout[..3]).size == 1 and proposal.layout[3] == 2
+  expect proposal.before == Cost { wakeups: 7, millijoules: 2_800_000 }
+  expect proposal.after == Cost { wakeups: 3, millijoules: 1_200_000 }
+}
+
+test "nothing is proposed for files that are read apart, or are together already" {
+  expect propose(history_of([0, 1], [[0], [1], [0]])) is none
+  expect propose(history_of([0, 0], [[0, 1], [0, 1]])) is none
+  expect propose(history_of([], [])) is none
+}
+
+test "a group goes where there's room, or stays" {
+  expect propose(history_of([0, 1], [[0, 1]], [99, 100, 1000]))?.layout == [1, 1]
+  expect propose(history_of([0, 1], [[0, 1]], [100, 99, 1000]))?.layout == [0, 0]
+  expect propose(history_of([0, 1], [[0, 1]], [99, 99, 1000])) is none
+}
+
+test "a file goes with the companion that it's read with most" {
+  visits: List<List<Size>> = [[0, 1], [1, 2], [1, 2]]
+  expect propose(history_of([0, 0, 1], visits, [0, 100, 0]))?.layout == [0, 1, 1]
+}
+
+test "an album is gathered though no single visit's files are worth moving" {
+  visits: List<List<Size>> = [[0, 1], [0, 1], [2, 3], [2, 3], [1, 2]]
+  expect propose(history_of([0, 0, 1, 1], visits))?.after.wakeups == 5
+}
+
+test "a move has to pay for its own copying" {
+  // Copying 4 GB takes both drives 40 s, which is the 400 joules that a visit saves.
+  once = History {
+    ..history_of([0, 1], [[0, 1]], [1 << 40, 1 << 40, 0]),
+    sizes: [4_000_000_000, 4_000_000_000],
+  }
+
+  expect propose(once) is none
+  twice = History { ..once, reads: history_of([0, 1], [[0, 1], [0, 1]]).reads }
+  expect propose(twice)?.moving_millijoules == 400_000
+}
+
+test "a layout that costs the same or more is turned down" {
+  history = history_of([0, 0], [[0, 1]])
+  expect judge(history, [1, 1]) is none and judge(history, [0, 1]) is none
+}
+
+type Small = Int where 0 <= it < 6
+type OneOfThree = Int where 0 <= it < 3
+
+// The times are in no order, as when the clock has been set back.
+test "whatever was read, a proposal saves energy and its moves all fit" (
+  files: [(OneOfThree, u8); 6],
+  free_space: [u8; 3],
+  reads: List<(u8, Small)>,
+) {
+  history = History {
+    models: [model, Model { ..model, idle_seconds: 4 }, Model { ..model, running_watts: 50 }],
+    free_space: free_space.map(bytes => Int(bytes)),
+    sizes: files.map(file => ByteCount(file.1)),
+    layout: files.map(file => Size(file.0)),
+    reads: reads.map(((second, file)) => Read { at: Moment.from_seconds(second), file }),
+  }
+
+  proposal = propose(history) else return
+  expect proposal.after.millijoules < proposal.before.millijoules
+  var room = copy history.free_space
+  for file, disk in proposal.layout {
+    if disk != history.layout[file] { room[disk] -= history.sizes[file] }
+  }
+
+  expect room.all(bytes => bytes >= 0)
+}
