@@ -3,6 +3,7 @@ import tasks
 import server/http
 import ./holding
 import ./moving
+import ./planning
 import ./state { Move, State, database }
 import ./sweeping
 
@@ -20,6 +21,7 @@ fn do_chores() {
     if replace(edit wakeups, count_wakeups(database.state())) != wakeups { failed = Set() }
     sweeping.abandon_unfinished()
     for disk in database.state().disks.all().keys() { sweeping.sweep(disk, edit failed) }
+    make_moves(planning.moves_to_try(database.state(), Clock.now(), failed), edit failed)
     make_moves(holding.next_batch(database.state(), Clock.now(), failed), edit failed)
   }
 }

@@ -19,6 +19,7 @@ pub data History {
   models: List<Model> = [],
   free_space: List<Int> = [],
   file_names: List<Text> = [],
+  blobs: List<Text> = [],
   sizes: List<ByteCount> = [],
   layout: List<Size> = [],
   reads: List<Read> = [],
@@ -41,11 +42,13 @@ pub fn gather(state: State) -> History {
 
   var numbers = Map<Text, Size>()
   for download in state.downloads.all().values() {
-    blob = state.blob_of(state.files.get(download.name) else continue)
+    stored = state.files.get(download.name) else continue
+    blob = state.blob_of(stored)
     disk = history.disk_names.find(blob.disk) else continue
     file = numbers.get_or_insert(download.name, history.file_names.size)
     if file == history.file_names.size {
       history.file_names.push(download.name)
+      history.blobs.push(stored.blob)
       history.sizes.push(blob.size)
       history.layout.push(disk)
     }

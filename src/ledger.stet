@@ -45,23 +45,31 @@ pub fn delete(edit state: State, tx: Tx, name: Str) {
   check_may_change(state, name, tx.user_id, tx.role)
   discard_blob_of(edit state, error.found(state.files.get(name)))
   state.files.remove(name)
+  state.moves.remove(name)
 }
 
-// Returns the blob that a move copies, or none if its file has since been changed or deleted.
+// Returns the blob that a move copies, or none if the move is no longer wanted. Its file may have
+// changed, and a file only leaves a sleeping disk while the latest plan says so.
 pub fn source_of(state: State, move: Move) -> Blob? {
   file = try state.files.get(move.name)
-  if file.blob == move.blob { state.blob_of(file) } else { none }
+  blob = state.blob_of(file)
+  is_held = state.disk(blob.disk).drive is none
+  if file.blob == move.blob and (is_held or is_planned(state, move)) { blob } else { none }
 }
+
+fn is_planned(state: State, move: Move) -> Bool { state.moves.get(move.name) == some(move) }
 
 // Switches a file to its copy `id`, whose bytes are safely on their disk and have this hash. A
 // change that was made to the file during the copy wins.
 pub fn finish_move(edit state: State, move: Move, id: Str, sha256: Str) {
-  if state.files.get(move.name) is some(file) and file.blob == move.blob {
-    if sha256 != file.sha256 { fail error.other("blob {file.blob} is damaged") }
-    put_file(edit state, move.name, File { ..file, blob: id })
-  } else {
-    abandon(edit state, id)
+  if source_of(state, move) is none { return abandon(edit state, id) }
+  file = state.files.get(move.name) else panic("a move that's wanted has its file")
+  if sha256 != file.sha256 { fail error.other("blob {file.blob} is damaged") }
+  if is_planned(state, move) {
+    _ = state.plans.update(state.latest_plan, plan => { plan.files_moved += 1 })
   }
+
+  put_file(edit state, move.name, File { ..file, blob: id })
 }
 
 fn put_file(edit state: State, name: Str, take file: File) {
@@ -70,6 +78,7 @@ fn put_file(edit state: State, name: Str, take file: File) {
   if blob.status is not :writing { panic("a blob isn't abandoned while it's pinned") }
   state.blobs.put(file.blob, Blob { ..blob, status: :holds(name) })
   state.files.put(name, file)
+  state.moves.remove(name)
 }
 
 fn discard_blob_of(edit state: State, file: File) {

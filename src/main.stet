@@ -14,6 +14,7 @@ import ./catalog
 import ./chores
 import ./downloads
 import ./pins { PinnedBlobs, Pins }
+import ./planning
 import ./reports
 import ./setup
 import ./state { database, owner_role }
@@ -27,6 +28,7 @@ fn add_routes(edit router: http.Router<Text>) {
   downloads.add_routes(edit router)
   reports.add_routes(edit router)
   chores.add_work(edit router)
+  planning.add_work(edit router)
   router.health("/healthz", () => true)
 }
 

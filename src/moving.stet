@@ -8,7 +8,7 @@ import ./pins { Pins }
 import ./state { Move, State, database }
 import ./volumes
 
-// Returns false unless the file is unchanged, the target has room, and both disks are running.
+// Returns false unless the move is still wanted, the target has room, and both disks are running.
 fn can_begin(state: State, move: Move, now: Moment) -> Bool {
   source = ledger.source_of(state, move) else return false
   target = state.disk(move.to)

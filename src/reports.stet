@@ -1,11 +1,22 @@
-// What the owner sees of the disks.
+// What the owner sees of the disks, and of the plans to rearrange them.
+import error
 import json { Json }
 import server/http { Request, Staff }
 import server/verbs { Verbs }
+import ./catalog { PageSize }
+import ./history
+import ./ledger
+import ./planning
 import ./power { Wakeups }
-import ./state { Disk, database }
+import ./replay { Cost }
+import ./state { Disk, Plan, State, database }
 
-pub fn add_routes(edit router: http.Router<Text>) { router.read("GET /disks", show_disks) }
+pub fn add_routes(edit router: http.Router<Text>) {
+  router.read("GET /disks", show_disks)
+  router.read("GET /plans", list_plans)
+  router.read("GET /moves", list_moves)
+  router.with(http.Options { time_limit: 60s }, group => { group.write("POST /plans", plan_now) })
+}
 
 type Energy = Decimal(3)
 
@@ -52,5 +63,80 @@ fn show_disks(_: Staff<Text>, request: Request) -> DisksView {
     DisksView {
       disks: state.disks.all().to_list().map(((name, disk)) => view_disk(name, disk, now)),
     }
+  })
+}
+
+data CostView { wakeups: Int, joules: Energy }
+
+fn view_cost(cost: Cost) -> CostView {
+  CostView { wakeups: cost.wakeups, joules: joules(cost.millijoules) }
+}
+
+data PlanView {
+  number: Int,
+  proposed_at: Moment,
+  downloads_replayed: Int,
+  before: CostView,
+  after: CostView,
+  moving_joules: Energy,
+  saved_joules: Energy,
+  bytes: Int,
+  files: Int,
+  files_moved: Int,
+  files_waiting: Int,
+}
+
+fn view_plan(state: State, number: Int, plan: Plan) -> PlanView {
+  PlanView {
+    number,
+    proposed_at: plan.proposed_at,
+    downloads_replayed: plan.downloads,
+    before: view_cost(plan.before),
+    after: view_cost(plan.after),
+    moving_joules: joules(plan.moving_millijoules),
+    saved_joules: joules(
+      plan.before.millijoules - plan.after.millijoules - plan.moving_millijoules
+    ),
+    bytes: plan.bytes,
+    files: plan.files,
+    files_moved: plan.files_moved,
+    files_waiting: if number == state.latest_plan { state.moves.size() } else { 0 },
+  }
+}
+
+data PlansView is Json { plans: List<PlanView> }
+
+fn list_plans(_: Staff<Text>, request: Request) -> PlansView {
+  database.read(request, state => {
+    rows = state.plans.all().reversed().to_list()
+    PlansView { plans: rows.map(((number, plan)) => view_plan(state, number, plan)) }
+  })
+}
+
+data NewPlanView { plan: PlanView? }
+NewPlanView is Json { writes_null = true }
+
+fn plan_now(_: Staff<Text>) -> NewPlanView {
+  number = planning.make_plan(history.gather(database.state()))
+    else return NewPlanView { plan: none }
+  state = database.state()
+  NewPlanView { plan: view_plan(state, number, error.found(state.plans.get(number))) }
+}
+
+data MoveView { name: Text, size: Int, from: Text, to: Text }
+
+data MovesView { moves: List<MoveView>, next: Text? }
+MovesView is Json { writes_null = true }
+
+data WantedMoves is http.Query { from: Text = "", limit: PageSize = 100 }
+
+fn list_moves(_: Staff<Text>, request: Request, wanted: WantedMoves) -> MovesView {
+  database.read(request, state => {
+    page = state.moves.all().page(wanted.from, wanted.limit, (name, move) => {
+      source = ledger.source_of(state, move) else panic("a move is dropped when its file changes")
+      MoveView { name, size: source.size, from: source.disk, to: move.to }
+    })
+
+    MovesView { moves: page.items, next: page.next }
   })
 }

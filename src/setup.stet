@@ -47,12 +47,13 @@ pub fn read() -> Setup {
 
 // Makes the saved disks those of this setup. It fails if that would lose or overfill one.
 pub fn Setup.apply(self, edit state: State) {
+  disks_before = state.disks.all().to_list()
   names = [@awake.name] + @sleeping.map(disk => disk.name)
   if Set.of(names).size != names.size {
     fail settings.invalid("DISKS", "two disks have the same name")
   }
 
-  for (name, disk) in state.disks.all().to_list() {
+  for (name, disk) in disks_before {
     if names.has(name) { continue }
 
     // An empty file uses no space, so `used` doesn't tell.
@@ -67,6 +68,11 @@ pub fn Setup.apply(self, edit state: State) {
   put_disk(edit state, @awake.name, @awake.capacity, drive: none)
   for disk in @sleeping {
     put_disk(edit state, disk.name, disk.capacity, disk.drive(state.disks.get(disk.name)?.drive))
+  }
+
+  // The waiting moves were planned for other disks.
+  if state.disks.all().to_list() != disks_before {
+    for name in state.moves.all().keys() { state.moves.remove(name) }
   }
 }
 

@@ -3,6 +3,7 @@
 import server/saved_state { Tx }
 import server/store
 import ./power { Drive }
+import ./replay { Cost }
 
 // Up to a petabyte, which a JSON number still holds exactly.
 pub type ByteCount = Int where 0 <= it <= 1_000_000_000_000_000
@@ -50,12 +51,29 @@ pub data Move { name: Text, blob: Text, to: Text }
 
 pub data Download { at: Moment, name: Text }
 
+// A proposed rearrangement. `before` and `after` are what the downloads that had been recorded cost
+// without it and with it.
+pub data Plan {
+  proposed_at: Moment,
+  downloads: Int,
+  before: Cost,
+  after: Cost,
+  moving_millijoules: Int,
+  files: Int,
+  bytes: Int,
+  files_moved: Int = 0,
+} where after.millijoules < before.millijoules
+
 pub type State {
   pub disks: store.Table<Text, Disk> = store.Table(),
   pub blobs: store.Table<Text, Blob, store.InMemory, BlobIndexes> = store.Table(),
   pub files: store.Table<Text, File> = store.Table(),
   pub downloads: store.Table<Int, Download> = store.Table(),  // by their number
   pub downloads_recorded: Int = 0,
+  pub plans: store.Table<Int, Plan> = store.Table(),  // by their number
+  pub latest_plan: Int = 0,
+  // the latest plan's waiting moves, by file name
+  pub moves: store.Table<Text, Move> = store.Table(),
   pub bytes_to_keep: Int = 0,  // Held files beyond this are passed on from the awake disk.
 }
 
@@ -78,7 +96,17 @@ pub State is saved_state.Stored {
 
   fn rules(before: State, after: State, edit tx: Tx) {
     // A new table won't compile until it's listed here. Give it a rule, or write `name: _`.
-    State { disks, blobs, files, downloads: _, downloads_recorded: _, bytes_to_keep: _ } = after
+    State {
+      disks,
+      blobs,
+      files,
+      downloads: _,
+      downloads_recorded: _,
+      plans: _,
+      latest_plan: _,
+      moves: _,
+      bytes_to_keep: _,
+    } = after
 
     space_adds_up = blobs.totals_match(
       before.blobs,

@@ -1,0 +1,126 @@
+import server/scenarios { TestClient, kill, start, wait, write_file }
+import ./home
+import ./ledger
+import ./samples { add_file, empty_home, noon }
+
+fn visit(client: TestClient, names: [Str]) {
+  for name in names {
+    expect client.get("/files/{name}").body == home.contents(name, 200)
+  }
+
+  home.rest()
+}
+
+// Leaves "l" and "r" on two sleeping disks, after three visits that read both.
+fn set_up() -> TestClient {
+  owner = home.log_in_owner()
+  home.spread_two_files(owner)
+  for _ in 0..3 { visit(owner, ["l", "r"]) }
+  owner
+}
+
+test "a plan shows its savings, waits for both disks to run, and then saves wake-ups"
+    with scenarios {
+  home.with_server(() => {
+    owner = set_up()
+    asleep = owner.get("/disks").body
+    made = owner.post("/plans", "")
+    expect made.int_at("plan.before.wakeups") == 6 and made.int_at("plan.after.wakeups") == 3
+    expect made.json_at("plan.before.joules") == "2400.000"
+    expect made.text_at("plan.saved_joules").to_float() is some(saved) and 1199.0 < saved < 1200.0
+    expect owner.get("/moves").json_at("moves")
+      == `[{"name":"l","size":200,"from":"left","to":"right"}]`
+
+    kill()
+    start([])
+    wait(5s)
+    expect owner.get("/disks").body == asleep
+    visit(owner, ["l"])
+    visit(owner, ["r"])
+    expect owner.get("/plans").int_at("plans.0.files_waiting") == 1
+
+    for name in ["l", "r"] { _ = owner.get("/files/{name}") }
+    wait(3s)
+    plans = owner.get("/plans")
+    expect plans.int_at("plans.0.files_moved") == 1 and plans.int_at("plans.0.files_waiting") == 0
+    expect home.disk_of(owner, "l") == "right" and home.used_on(owner, "left") == 0
+
+    home.rest()
+    visit(owner, ["l", "r"])
+    expect home.wakeups_of(owner, "left", "download") == 5
+    expect home.wakeups_of(owner, "right", "download") == 6
+    expect owner.post("/plans", "").json_at("plan") == "null"
+  })
+}
+
+test "the server plans by itself, once for each new history" with scenarios {
+  home.with_server(() => {
+    owner = set_up()
+    expect owner.get("/plans").int_at("plans.size") == 0
+    wait(3h)
+    expect owner.get("/plans").int_at("plans.size") == 1
+    expect owner.get("/moves").int_at("moves.size") == 1
+  })
+}
+
+test "a move is dropped when its file, its reason or the disks change" with scenarios {
+  home.with_server(() => {
+    owner = set_up()
+    expect owner.post("/plans", "").int_at("plan.files_waiting") == 1
+    match each(0..4) {
+      0 => expect owner.delete("/files/l").status() == 204
+      1 => expect home.upload(owner, "l", 5).status() == 200
+      2 => {
+        expect owner.delete("/files/r").status() == 204
+        expect owner.post("/plans", "").json_at("plan") == "null"
+      }
+      else => {
+        kill()
+        write_file("disks.json", home.small_disks.replace("60", "90"))
+        start([])
+      }
+    }
+
+    expect owner.get("/moves").int_at("moves.size") == 0
+  })
+}
+
+test "only the owner sees the reports" with scenarios {
+  home.with_server(() => {
+    ann = home.add_member("ann")
+    for path in ["/disks", "/plans", "/moves"] { expect ann.get(path).status() == 403 }
+    expect ann.post("/plans", "").status() == 403
+  })
+}
+
+fn home_with_a_pair() -> State {
+  var state = empty_home()
+  for (name, disk) in [("l", "left"), ("r", "right")] {
+    add_file(edit state, name, disk, 10)
+    history.record(edit state, name, noon)
+  }
+
+  state
+}
+
+test "a proposal is refused if its files changed during the search" {
+  var state = home_with_a_pair()
+  recorded = history.gather(state)
+  add_file(edit state, "r", "ssd", 10)
+  expect adopt(edit state, recorded, proposals.propose(recorded), noon) fails error.Error {
+    status: 409,
+    ..,
+  }
+}
+
+test "a move that's withdrawn during its copy isn't made" {
+  var state = home_with_a_pair()
+  recorded = history.gather(state)
+  expect adopt(edit state, recorded, proposals.propose(recorded), noon) == 1
+  move = state.moves.all().values()[0]
+  ledger.reserve(edit state, "copy", move.to, 10, noon)
+  expect adopt(edit state, recorded, none, noon) is none
+  ledger.finish_move(edit state, move, "copy", "hash")
+  expect state.files.get(move.name)?.blob == move.blob
+    and state.blobs.get("copy")?.status == :unwanted
+}
