@@ -6,3 +6,6 @@ limits src/main.stet
   may read $BACKUP_SENT, $DISKS, disks.json
   // `including` lets an operator link a subfolder to another disk, which they name in MORE_DATA.
   may edit ($DATA or data) including $MORE_DATA
+  only src/main, src/setup, src/volumes may use files except files.read
+  only src/uploads, src/downloads may use src/drives.wake
+  only src/uploads, src/downloads, src/moving, src/sweeping may use src/volumes.stet except src/volumes.read_root

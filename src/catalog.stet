@@ -3,6 +3,7 @@ import error
 import json { Json }
 import server/http { Request, SignedIn }
 import server/members { Members }
+import server/saved_state
 import server/verbs { Verbs }
 import ./state { File, State, database }
 
@@ -41,7 +42,9 @@ data Wanted is http.Query { prefix: Text = "", from: Text = "", limit: PageSize 
 data FilesView { files: List<FileView>, next: Text? }
 FilesView is Json { writes_null = true }
 
-fn list(_: SignedIn<Text>, request: Request, wanted: Wanted) -> FilesView {
+// Each of these says which ports it may use, so neither can open a file or save a change.
+fn list(_: SignedIn<Text>, request: Request, wanted: Wanted) -> FilesView
+    uses tasks, saved_state.Store.state, saved_state.Store.members {
   family = database.members()
   database.read(request, state => {
     rows = state.files.all().with_prefix(wanted.prefix)
@@ -50,7 +53,8 @@ fn list(_: SignedIn<Text>, request: Request, wanted: Wanted) -> FilesView {
   })
 }
 
-fn describe(_: SignedIn<Text>, request: Request, name: http.Rest) -> FileView {
+fn describe(_: SignedIn<Text>, request: Request, name: http.Rest) -> FileView
+    uses tasks, saved_state.Store.state, saved_state.Store.members {
   family = database.members()
   database.read(request, state => {
     view(state, family, name.text, error.found(state.files.get(name.text)))

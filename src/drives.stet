@@ -20,6 +20,12 @@ pub fn wake(edit state: State, disk: Str, cause: Cause, now: Moment) {
 
 // Uses these disks if all of them are running, and otherwise returns false and uses none.
 pub fn use_if_running(edit state: State, disks: [Text], now: Moment) -> Bool {
+  claim if result {
+    every name in disks { (old state).disks.row(name)?.is_running(now) == true }
+  }
+
+  claim result or identical(state, old state)
+
   if not disks.all(disk => state.disk(disk).is_running(now)) { return false }
   keep_running(edit state, disks, now)
   true

@@ -43,7 +43,7 @@ pub fn publish(edit state: State, tx: Tx, name: Str, id: Str, sha256: Str) {
 
 pub fn delete(edit state: State, tx: Tx, name: Str) {
   check_may_change(state, name, tx.user_id, tx.role)
-  discard_blob_of(edit state, error.found(state.files.get(name)))
+  discard_blob_of(edit state, name, error.found(state.files.get(name)))
   state.files.remove(name)
   state.moves.remove(name)
 }
@@ -73,7 +73,7 @@ pub fn finish_move(edit state: State, move: Move, id: Str, sha256: Str) {
 }
 
 fn put_file(edit state: State, name: Str, take file: File) {
-  if state.files.get(name) is some(replaced) { discard_blob_of(edit state, replaced) }
+  if state.files.get(name) is some(replaced) { discard_blob_of(edit state, name, replaced) }
   blob = state.blobs.get(file.blob) else panic("a blob isn't removed while it's pinned")
   if blob.status is not :writing { panic("a blob isn't abandoned while it's pinned") }
   state.blobs.put(file.blob, Blob { ..blob, status: :holds(name) })
@@ -81,6 +81,8 @@ fn put_file(edit state: State, name: Str, take file: File) {
   state.moves.remove(name)
 }
 
-fn discard_blob_of(edit state: State, file: File) {
-  state.blobs.put(file.blob, Blob { ..state.blob_of(file), status: :unwanted })
+fn discard_blob_of(edit state: State, name: Str, file: File) {
+  blob = state.blob_of(file)
+  if blob.status != :holds(name) { panic("a file's blob holds no other file") }
+  state.blobs.put(file.blob, Blob { ..blob, status: :unwanted })
 }

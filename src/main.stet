@@ -15,11 +15,15 @@ import ./chores
 import ./downloads
 import ./pins { PinnedBlobs, Pins }
 import ./planning
+import ./power
 import ./reports
 import ./setup
 import ./state { database, owner_role }
 import ./uploads
 import ./volumes
+
+// Only a download or an upload wakes a disk. The background chores can't.
+claim never uses power.Drive.wake except [downloads.record_download, uploads.reserve_space]
 
 fn add_routes(edit router: http.Router<Text>) {
   accounts.add_routes(edit router)

@@ -20,7 +20,7 @@ pub fn Model.idle_time(self) -> Duration { Duration.from_seconds(@idle_seconds) 
 // If the clock has been set back to before the last use, the drive is taken to be asleep. Otherwise
 // a date far in the future would leave it running until then.
 pub fn Model.is_running(self, last_used: Moment?, now: Moment) -> Bool {
-  last_used is some(last) and last <= now < last + @idle_time()
+  last_used is some(last) and last.ms() <= now.ms() < last.ms() + @idle_time().ms()
 }
 
 // Returns the energy that a use adds, up to when the drive would next fall asleep.

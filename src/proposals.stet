@@ -6,7 +6,16 @@ import ./replay { Cost }
 // `before` and `after` are what the recorded downloads cost, as the files lie now and in `layout`.
 pub data Proposal { layout: List<Size>, before: Cost, after: Cost, moving_millijoules: Int }
 
-pub fn propose(history: History) -> Proposal? { judge(history, grouping.suggest_layout(history)) }
+pub fn propose(history: History) -> Proposal? {
+  claim if result is some(proposal) {
+    proposal.before.millijoules == replay.energy(history.reads, history.layout, history.models)
+      and proposal.after.millijoules
+        == replay.energy(history.reads, proposal.layout, history.models)
+      and proposal.after.millijoules < proposal.before.millijoules
+  }
+
+  judge(history, grouping.suggest_layout(history))
+}
 
 // Accepts a layout if it saves more on the recorded downloads than it takes to move the files.
 fn judge(history: History, take layout: List<Size>) -> Proposal? {

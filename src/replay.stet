@@ -6,10 +6,44 @@ pub data Read { at: Moment, file: Size }
 
 pub data Cost { wakeups: Int = 0, millijoules: Int = 0 }
 
+// When a disk was last read from, in these reads.
+pub spec fn last_read(reads: [Read], layout: [Size], disk: Int) -> Moment? {
+  last = reads.last() else return none
+  if layout.get(last.file) == some(disk) {
+    last.at
+  } else {
+    last_read(reads[..reads.size - 1], layout, disk)
+  }
+}
+
+// The energy of these reads. One that finds its drive running keeps it so for as much longer as
+// the time since the read before. Any other pays for a wake-up and a whole idle time.
+pub spec fn energy(reads: [Read], layout: [Size], models: [Model]) -> Int {
+  last = reads.last() else return 0
+  disk = layout.get(last.file) else return 0
+  model = models.get(disk) else return 0
+  earlier = reads[..reads.size - 1]
+  idle_ms = model.idle_seconds * 1000
+  energy(earlier, layout, models) + match last_read(earlier, layout, disk) {
+    some(before) if 0 <= last.at.ms() - before.ms() < idle_ms =>
+      (last.at.ms() - before.ms()) * model.running_watts
+    else => model.wake_joules * 1000 + idle_ms * model.running_watts
+  }
+}
+
 // Every drive starts asleep, and a download takes no time.
 pub fn cost_of(reads: [Read], layout: [Size], models: [Model]) -> Cost {
+  claim result.millijoules == energy(reads, layout, models)
+
   var last_used = List<Moment?>.filled(models.size, none), cost = Cost {}
-  for request in reads {
+  for done, request in reads {
+    invariant last_used.size == models.size
+    invariant every disk in 0..models.size {
+      last_used[disk] == last_read(reads[..done], layout, disk)
+    }
+
+    invariant cost.millijoules == energy(reads[..done], layout, models)
+
     disk = layout[request.file]
     if not models[disk].is_running(last_used[disk], request.at) { cost.wakeups += 1 }
     cost.millijoules += models[disk].cost_of_use(last_used[disk], request.at)

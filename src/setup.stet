@@ -48,7 +48,7 @@ pub fn read() -> Setup {
 // Makes the saved disks those of this setup. It fails if that would lose or overfill one.
 pub fn Setup.apply(self, edit state: State) {
   disks_before = state.disks.all().to_list()
-  names = [@awake.name] + @sleeping.map(disk => disk.name)
+  names: List<Text> = [@awake.name] + @sleeping.map(disk => disk.name)
   if Set.of(names).size != names.size {
     fail settings.invalid("DISKS", "two disks have the same name")
   }

@@ -116,17 +116,22 @@ pub State is saved_state.Stored {
       totals_before: before.disks,
       total: disk => disk.used,
     )
-    tx.guard_rule("a disk's used space is the size of its blobs", space_adds_up)
+    kept_space_adds_up =
+      tx.keeps_rule("a disk's used space is the size of its blobs", space_adds_up)
+    proved require kept_space_adds_up
 
     blobs_go_forward = blobs.all_changes(before.blobs, (_, was, now) => is_next_step(was, now))
-    tx.guard_rule("a blob is written, then used, then unwanted, then gone", blobs_go_forward)
+    kept_blobs_go_forward =
+      tx.keeps_rule("a blob is written, then used, then unwanted, then gone", blobs_go_forward)
+    proved require kept_blobs_go_forward
 
     has_blob = files.all_changes(before.files, (name, _, now) => {
       file = now else return true
       blobs.get(file.blob)?.status == some(:holds(name))
     })
 
-    tx.guard_rule("a file's blob holds it", has_blob)
+    kept_has_blob = tx.keeps_rule("a file's blob holds it", has_blob)
+    proved require kept_has_blob
 
     keeps_blob = blobs.all_changes(before.blobs, (id, was, now) => {
       if was is some(blob) and blob.status is :holds(name) and now != was {
@@ -136,7 +141,8 @@ pub State is saved_state.Stored {
       }
     })
 
-    tx.guard_rule("a blob is kept while its file needs it", keeps_blob)
+    kept_keeps_blob = tx.keeps_rule("a blob is kept while its file needs it", keeps_blob)
+    proved require kept_keeps_blob
 
     by_uploader = files.all_changes(before.files, (_, was, now) => {
       old_file = was else return true
@@ -144,7 +150,9 @@ pub State is saved_state.Stored {
       is_just_moved or old_file.uploader == tx.user_id or tx.role >= owner_role
     })
 
-    tx.guard_rule("only its uploader or the owner replaces or deletes a file", by_uploader)
+    kept_by_uploader =
+      tx.keeps_rule("only its uploader or the owner replaces or deletes a file", by_uploader)
+    proved require kept_by_uploader
   }
 }
 
