@@ -1,0 +1,209 @@
+// The whole server under crashes, races and generated requests.
+import tasks
+import server/access_test { Customer }
+import server/request_search
+import server/scenarios { TestClient, kill, main_host, power_loss, start, wait }
+import ./home
+
+with scenarios
+
+const capacities: List<(Text, Int)> = [("ssd", 100), ("left", 1000), ("right", 1000)]
+
+// The bytes that are really in a disk's folder.
+fn bytes_in(disk: Str) -> Int {
+  main_host().edit_disk(fake => {
+    fake.files
+      .map((path, bytes) => if path.contains("disks/{disk}/") { bytes.size } else { 0 })
+      .sum()
+  })
+}
+
+fn expect_within_capacity() {
+  for (disk, capacity) in capacities { expect bytes_in(disk) <= capacity }
+}
+
+// Reads every file, which wakes their disks, and lets the chores finish. Then nothing may be left
+// on the disks but the files themselves.
+fn expect_just(owner: TestClient, files: [(Text, Int)]) {
+  for (name, size) in files {
+    expect owner.get("/files/{name}").body == home.contents(name, size)
+  }
+
+  wait(4s)
+  expect owner.get("/files").int_at("files.size") == files.size
+  for (disk, _) in capacities { expect bytes_in(disk) == home.used_on(owner, disk) }
+  expect capacities.sum(((disk, _)) => bytes_in(disk)) == files.sum(((_, size)) => size)
+}
+
+test "whatever fails, an upload is whole or absent, and one that was confirmed is kept" {
+  set_time_limit(5m)
+  home.with_server(() => {
+    owner = home.log_in_owner()
+    expect home.upload(owner, "a", 20).status() == 201
+    reply = simulate(() => home.upload(owner, "a", 30))
+
+    // If no reply came, the upload may still be finishing. What's seen after that has to last too.
+    wait(2s)
+    size = owner.get("/info/a").int_at("size")
+    expect size == 30 or (size == 20 and reply.end is not :status(200))
+    expect home.upload(owner, "b", 5).status() == 201
+    power_loss()
+    start([])
+    expect_just(owner, [("a", size), ("b", 5)])
+  })
+}
+
+test "whatever fails during a move, the file is kept and no space is lost" {
+  set_time_limit(5m)
+  home.with_server(() => {
+    owner = home.log_in_owner()
+    home.spread_two_files(owner)
+
+    // Reading this at the end wakes left, which may have slept before it was swept.
+    expect home.upload(owner, "stays", 150).text_at("disk") == "left"
+    home.rest()
+    for name in ["l", "r"] { _ = owner.get("/files/{name}") }
+    home.rest()
+    expect owner.post("/plans", "").int_at("plan.files") == 1
+    simulate(() => {
+      for name in ["l", "r"] { _ = owner.get("/files/{name}") }
+      wait(2500ms)
+    })
+
+    expect_within_capacity()
+    power_loss()
+    start([])
+    expect_just(owner, [("l", 200), ("r", 200), ("stays", 150)])
+    expect home.disk_of(owner, "l") == home.disk_of(owner, "r")
+  })
+}
+
+test "uploads that race for the last space never overfill a disk" {
+  home.with_server(() => {
+    (owner, ann) = (home.log_in_owner(), home.add_member("ann"))
+    statuses = simulate(only: [], () => {
+      tasks.map_index(4, i => home.upload(if i < 2 { owner } else { ann }, "f{i}", 600).status())
+    })
+
+    expect statuses.sorted() == [201, 201, 507, 507]
+    expect_within_capacity()
+  })
+}
+
+test "when two members upload the same new name, it's the first one's" {
+  home.with_server(() => {
+    family = [home.add_member("ann"), home.add_member("bo")]
+    replies = simulate(only: [], () => tasks.map(family, member => home.upload(member, "a", 10)))
+    expect replies.map(reply => reply.status()).sorted() == [201, 403]
+    expect replies.any(reply => reply.body == family[0].get("/info/a").body)
+  })
+}
+
+const large_disks = `
+  {
+    "awake": { "name": "ssd", "capacity": 1000000, "keep_percent": 0 },
+    "sleeping": [{ "name": "left", "capacity": 9000000 }]
+  }
+  `
+
+test "a slow download keeps its blob through a move, which still counts against the disk" {
+  home.with_disks(large_disks, () => {
+    owner = home.log_in_owner()
+    expect home.upload(owner, "film", 900_000).text_at("disk") == "ssd"
+    request = home.head_of_upload(owner, "film").replace("PUT", "GET") + "\r\n"
+    _ = scenarios.write("slow", request, 0s)  // It never reads the reply.
+    wait(1s)
+
+    expect home.upload(owner, "overflow", 200_000).text_at("disk") == "left"
+    wait(5s)
+    expect home.disk_of(owner, "film") == "left"
+    expect home.used_on(owner, "ssd") == 900_000 and bytes_in("ssd") == 900_000
+
+    scenarios.close("slow")
+    wait(3s)
+    expect home.used_on(owner, "ssd") == 0 and bytes_in("ssd") == 0
+  })
+}
+
+type Name = a | b | c | d | e
+type FileSize = tiny | held | large | huge
+
+table size_of(size: FileSize) -> Size {
+  :tiny  => 1
+  :held  => 45
+  :large => 300
+  :huge  => 700
+}
+
+type Step = put(Name, FileSize) | get(Name, Name) | delete(Name) | plan | pause | rest | crash
+
+fn count_wakeups(owner: TestClient) -> Int {
+  ["left", "right"].sum(disk => home.wakeups_of(owner, disk, "total"))
+}
+
+test "after any steps, the files match a plain map, and only transfers have woken a disk" (
+  steps: [Step; 16],
+) {
+  set_time_limit(5m)
+  home.with_server(() => {
+    owner = home.log_in_owner()
+    var sizes = Map<Text, Size>()
+    for step in steps {
+      wakeups = count_wakeups(owner)
+      match step {
+        :put(name, size) => {
+          status = home.upload(owner, name.name, size_of(size)).status()
+          if status == 507 {
+            expect capacities.all(
+              ((disk, capacity)) => home.used_on(owner, disk) + size_of(size) > capacity
+            )
+          } else {
+            expect status == if sizes.has(name.name) { 200 } else { 201 }
+            sizes[name.name] = size_of(size)
+          }
+        }
+        :get(first, second) => for name in [first.name, second.name] {
+          got = owner.get("/files/{name}")
+          expect if sizes.get(name) is some(size) {
+            got.body == home.contents(name, size)
+          } else {
+            got.status() == 404
+          }
+        }
+        :delete(name) => {
+          expected = if sizes.swap_remove(name.name) is none { 404 } else { 204 }
+          expect owner.delete("/files/{name.name}").status() == expected
+        }
+        :plan => expect owner.post("/plans", "").status() == 200
+        :pause => wait(1500ms)
+        :rest => home.rest()
+        :crash => {
+          kill()
+          start([])
+        }
+      }
+
+      expect step is :put(_, _) | :get(_, _) or count_wakeups(owner) == wakeups
+      for (disk, capacity) in capacities {
+        expect bytes_in(disk) <= home.used_on(owner, disk) <= capacity
+      }
+    }
+
+    for name, size in sizes {
+      expect owner.get("/files/{name}").body == home.contents(name, size)
+    }
+  })
+}
+
+fn set_up_customer(name: Str) -> Customer {
+  member = home.add_member(name)
+  for size in [10, 60, 300] { _ = home.upload(member, "{name}/{size}", size) }
+  _ = member.get("/files/{name}/300")
+  Customer { people: [member], staff: [home.log_in_owner()] }
+}
+
+// This sends thousands of generated requests, and fails if one breaks a rule in state.stet, causes
+// a panic or gets a 500.
+test "no sequence of requests breaks a rule" (seed: request_search.Seed) {
+  request_search.run(home.with_server, seed, set_up_customer)
+}
