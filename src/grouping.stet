@@ -3,7 +3,7 @@
 import ./history { History }
 import ./replay
 
-// The search stops with the best that it has after replaying this many reads, in about a second.
+// The search stops with the best that it has after replaying this many reads, in under a second.
 const max_work = 50_000_000
 
 // A run of reads with no gap in which every drive would fall asleep. So a burst's cost doesn't

@@ -1,0 +1,144 @@
+#!/usr/bin/env python3
+"""Runs the built server on real files, sockets and time, with a large file and a full history.
+
+It starts in an empty folder, with the program in PROGRAM and a free port in PORT. LARGE_MIB sets
+the size of the large file.
+"""
+import concurrent.futures
+import hashlib
+import http.client
+import json
+import os
+import pathlib
+import subprocess
+import time
+
+MIB = 1 << 20
+LARGE_MIB = int(os.environ.get("LARGE_MIB", 256))
+LARGE = LARGE_MIB * MIB
+SMALL_FILES = 200
+MAX_DOWNLOADS = 20_000
+token = ""
+
+
+def start():
+    settings = dict(os.environ, OWNER_NAME="olga", OWNER_PASSWORD="a long password", DATA="data")
+    with open("server.log", "a") as log:
+        server = subprocess.Popen([os.environ["PROGRAM"]], env=settings, stdout=subprocess.PIPE, stderr=log)
+    assert server.stdout.readline().startswith(b"ready"), open("server.log").read()
+    return server
+
+
+def connect():
+    return http.client.HTTPConnection("127.0.0.1", int(os.environ["PORT"]), timeout=120)
+
+
+def send(method, path, body=None, headers={}, connection=None):
+    connection = connection or connect()
+    login = {"Authorization": f"Bearer {token}"} if token else {}
+    connection.request(method, path, body, {**login, **headers})
+    reply = connection.getresponse()
+    assert reply.status < 300, (method, path, reply.status, reply.read())
+    return reply
+
+
+def call(method, path, body=None, headers={}):
+    return json.load(send(method, path, body, headers))
+
+
+def hash_of(name):
+    reply, digest = send("GET", f"/files/{name}"), hashlib.sha256()
+    while chunk := reply.read(MIB):
+        digest.update(chunk)
+    return digest.hexdigest()
+
+
+def disks():
+    return {disk["name"]: disk for disk in call("GET", "/disks")["disks"]}
+
+
+def wait_for(condition):
+    deadline = time.monotonic() + 120
+    while not condition():
+        assert time.monotonic() < deadline, disks()
+        time.sleep(0.1)
+
+
+def all_asleep():
+    return all(disk["power"] != "running" for disk in disks().values())
+
+
+def upload_large(name):
+    block, digest = os.urandom(MIB), hashlib.sha256()
+    for _ in range(LARGE_MIB):
+        digest.update(block)
+    saved = call("PUT", f"/files/{name}", (block for _ in range(LARGE_MIB)), {"Content-Length": str(LARGE)})
+    assert saved["sha256"] == digest.hexdigest()
+    return saved
+
+
+def check_large_move():
+    first = upload_large("film/1")
+    wait_for(all_asleep)
+    second = upload_large("film/2")
+    assert (first["disk"], second["disk"]) == ("left", "right")
+
+    def peek_at_both():
+        for name in ["film/1", "film/2"]:
+            send("GET", f"/files/{name}", headers={"Range": "bytes=0-9"}).read()
+
+    peek_at_both()
+    wait_for(all_asleep)
+    assert call("POST", "/plans")["plan"]["files"] == 1
+    peek_at_both()
+    wait_for(lambda: peek_at_both() or call("GET", "/plans")["plans"][0]["files_moved"] == 1)
+    assert (hash_of("film/1"), hash_of("film/2")) == (first["sha256"], second["sha256"])
+
+
+def check_full_history():
+    for number in range(SMALL_FILES):
+        call("PUT", f"/files/photos/{number}", b"%1000d" % number)
+
+    def download(first):
+        connection = connect()
+        for turn in range(first, MAX_DOWNLOADS, 32):
+            number = turn % SMALL_FILES
+            assert send("GET", f"/files/photos/{number}", connection=connection).read() == b"%1000d" % number
+
+    with concurrent.futures.ThreadPoolExecutor(32) as pool:
+        list(pool.map(download, range(32)))
+    wait_for(lambda: disks()["ssd"]["used"] <= 50_000)
+    wait_for(all_asleep)
+    call("POST", "/plans")
+
+
+def check_folders():
+    for name, disk in disks().items():
+        size = sum(blob.stat().st_size for blob in pathlib.Path("data/disks", name).iterdir())
+        assert size == disk["used"] <= disk["capacity"], (size, disk)
+
+
+sleeper = {"capacity": 2 * LARGE + MIB, "idle_seconds": 4, "wake_joules": 10_000}
+setup = {
+    "awake": {"name": "ssd", "capacity": 100_000},
+    "sleeping": [{"name": name, **sleeper} for name in ["left", "right"]],
+}
+pathlib.Path("disks.json").write_text(json.dumps(setup))
+server = start()
+try:
+    login = json.dumps({"name": "olga", "password": "a long password"})
+    token = call("POST", "/login", login, {"Content-Type": "application/json"})["token"]
+    check_large_move()
+    check_full_history()
+
+    before = (disks(), call("GET", "/files?limit=1000"))
+    server.kill()
+    server.wait()
+    server = start()
+    assert (disks(), call("GET", "/files?limit=1000")) == before
+    check_folders()
+
+    server.terminate()
+    assert server.wait(30) == 0
+finally:
+    server.kill()
