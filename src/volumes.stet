@@ -21,18 +21,26 @@ fn path_of(disk: Str, blob: Str) -> Path { "{folder_of(disk)}/{blob}" }
 
 pub fn open(disk: Str, blob: Str) -> io.File { io.open(path_of(disk, blob)) }
 
+// Syncing gigabytes at once would hold up the store's own syncs, and so every request that saves.
+const max_unsynced_bytes = 32 << 20
+
 // Writes a new blob of exactly `size` bytes from the chunks of `source`, makes it durable, and
 // returns its SHA-256. It never writes more than that, since no more is reserved.
 pub fn write<E>(disk: Str, blob: Str, size: ByteCount, source: fn() -> List<u8>? fails E) -> Text {
   // The folder is made here and not at the start, when the disk may be asleep.
   io.make_folders(folder_of(disk))
   file = io.create_new(path_of(disk, blob), replacing: none)
-  var hash = sha256.Sha256.new(), remaining: Int = size
+  var hash = sha256.Sha256.new(), remaining: Int = size, unsynced = 0
   while source() is some(chunk) {
     if chunk.size > remaining { fail error.other("blob {blob} is longer than expected") }
     file.add(chunk)
     hash.add(chunk)
     remaining -= chunk.size
+    unsynced += chunk.size
+    if unsynced >= max_unsynced_bytes {
+      file.sync()
+      unsynced = 0
+    }
   }
 
   if remaining > 0 { fail error.other("blob {blob} is shorter than expected") }
