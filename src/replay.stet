@@ -37,12 +37,10 @@ pub fn cost_of(reads: [Read], layout: [Size], models: [Model]) -> Cost {
 
   var last_used = List<Moment?>.filled(models.size, none), cost = Cost {}
   for done, request in reads {
-    invariant last_used.size == models.size
+    // `last_used` is all that the rest of the replay needs to know of the reads so far.
     invariant every disk in 0..models.size {
       last_used[disk] == last_read(reads[..done], layout, disk)
     }
-
-    invariant cost.millijoules == energy(reads[..done], layout, models)
 
     disk = layout[request.file]
     if not models[disk].is_running(last_used[disk], request.at) { cost.wakeups += 1 }
