@@ -18,3 +18,30 @@
 4. A file that I was told is saved can be read, with the same bytes, during a move and after a crash.
 5. No disk holds more than its capacity, counting unfinished uploads and both copies of a moving file.
 6. Nobody outside the family gets a file, and nobody but me or the owner replaces or deletes mine.
+
+## Other rules
+- A file's name is up to 1,024 bytes, in parts separated by `/`. No part is empty, `.` or `..`, and
+  it has no backslash or ASCII control character.
+- An upload that doesn't fit on the awake disk goes to the emptiest running disk with room, or else
+  wakes the emptiest one with room. If there's none, it gets 507. A file is never split.
+- Replacing a file takes room for both versions. The new one belongs to whoever uploaded it.
+- A deleted or replaced file's space is freed when its disk next runs, and nobody is still reading it.
+- A download that sends no bytes (an empty file, a 304, 412 or 416) wakes nothing and isn't recorded.
+  HEAD on a file gets 405: use `/info`.
+- If the store can't save, downloads still work, but their wake-ups aren't counted.
+- A drive's energy is what it uses beyond sleeping, counted up to when it would next fall asleep. The
+  awake disk's isn't counted. Waking takes no time.
+- A drive runs throughout a transfer, but its idle time may begin up to 5 s before a long one ends.
+- If the clock is set back to before a drive's last use, the drive counts as asleep.
+- The recorded requests are the latest 20,000 downloads. They follow a file's name, and a replay
+  takes each as an instant. It leaves out those of files that are now deleted or on the awake disk.
+- Plans move files only between sleeping disks, and only into space that's already free. So two full
+  disks can't swap files.
+- A plan's savings are for all of its moves, as of when it was made. Planning again withdraws the
+  moves that are still waiting, and so does a change to the disks' setup. Replacing or deleting a
+  file drops its move. The latest 100 plans are kept.
+- `POST /plans` gets 409 if a replayed file is changed or moved during the search.
+- A move or a removal that fails is logged, and is tried again after the next wake-up or restart.
+- The server won't start if disks.json drops a disk that has files, or makes one smaller than what
+  it holds. A disk's deleted files count until they're swept.
+- A removed member's files stay, with no uploader, and only the owner can change them.
