@@ -1,5 +1,7 @@
-import server/scenarios { kill, set_disk_fault, start, wait }
+import tasks
+import server/scenarios { consistently, kill, set_disk_fault, start, wait }
 import ./home { power_of, wakeups_of }
+import ./watching { Notebook, Watcher }
 
 with scenarios
 
@@ -69,6 +71,38 @@ test "a disk stays running through a transfer that's longer than its idle time" 
     expect home.upload(owner.with_slow_body(100s).with_timeout(200s), "a", 200).status() == 201
     expect owner.get("/files/a").status() == 200
     expect wakeups_of(owner, "left", "total") == 1
+  })
+}
+
+// These fall asleep after 4 s, and take files that are read in several chunks.
+const drowsy_disks = `
+  {
+    "awake": { "name": "ssd", "capacity": 100 },
+    "sleeping": [
+      { "name": "left", "capacity": 9000000, "idle_seconds": 4 },
+      { "name": "right", "capacity": 9000000, "idle_seconds": 4 }
+    ]
+  }
+  `
+
+test "a disk stays running through a long download" with Watcher = Notebook() {
+  watching.with_disks(drowsy_disks, () => {
+    owner = home.log_in_owner()
+    expect home.upload(owner, "film", 900_000).text_at("disk") == "left"
+    home.rest()
+
+    Watcher.set_delay(1s)
+    (got, kept_running) = tasks.all(
+      () => owner.get("/files/film"),
+      () => {
+        wait(500ms)
+        consistently(8s, () => power_of(owner, "left") == "running")
+      },
+    )
+
+    expect kept_running and got.body == home.contents("film", 900_000)
+    expect power_of(owner, "left") == "running" and wakeups_of(owner, "left", "download") == 1
+    expect watching.spin_ups("left", 4s) == 2
   })
 }
 

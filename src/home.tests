@@ -16,9 +16,11 @@ pub const small_disks = `
 
 pub fn with_server(scene: fn()) { with_disks(small_disks, scene) }
 
-pub fn with_disks(disks: Str, scene: fn()) {
+pub fn with_disks(disks: Str, scene: fn()) { with_program(main.main, disks, scene) }
+
+pub fn with_program(program: concurrent fn() -> u8, disks: Str, scene: fn()) {
   scenarios.run(
-    main.main,
+    program,
     settings: ["OWNER_NAME=olga", "OWNER_PASSWORD=olga password"],
     files: [("disks.json", disks)],
     scene,
