@@ -32,6 +32,8 @@
 - A drive's energy is what it uses beyond sleeping, counted up to when it would next fall asleep. The
   awake disk's isn't counted. Waking takes no time.
 - A drive runs throughout a transfer, but its idle time may begin up to 5 s before a long one ends.
+- A drive can still fall asleep during a transfer, if the clock jumps, the machine is suspended or a
+  call hangs. A download or an upload then counts another wake-up. A move or a sweep stops.
 - If the clock is set back to before a drive's last use, the drive counts as asleep.
 - The recorded requests are the latest 20,000 downloads. They follow a file's name, and a replay
   takes each as an instant. It leaves out those of files that are now deleted or on the awake disk.

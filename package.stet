@@ -7,5 +7,5 @@ limits src/main.stet
   // `including` lets an operator link a subfolder to another disk, which they name in MORE_DATA.
   may edit ($DATA or data) including $MORE_DATA
   only src/main, src/setup, src/volumes may use files except files.read
-  only src/uploads, src/downloads may use src/drives.wake
+  only src/uploads, src/downloads may use src/drives.wake, src/drives.while_busy
   only src/uploads, src/downloads, src/moving, src/sweeping may use src/volumes.stet except src/volumes.read_root

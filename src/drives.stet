@@ -1,5 +1,6 @@
 // Waking the disks, and keeping them running. Code comes through here before it touches a disk's
 // bytes.
+import error
 import tasks
 import server/rules
 import ./power { Cause, Drive }
@@ -27,26 +28,60 @@ pub fn use_if_running(edit state: State, disks: [Text], now: Moment) -> Bool {
   claim result or identical(state, old state)
 
   if not disks.all(disk => state.disk(disk).is_running(now)) { return false }
-  keep_running(edit state, disks, now)
-  true
-}
-
-fn keep_running(edit state: State, disks: [Text], now: Moment) {
   for disk in disks {
     edit_drive(edit state, disk, drive => drive.keep_running(now))
   }
+
+  true
 }
 
-// Runs a transfer on disks that were just used, and doesn't let them fall asleep until it ends.
-pub fn while_busy<T: Owned, E>(disks: [Text], transfer: fn() -> T fails E) -> T fails E {
-  idle_times = disks.filter_map(disk => database.state().disk(disk).drive?.model.idle_time())
-  shortest = idle_times.min() else return transfer()
-  tasks.cancel_when(transfer, () => {
-    while tasks.sleep(min(shortest / 4, 5s)) is :woke {
-      database.change(
-        rules.no_caller(),
-        (state, tx) => keep_running(edit state, disks, tx.now),
-      ) catch e {
+// Uses these disks for a chore, as `use_if_running` does, in a change of its own.
+pub fn note_chore(disks: [Text]) -> Bool {
+  database.change(rules.no_caller(), (state, tx) => {
+    tx.allow_when_full()
+    use_if_running(edit state, disks, tx.now)
+  })
+}
+
+// How often a drive's use is noted during a long transfer.
+fn heartbeat_of(drive: Drive) -> Duration { min(drive.model.idle_time() / 4, 5s) }
+
+fn was_just_used(state: State, disks: [Text], now: Moment) -> Bool {
+  disks.all(disk => {
+    drive = state.disk(disk).drive else return true
+    drive.last_used is some(last) and 0 <= now.ms() - last.ms() < heartbeat_of(drive).ms()
+  })
+}
+
+// A chore asks this before each of its steps, and stops if the answer is false. Its heartbeat can
+// come too late, as when the machine is suspended, or the chore's own calls block the core.
+pub fn may_go_on(disks: [Text]) -> Bool {
+  was_just_used(database.state(), disks, Clock.now()) or note_chore(disks)
+}
+
+// Runs a request's transfer on a disk that was just woken for it, and doesn't let that fall asleep
+// until it ends. If it does so anyway, the transfer goes on, and that counts as another wake-up.
+pub fn while_busy<T: Owned, E>(disk: Str, cause: Cause, transfer: fn() -> T fails E) -> T fails E {
+  with_heartbeat([disk], transfer, () => {
+    database.change(rules.no_caller(), (state, tx) => wake(edit state, disk, cause, tx.now))
+  })
+}
+
+// Runs a chore on disks that were just used, and keeps them running. It never starts one again.
+pub fn while_running<T: Owned, E>(disks: [Text], chore: fn() -> T fails E) -> T fails E {
+  with_heartbeat(disks, chore, () => { _ = note_chore(disks) })
+}
+
+fn with_heartbeat<T: Owned, E>(
+  disks: [Text],
+  work: fn() -> T fails E,
+  beat: concurrent fn() fails error.Error,
+) -> T fails E {
+  times = disks.filter_map(disk => database.state().disk(disk).drive.map(heartbeat_of))
+  shortest = times.min() else return work()
+  tasks.cancel_when(work, () => {
+    while tasks.sleep(shortest) is :woke {
+      beat() catch e {
         if not tasks.is_canceled() { Log.line("couldn't note a busy disk: {e}") }
       }
     }

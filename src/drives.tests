@@ -1,5 +1,7 @@
 import tasks
-import server/scenarios { consistently, kill, set_disk_fault, start, wait }
+import server/scenarios {
+  TestClient, checkpoint, consistently, kill, move_clock, set_disk_fault, start, wait,
+}
 import ./home { power_of, wakeups_of }
 import ./watching { Notebook, Watcher }
 
@@ -103,6 +105,112 @@ test "a disk stays running through a long download" with Watcher = Notebook() {
     expect kept_running and got.body == home.contents("film", 900_000)
     expect power_of(owner, "left") == "running" and wakeups_of(owner, "left", "download") == 1
     expect watching.spin_ups("left", 4s) == 2
+  })
+}
+
+const film_size = 4_200_000
+
+// Returns as the file "film" is about to be copied from left to right, which takes 7.5 s.
+fn begin_long_move() -> TestClient {
+  owner = home.log_in_owner()
+  for (name, size, disk) in [("film", film_size, "left"), ("notes", 4_700_000, "right")] {
+    expect home.upload(owner, name, size).text_at("disk") == disk
+    home.rest()
+  }
+
+  peek_at(owner, ["film", "notes"])
+  home.rest()
+  expect owner.post("/plans", "").int_at("plan.files") == 1
+  peek_at(owner, ["film", "notes"])
+  Watcher.set_delay(1500ms)
+  owner
+}
+
+fn peek_at(client: TestClient, names: [Str]) {
+  for name in names {
+    expect client.with_header("range", "bytes=0-0").get("/files/{name}").status() == 206
+  }
+}
+
+test "both disks stay running through a long move" with Watcher = Notebook() {
+  watching.with_disks(drowsy_disks, () => {
+    owner = begin_long_move()
+    began = checkpoint().at
+    while home.disk_of(owner, "film") == "left" {
+      for disk in ["left", "right"] { expect power_of(owner, disk) == "running" }
+      wait(300ms)
+    }
+
+    expect checkpoint().at - began > 7000
+    for disk in ["left", "right"] {
+      expect wakeups_of(owner, disk, "total") == 3 and watching.spin_ups(disk, 4s) == 3
+    }
+  })
+}
+
+// The disks fall asleep behind a chore's back, as they do when the machine is suspended.
+fn expect_chore_to_stop(owner: TestClient) {
+  move_clock(each(5m, -5m))
+  wait(2s)  // The call that had begun ends.
+  before = (owner.get("/disks").body, Watcher.touches_of("left"), Watcher.touches_of("right"))
+  wait(20s)
+  expect (owner.get("/disks").body, Watcher.touches_of("left"), Watcher.touches_of("right"))
+    == before
+  for disk in ["left", "right"] { expect power_of(owner, disk) == "asleep" }
+  Watcher.set_delay(0s)
+}
+
+test "a move stops if its disks fall asleep, and is made after the next wake-up"
+    with Watcher = Notebook() {
+  watching.with_disks(drowsy_disks, () => {
+    owner = begin_long_move()
+    wait(2s)
+    expect home.used_on(owner, "right") > 4_700_000
+    expect_chore_to_stop(owner)
+    expect home.disk_of(owner, "film") == "left"
+
+    peek_at(owner, ["film", "notes"])
+    wait(3s)
+    expect home.disk_of(owner, "film") == "right" and home.used_on(owner, "left") == 0
+    expect owner.get("/files/film").body == home.contents("film", film_size)
+  })
+}
+
+test "a sweep stops if its disk falls asleep, and ends after the next wake-up"
+    with Watcher = Notebook() {
+  watching.with_disks(drowsy_disks, () => {
+    owner = home.log_in_owner()
+    for i in 0..8 {
+      expect home.upload(owner, "f{i}", 200).text_at("disk") == "left"
+    }
+
+    home.rest()
+    for i in 1..8 { expect owner.delete("/files/f{i}").status() == 204 }
+    peek_at(owner, ["f0"])
+    Watcher.set_delay(1500ms)
+    wait(2s)
+    expect_chore_to_stop(owner)
+    expect 200 < home.used_on(owner, "left") < 1600
+
+    peek_at(owner, ["f0"])
+    wait(2s)
+    expect home.used_on(owner, "left") == 200
+  })
+}
+
+test "a transfer that finds its disk asleep counts a wake-up, and not the time in between" {
+  home.with_server(() => {
+    owner = home.log_in_owner()
+    (saved, _) = tasks.all(
+      () => home.upload(owner.with_slow_body(12s), "a", 200),
+      () => {
+        wait(1s)
+        move_clock(24h)
+      },
+    )
+
+    expect saved.status() == 201 and wakeups_of(owner, "left", "upload") == 2
+    expect 800.0 < home.report_on(owner, "left").at("joules").float() < 860.0
   })
 }
 

@@ -13,6 +13,7 @@ import ./accounts
 import ./catalog
 import ./chores
 import ./downloads
+import ./drives
 import ./pins { PinnedBlobs, Pins }
 import ./planning
 import ./power
@@ -23,7 +24,13 @@ import ./uploads
 import ./volumes
 
 // Only a download or an upload wakes a disk. The background chores can't.
-claim never uses power.Drive.wake except [downloads.record_download, uploads.reserve_space]
+claim never uses power.Drive.wake except [
+  downloads.record_download,
+  uploads.reserve_space,
+  drives.while_busy,
+]
+
+claim never uses drives.while_busy except [downloads.download, uploads.upload]
 
 fn add_routes(edit router: http.Router<Text>) {
   accounts.add_routes(edit router)

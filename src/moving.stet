@@ -32,7 +32,7 @@ pub fn try_move(move: Move) {
     some(blob)
   }) else return
 
-  sha256 = drives.while_busy([source.disk, move.to], () => {
+  sha256 = drives.while_running([source.disk, move.to], () => {
     volumes.copy_blob(source.disk, source_pin.blob, move.to, target_pin.blob, source.size)
   })
 

@@ -68,11 +68,9 @@ pub fn Drive.wake(edit self, cause: Cause, now: Moment) {
   @last_used = now
 }
 
-// Notes that the drive has been busy from its last use until now, so it can't have slept.
+// Uses the drive if it's running. One that has fallen asleep stays so.
 pub fn Drive.keep_running(edit self, now: Moment) {
-  if @last_used is some(last) and last < now {
-    @millijoules += (now.ms() - last.ms()) * @model.running_watts
-  }
-
+  if not @is_running(now) { return }
+  @millijoules += @model.cost_of_use(@last_used, now)
   @last_used = now
 }

@@ -21,8 +21,16 @@ test "a drive wakes when it's used, and sleeps when it's been idle" {
 test "a long transfer costs its running time, and no second wake-up" {
   var drive = Drive { model }
   drive.wake(:download, at(0))
-  drive.keep_running(at(100))
+  for second in [50, 100] { drive.keep_running(at(second)) }
   expect drive.wakeups.total() == 1 and drive.millijoules == 900_000 and drive.is_running(at(159))
+}
+
+test "keeping a drive running doesn't start one that's asleep" {
+  var drive = Drive { model }
+  if each(true, false) { drive.wake(:download, at(0)) }
+  asleep = copy drive
+  drive.keep_running(at(each(-1, 60, 4_000_000_000)))
+  expect drive == asleep
 }
 
 test "a clock that was far ahead doesn't leave a drive running" {

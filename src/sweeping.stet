@@ -27,14 +27,8 @@ pub fn sweep(disk: Str, edit failed: Set<Text>) {
   unwanted = database.state().blobs.all_with_key(it => it.unwanted, disk).keys()
   removable = unwanted.filter(id => not failed.has(id) and not Pins.has(id))
   for batch in removable.chunks(blobs_per_batch) {
-    is_running = database.change(rules.no_caller(), (state, tx) => {
-      tx.allow_when_full()
-      drives.use_if_running(edit state, [disk], tx.now)
-    })
-
-    if not is_running { return }
-    drives.while_busy([disk], () => remove_bytes(disk, batch, edit failed))
-    removed = batch.filter(id => not failed.has(id))
+    if not drives.note_chore([disk]) { return }
+    removed = drives.while_running([disk], () => remove_bytes(disk, batch, edit failed))
     database.change(rules.no_caller(), (state, tx) => {
       tx.allow_when_full()
       for id in removed { ledger.release(edit state, id) }
@@ -42,11 +36,19 @@ pub fn sweep(disk: Str, edit failed: Set<Text>) {
   }
 }
 
-fn remove_bytes(disk: Str, blobs: [Text], edit failed: Set<Text>) {
+// Returns the blobs that are gone. It stops early if the disk falls asleep.
+fn remove_bytes(disk: Str, blobs: [Text], edit failed: Set<Text>) -> List<Text> {
+  var removed = List<Text>()
   for id in blobs {
+    if not drives.may_go_on([disk]) { break }
     volumes.remove(disk, id) catch e {
       Log.line("couldn't delete a blob: {e}")
       failed.add(id)
+      continue
     }
+
+    removed.push(id)
   }
+
+  removed
 }

@@ -88,7 +88,7 @@ fn upload(caller: SignedIn<Text>, edit out: http.Stream, request: Request, path:
   size = declared_size(request)
   pin = pins.pin_new_blob()
   disk = reserve_space(caller, request, name, pin.blob, size)
-  sha256 = drives.while_busy([disk], () => {
+  sha256 = drives.while_busy(disk, :upload, () => {
     volumes.write(disk, pin.blob, size, () => out.next_chunk(request))
   })
 

@@ -6,6 +6,7 @@ import io
 import settings
 import sha256
 import tasks
+import ./drives
 import ./state { ByteCount }
 
 pub data Root { folder: Path }
@@ -54,17 +55,23 @@ pub fn remove(disk: Str, blob: Str) { io.remove(path_of(disk, blob)) }
 
 const chunk_bytes = 1 << 20
 
-// Writes a new blob from another, as `write` does.
+// Writes a new blob from another, as `write` does. It fails if either disk is or falls asleep.
 pub fn copy_blob(from: Str, old_blob: Str, to: Str, new_blob: Str, size: ByteCount) -> Text {
+  check_running([from, to])
   source = open(from, old_blob)
   var position = 0
   write(to, new_blob, size, () => {
     // Requests get their turn between chunks, and a shutdown doesn't wait for a large file.
     if tasks.sleep(0s) is not :woke { fail error.stopped("the copy was canceled") }
+    check_running([from, to])
     if position == size { return none }
     chunk = source.read_exact(position, min(size - position, chunk_bytes))
       else fail error.other("blob {old_blob} is shorter than its file")
     position += chunk.size
     some(chunk)
   })
+}
+
+fn check_running(disks: [Text]) {
+  if not drives.may_go_on(disks) { fail error.stopped("a disk has fallen asleep") }
 }
