@@ -1,6 +1,8 @@
 // The work that's done in the background, on whichever disks happen to be running.
 import tasks
 import server/http
+import server/rules
+import ./drives
 import ./holding
 import ./moving
 import ./planning
@@ -19,11 +21,22 @@ fn do_chores() {
   var failed = Set<Text>(), wakeups = 0
   while tasks.sleep(1s) is :woke {
     if replace(edit wakeups, count_wakeups(database.state())) != wakeups { failed = Set() }
+    note_sleep()
     sweeping.abandon_unfinished()
     for disk in database.state().disks.all().keys() { sweeping.sweep(disk, edit failed) }
     make_moves(planning.moves_to_try(database.state(), Clock.now(), failed), edit failed)
     make_moves(holding.next_batch(database.state(), Clock.now(), failed), edit failed)
   }
+}
+
+fn note_sleep() {
+  disks = database.state().disks.all().values()
+  now = Clock.now()
+  if not disks.any(disk => disk.drive?.has_dozed_off(now) == true) { return }
+  database.change(rules.no_caller(), (state, tx) => {
+    tx.allow_when_full()
+    drives.note_sleep(edit state, tx.now)
+  })
 }
 
 fn make_moves(moves: [Move], edit failed: Set<Text>) {

@@ -35,6 +35,13 @@ pub fn use_if_running(edit state: State, disks: [Text], now: Moment) -> Bool {
   true
 }
 
+// Makes the sleep of each drive that's asleep last until it's woken, whatever the clock does.
+pub fn note_sleep(edit state: State, now: Moment) {
+  for disk in state.disks.all().keys() {
+    edit_drive(edit state, disk, drive => drive.note_sleep(now))
+  }
+}
+
 // Uses these disks for a chore, as `use_if_running` does, in a change of its own.
 pub fn note_chore(disks: [Text]) -> Bool {
   database.change(rules.no_caller(), (state, tx) => {

@@ -1,6 +1,6 @@
 import tasks
 import server/scenarios {
-  TestClient, checkpoint, consistently, kill, move_clock, set_disk_fault, start, wait,
+  TestClient, checkpoint, consistently, kill, move_clock, set_disk_fault, start, wait, write_file,
 }
 import ./home { power_of, wakeups_of }
 import ./watching { Notebook, Watcher }
@@ -195,6 +195,37 @@ test "a sweep stops if its disk falls asleep, and ends after the next wake-up"
     peek_at(owner, ["f0"])
     wait(2s)
     expect home.used_on(owner, "left") == 200
+  })
+}
+
+test "a disk that has slept isn't started by an earlier date or a longer idle time"
+    with Watcher = Notebook() {
+  watching.with_disks(home.small_disks, () => {
+    owner = home.log_in_owner()
+    expect home.upload(owner, "l", 200).text_at("disk") == "left"
+    match each(0..3) {
+      0 => {
+        wait(65s)
+        expect owner.delete("/files/l").status() == 204
+        move_clock(-65s)  // to just after its last use
+      }
+      1 => {
+        move_clock(-90s)  // to before its last use, which then comes round again
+        expect owner.delete("/files/l").status() == 204
+      }
+      else => {
+        move_clock(65s)
+        expect owner.delete("/files/l").status() == 204
+        kill()
+        write_file("disks.json", home.small_disks.replace("60", "600"))
+        start([])
+      }
+    }
+
+    touches = Watcher.touches_of("left")
+    wait(100s)
+    expect power_of(owner, "left") == "asleep" and home.used_on(owner, "left") == 200
+    expect Watcher.touches_of("left") == touches
   })
 }
 

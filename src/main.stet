@@ -60,7 +60,7 @@ pub fn main() {
   with saved_state.Store = database.open(),
       settings.Given = settings.give(root),
       Pins = PinnedBlobs() {
-    database.change(rules.no_caller(), (state, _) => disks.apply(edit state))
+    database.change(rules.no_caller(), (state, tx) => disks.apply(edit state, tx.now))
     members.add_admin_from_env("OWNER_NAME", "OWNER_PASSWORD", database, owner_role)
     cores.each(config.core_count(port), _ => {
       http.serve(

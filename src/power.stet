@@ -74,3 +74,14 @@ pub fn Drive.keep_running(edit self, now: Moment) {
   @millijoules += @model.cost_of_use(@last_used, now)
   @last_used = now
 }
+
+// Returns true if the drive has fallen asleep, and `note_sleep` hasn't yet been called.
+pub fn Drive.has_dozed_off(self, now: Moment) -> Bool {
+  @last_used is not none and not @is_running(now)
+}
+
+// Forgets the last use of a drive that's asleep. Otherwise it would run again with no wake-up, if
+// the clock went back or its idle time were raised.
+pub fn Drive.note_sleep(edit self, now: Moment) {
+  if @has_dozed_off(now) { @last_used = none }
+}

@@ -1,6 +1,7 @@
 // The file in which the owner describes the disks, and how the saved state follows it.
 import json { Json }
 import settings
+import ./drives
 import ./power { Drive, IdleSeconds, Joules, Model, Speed, Watts }
 import ./state { ByteCount, Disk, State }
 
@@ -46,7 +47,8 @@ pub fn read() -> Setup {
 }
 
 // Makes the saved disks those of this setup. It fails if that would lose or overfill one.
-pub fn Setup.apply(self, edit state: State) {
+pub fn Setup.apply(self, edit state: State, now: Moment) {
+  drives.note_sleep(edit state, now)
   disks_before = state.disks.all().to_list()
   names: List<Text> = [@awake.name] + @sleeping.map(disk => disk.name)
   if Set.of(names).size != names.size {

@@ -28,7 +28,7 @@ test "a disk's name has to suit a folder" {
 test "two disks can't share a name" {
   var state = State {}
   twins = parse(`{"awake":{"name":"a","capacity":1},"sleeping":[{"name":"a","capacity":1}]}`)
-  expect twins.apply(edit state) fails settings.Invalid { .. }
+  expect twins.apply(edit state, samples.noon) fails settings.Invalid { .. }
 }
 
 test "a disk can't be dropped or shrunk from under its files" {
@@ -40,8 +40,8 @@ test "a disk can't be dropped or shrunk from under its files" {
   no_left = parse(`{"awake":{"name":"ssd","capacity":30},"sleeping":[]}`)
   just_enough =
     parse(`{"awake":{"name":"ssd","capacity":30},"sleeping":[{"name":"left","capacity":0}]}`)
-  expect too_small.apply(edit state) fails settings.Invalid { .. }
-  expect no_left.apply(edit state) fails settings.Invalid { .. }
-  just_enough.apply(edit state)
+  expect too_small.apply(edit state, samples.noon) fails settings.Invalid { .. }
+  expect no_left.apply(edit state, samples.noon) fails settings.Invalid { .. }
+  just_enough.apply(edit state, samples.noon)
   expect state.disk("ssd").used == 30
 }
