@@ -1,13 +1,15 @@
 // The work that's done in the background, on whichever disks happen to be running.
 import tasks
 import server/http
-import server/rules
+import server/saved_state
 import ./drives
 import ./holding
 import ./moving
 import ./planning
+import ./power
 import ./state { Move, State, database }
 import ./sweeping
+import ./volumes
 
 pub fn add_work(edit router: http.Router<Text>) { router.background(do_chores) }
 
@@ -15,28 +17,30 @@ fn count_wakeups(state: State) -> Int {
   state.disks.all().values().sum(disk => disk.drive?.wakeups.total() else 0)
 }
 
+// The latest check found this disk running.
+spec fn was_found_running(disk: Str) -> Bool {
+  last drives.may_go_on(disks) returned true and disks.has(disk)
+}
+
 fn do_chores() {
+  // A chore never wakes a disk, and only opens, writes or deletes a blob on one that's running.
+  claim never uses power.Drive.wake
+  claim never uses files except [volumes.copy_blob, volumes.remove, saved_state.Store]
+  claim before volumes.open(disk, _) { was_found_running(disk) }
+  claim before volumes.write(disk, _, _, _) { was_found_running(disk) }
+  claim before volumes.remove(disk, _) { was_found_running(disk) }
+
   // A blob whose chore has failed is left alone until a disk next wakes. Each try uses its disk, so
   // trying again and again would never let that sleep.
   var failed = Set<Text>(), wakeups = 0
   while tasks.sleep(1s) is :woke {
     if replace(edit wakeups, count_wakeups(database.state())) != wakeups { failed = Set() }
-    note_sleep()
+    drives.note_sleep()
     sweeping.abandon_unfinished()
     for disk in database.state().disks.all().keys() { sweeping.sweep(disk, edit failed) }
     make_moves(planning.moves_to_try(database.state(), Clock.now(), failed), edit failed)
     make_moves(holding.next_batch(database.state(), Clock.now(), failed), edit failed)
   }
-}
-
-fn note_sleep() {
-  disks = database.state().disks.all().values()
-  now = Clock.now()
-  if not disks.any(disk => disk.drive?.has_dozed_off(now) == true) { return }
-  database.change(rules.no_caller(), (state, tx) => {
-    tx.allow_when_full()
-    drives.note_sleep(edit state, tx.now)
-  })
 }
 
 fn make_moves(moves: [Move], edit failed: Set<Text>) {

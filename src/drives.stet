@@ -35,15 +35,25 @@ pub fn use_if_running(edit state: State, disks: [Text], now: Moment) -> Bool {
   true
 }
 
-// Makes the sleep of each drive that's asleep last until it's woken, whatever the clock does.
-pub fn note_sleep(edit state: State, now: Moment) {
-  for disk in state.disks.all().keys() {
-    edit_drive(edit state, disk, drive => drive.note_sleep(now))
-  }
+// Makes each drive that's asleep stay so until it's woken, whatever the clock does.
+pub fn note_sleep() {
+  disks = database.state().disks.all().values()
+  now = Clock.now()
+  if not disks.any(disk => disk.drive?.has_dozed_off(now) == true) { return }
+  database.change(rules.no_caller(), (state, tx) => {
+    tx.allow_when_full()
+    for disk in state.disks.all().keys() {
+      edit_drive(edit state, disk, drive => drive.note_sleep(tx.now))
+    }
+  })
 }
 
 // Uses these disks for a chore, as `use_if_running` does, in a change of its own.
 pub fn note_chore(disks: [Text]) -> Bool {
+  claim if succeeds and result {
+    any use_if_running(_, used, _) returned true { used == disks }
+  }
+
   database.change(rules.no_caller(), (state, tx) => {
     tx.allow_when_full()
     use_if_running(edit state, disks, tx.now)
@@ -54,6 +64,10 @@ pub fn note_chore(disks: [Text]) -> Bool {
 fn heartbeat_of(drive: Drive) -> Duration { min(drive.model.idle_time() / 4, 5s) }
 
 fn was_just_used(state: State, disks: [Text], now: Moment) -> Bool {
+  claim if result {
+    every name in disks { state.disks.row(name)?.is_running(now) == true }
+  }
+
   disks.all(disk => {
     drive = state.disk(disk).drive else return true
     drive.last_used is some(last) and 0 <= now.ms() - last.ms() < heartbeat_of(drive).ms()
@@ -63,6 +77,11 @@ fn was_just_used(state: State, disks: [Text], now: Moment) -> Bool {
 // A chore asks this before each of its steps, and stops if the answer is false. Its heartbeat can
 // come too late, as when the machine is suspended, or the chore's own calls block the core.
 pub fn may_go_on(disks: [Text]) -> Bool {
+  claim if succeeds and result {
+    (any was_just_used(_, asked, _) returned true { asked == disks })
+      or any use_if_running(_, asked, _) returned true { asked == disks }
+  }
+
   was_just_used(database.state(), disks, Clock.now()) or note_chore(disks)
 }
 
@@ -79,13 +98,17 @@ pub fn while_running<T: Owned, E>(disks: [Text], chore: fn() -> T fails E) -> T 
   with_heartbeat(disks, chore, () => { _ = note_chore(disks) })
 }
 
+// Returns none if none of these disks can sleep.
+fn heartbeat_for(disks: [Text]) -> Duration? {
+  disks.filter_map(disk => database.state().disk(disk).drive.map(heartbeat_of)).min()
+}
+
 fn with_heartbeat<T: Owned, E>(
   disks: [Text],
   work: fn() -> T fails E,
   beat: concurrent fn() fails error.Error,
 ) -> T fails E {
-  times = disks.filter_map(disk => database.state().disk(disk).drive.map(heartbeat_of))
-  shortest = times.min() else return work()
+  shortest = heartbeat_for(disks) else return work()
   tasks.cancel_when(work, () => {
     while tasks.sleep(shortest) is :woke {
       beat() catch e {

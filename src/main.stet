@@ -22,6 +22,8 @@ import ./setup
 import ./state { database, owner_role }
 import ./uploads
 import ./volumes
+import ./moving
+import ./sweeping
 
 // Only a download or an upload wakes a disk. The background chores can't.
 claim never uses power.Drive.wake except [
@@ -31,6 +33,27 @@ claim never uses power.Drive.wake except [
 ]
 
 claim never uses drives.while_busy except [downloads.download, uploads.upload]
+
+// A disk's bytes are only used beside a heartbeat, which keeps its disks running.
+claim before volumes.open inside drives.with_heartbeat { drives.heartbeat_for called }
+claim before http.Stream.send_file inside drives.with_heartbeat { drives.heartbeat_for called }
+claim before volumes.write inside drives.with_heartbeat { drives.heartbeat_for called }
+claim before volumes.remove inside drives.with_heartbeat { drives.heartbeat_for called }
+
+// That disk is one of them.
+claim before volumes.open(disk, _) inside downloads.download, moving.try_move {
+  has_heartbeat(disk)
+}
+
+claim before volumes.write(disk, _, _, _) inside uploads.upload, moving.try_move {
+  has_heartbeat(disk)
+}
+
+claim before volumes.remove(disk, _) inside sweeping.sweep { has_heartbeat(disk) }
+
+spec fn has_heartbeat(disk: Str) -> Bool {
+  last drives.heartbeat_for(disks) returned _ and disks.has(disk)
+}
 
 fn add_routes(edit router: http.Router<Text>) {
   accounts.add_routes(edit router)

@@ -45,6 +45,14 @@ pub data Wakeups { download: Int = 0, upload: Int = 0, cleanup: Int = 0 }
 
 pub fn Wakeups.total(self) -> Int { @download + @upload + @cleanup }
 
+spec fn Wakeups.count_of(self, cause: Cause) -> Int {
+  match cause {
+    :download => @download
+    :upload => @upload
+    :cleanup => @cleanup
+  }
+}
+
 pub data Drive {
   model: Model,
   last_used: Moment? = none,
@@ -56,6 +64,13 @@ pub fn Drive.is_running(self, now: Moment) -> Bool { @model.is_running(@last_use
 
 // Uses the drive, and wakes it first if it's asleep.
 pub fn Drive.wake(edit self, cause: Cause, now: Moment) {
+  // A start is counted once, under its cause, and nothing else is counted.
+  claim @is_running(now)
+  claim every other: Cause {
+    is_counted = other == cause and not (old self).is_running(now)
+    @wakeups.count_of(other) == (old @wakeups).count_of(other) + if is_counted { 1 } else { 0 }
+  }
+
   if not @is_running(now) {
     match cause {
       :download => @wakeups.download += 1
@@ -70,6 +85,8 @@ pub fn Drive.wake(edit self, cause: Cause, now: Moment) {
 
 // Uses the drive if it's running. One that has fallen asleep stays so.
 pub fn Drive.keep_running(edit self, now: Moment) {
+  claim if (old self).is_running(now) { @last_used == now } else { self == old self }
+
   if not @is_running(now) { return }
   @millijoules += @model.cost_of_use(@last_used, now)
   @last_used = now

@@ -1,7 +1,6 @@
 // The file in which the owner describes the disks, and how the saved state follows it.
 import json { Json }
 import settings
-import ./drives
 import ./power { Drive, IdleSeconds, Joules, Model, Speed, Watts }
 import ./state { ByteCount, Disk, State }
 
@@ -28,8 +27,9 @@ data SleepingDisk {
   megabytes_per_second: Speed = 100,
 }
 
-// A drive keeps its counts from one start to the next, even if its model changes.
-fn SleepingDisk.drive(self, saved: Drive?) -> Drive {
+// A drive keeps its counts from one start to the next, even if its model changes. One that's asleep
+// stays so.
+fn SleepingDisk.drive(self, saved: Drive?, now: Moment) -> Drive {
   model = Model {
     idle_seconds: @idle_seconds,
     wake_joules: @wake_joules,
@@ -37,7 +37,9 @@ fn SleepingDisk.drive(self, saved: Drive?) -> Drive {
     megabytes_per_second: @megabytes_per_second,
   }
 
-  if saved is some(drive) { Drive { ..drive, model } } else { Drive { model } }
+  var drive = saved else return Drive { model }
+  drive.note_sleep(now)
+  Drive { ..drive, model }
 }
 
 pub data Setup is Json { awake: AwakeDisk, sleeping: List<SleepingDisk> }
@@ -48,14 +50,13 @@ pub fn read() -> Setup {
 
 // Makes the saved disks those of this setup. It fails if that would lose or overfill one.
 pub fn Setup.apply(self, edit state: State, now: Moment) {
-  drives.note_sleep(edit state, now)
-  disks_before = state.disks.all().to_list()
+  described_before = describe_disks(state)
   names: List<Text> = [@awake.name] + @sleeping.map(disk => disk.name)
   if Set.of(names).size != names.size {
     fail settings.invalid("DISKS", "two disks have the same name")
   }
 
-  for (name, disk) in disks_before {
+  for (name, disk) in state.disks.all().to_list() {
     if names.has(name) { continue }
 
     // An empty file uses no space, so `used` doesn't tell.
@@ -69,13 +70,22 @@ pub fn Setup.apply(self, edit state: State, now: Moment) {
   state.bytes_to_keep = @awake.capacity * @awake.keep_percent / 100
   put_disk(edit state, @awake.name, @awake.capacity, drive: none)
   for disk in @sleeping {
-    put_disk(edit state, disk.name, disk.capacity, disk.drive(state.disks.get(disk.name)?.drive))
+    put_disk(
+      edit state,
+      disk.name,
+      disk.capacity,
+      disk.drive(state.disks.get(disk.name)?.drive, now),
+    )
   }
 
   // The waiting moves were planned for other disks.
-  if state.disks.all().to_list() != disks_before {
+  if describe_disks(state) != described_before {
     for name in state.moves.all().keys() { state.moves.remove(name) }
   }
+}
+
+fn describe_disks(state: State) -> List<(Text, ByteCount, Model?)> {
+  state.disks.all().to_list().map(((name, disk)) => (name, disk.capacity, disk.drive?.model))
 }
 
 fn put_disk(edit state: State, name: Str, capacity: ByteCount, drive: Drive?) {

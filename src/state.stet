@@ -120,6 +120,17 @@ pub State is saved_state.Stored {
       tx.keeps_rule("a disk's used space is the size of its blobs", space_adds_up)
     proved require kept_space_adds_up
 
+    starts_by_wakeup = disks.all_changes(before.disks, (_, was, now) => {
+      drive = now?.drive else return true
+      if not drive.is_running(tx.now) { return true }
+      old_drive = was?.drive else return false
+      old_drive.is_running(tx.now) or drive.wakeups != old_drive.wakeups
+    })
+
+    kept_starts_by_wakeup =
+      tx.keeps_rule("a sleeping drive only starts by a wake-up that's counted", starts_by_wakeup)
+    proved require kept_starts_by_wakeup
+
     blobs_go_forward = blobs.all_changes(before.blobs, (_, was, now) => is_next_step(was, now))
     kept_blobs_go_forward =
       tx.keeps_rule("a blob is written, then used, then unwanted, then gone", blobs_go_forward)

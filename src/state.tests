@@ -1,5 +1,6 @@
 // These break each rule in `State.rules` on purpose. The routes never do, so nothing else would
 // notice if a rule were weakened.
+import ./drives
 import ./ledger
 import ./samples { add_file, empty_home, noon }
 
@@ -29,6 +30,13 @@ test "a disk's used space is the size of its blobs" {
   expect broken_rule("", state => state.blobs.put("b", uncounted)).contains("used space")
   expect broken_rule("", state => state.disks.remove("ssd")).contains("used space")
   expect broken_rule("", state => state.disks.remove("right")) == ""
+}
+
+test "a sleeping drive only starts by a wake-up that's counted" {
+  expect broken_rule("ann", state => drives.wake(edit state, "right", :download, noon)) == ""
+  running = Disk { capacity: 1000, drive: Drive { model: samples.model, last_used: noon } }
+  expect broken_rule("", state => state.disks.put(each("right", "new"), running))
+    .contains("counted")
 }
 
 test "a blob only goes forward" {
