@@ -93,7 +93,7 @@ test "a disk stays running through a long download" with Watcher = Notebook() {
     expect home.upload(owner, "film", 900_000).text_at("disk") == "left"
     home.rest()
 
-    Watcher.set_delay(1s)
+    Watcher.set_delay(:read, 1s)
     (got, kept_running) = tasks.all(
       () => owner.get("/files/film"),
       () => {
@@ -110,7 +110,7 @@ test "a disk stays running through a long download" with Watcher = Notebook() {
 
 const film_size = 4_200_000
 
-// Returns as the file "film" is about to be copied from left to right, which takes 7.5 s.
+// Returns as the file "film" is about to be copied from left to right, in five chunks.
 fn begin_long_move() -> TestClient {
   owner = home.log_in_owner()
   for (name, size, disk) in [("film", film_size, "left"), ("notes", 4_700_000, "right")] {
@@ -122,7 +122,6 @@ fn begin_long_move() -> TestClient {
   home.rest()
   expect owner.post("/plans", "").int_at("plan.files") == 1
   peek_at(owner, ["film", "notes"])
-  Watcher.set_delay(1500ms)
   owner
 }
 
@@ -135,6 +134,9 @@ fn peek_at(client: TestClient, names: [Str]) {
 test "both disks stay running through a long move" with Watcher = Notebook() {
   watching.with_disks(drowsy_disks, () => {
     owner = begin_long_move()
+
+    // Slow reads block the core between chunks, and a slow sync is one long wait.
+    if each(true, false) { Watcher.set_delay(:read, 1500ms) } else { Watcher.set_delay(:sync, 8s) }
     began = checkpoint().at
     while home.disk_of(owner, "film") == "left" {
       for disk in ["left", "right"] { expect power_of(owner, disk) == "running" }
@@ -142,9 +144,7 @@ test "both disks stay running through a long move" with Watcher = Notebook() {
     }
 
     expect checkpoint().at - began > 7000
-    for disk in ["left", "right"] {
-      expect wakeups_of(owner, disk, "total") == 3 and watching.spin_ups(disk, 4s) == 3
-    }
+    for disk in ["left", "right"] { expect wakeups_of(owner, disk, "total") == 3 }
   })
 }
 
@@ -157,13 +157,14 @@ fn expect_chore_to_stop(owner: TestClient) {
   expect (owner.get("/disks").body, Watcher.touches_of("left"), Watcher.touches_of("right"))
     == before
   for disk in ["left", "right"] { expect power_of(owner, disk) == "asleep" }
-  Watcher.set_delay(0s)
+  for call in watching.Call.all { Watcher.set_delay(call, 0s) }
 }
 
 test "a move stops if its disks fall asleep, and is made after the next wake-up"
     with Watcher = Notebook() {
   watching.with_disks(drowsy_disks, () => {
     owner = begin_long_move()
+    Watcher.set_delay(:read, 1500ms)
     wait(2s)
     expect home.used_on(owner, "right") > 4_700_000
     expect_chore_to_stop(owner)
@@ -187,7 +188,7 @@ test "a sweep stops if its disk falls asleep, and ends after the next wake-up"
     home.rest()
     for i in 1..8 { expect owner.delete("/files/f{i}").status() == 204 }
     peek_at(owner, ["f0"])
-    Watcher.set_delay(1500ms)
+    Watcher.set_delay(:remove, 1500ms)
     wait(2s)
     expect_chore_to_stop(owner)
     expect 200 < home.used_on(owner, "left") < 1600

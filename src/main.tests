@@ -4,6 +4,7 @@ import server/access_test { Customer }
 import server/request_search
 import server/scenarios { TestClient, kill, main_host, power_loss, start, wait }
 import ./home
+import ./watching { Notebook, Watcher }
 
 with scenarios
 
@@ -137,19 +138,48 @@ table size_of(size: FileSize) -> Size {
 
 type Step = put(Name, FileSize) | get(Name, Name) | delete(Name) | plan | pause | rest | crash
 
+const sleepers: List<Text> = ["left", "right"]
+
 fn count_wakeups(owner: TestClient) -> Int {
-  ["left", "right"].sum(disk => home.wakeups_of(owner, disk, "total"))
+  sleepers.sum(disk => home.wakeups_of(owner, disk, "total"))
 }
 
+// What shows that a disk has been used: its power, its energy and the calls to its folder.
+fn signs_of_use(owner: TestClient, disk: Str) -> (Text, Text, Int) {
+  report = home.report_on(owner, disk)
+  (report.at("power").text(), report.at("joules").json(), Watcher.touches_of(disk).size)
+}
+
+// These leave chores waiting on sleeping disks, which drawn steps seldom do by themselves: a
+// planned move, a blob to sweep, and a held file to pass on.
+const chores_in_waiting: List<Step> = [
+  :put(:a, :large),
+  :rest,
+  :put(:b, :large),
+  :put(:c, :large),
+  :rest,
+  :get(:a, :b),
+  :rest,
+  :plan,
+  :delete(:c),
+  :put(:d, :held),
+  :put(:e, :held),
+  :pause,
+]
+
 test "after any steps, the files match a plain map, and only transfers have woken a disk" (
+  starts_empty: Bool,
   steps: [Step; 16],
-) {
+) with Watcher = Notebook() {
   set_time_limit(5m)
-  home.with_server(() => {
+  watching.with_disks(home.small_disks, () => {
     owner = home.log_in_owner()
     var sizes = Map<Text, Size>()
-    for step in steps {
+    for step in (if starts_empty { List<Step>() } else { chores_in_waiting }) + steps {
       wakeups = count_wakeups(owner)
+      asleep = sleepers
+        .filter(disk => home.power_of(owner, disk) == "asleep")
+        .map(disk => (copy disk, home.wakeups_of(owner, disk, "total"), signs_of_use(owner, disk)))
       match step {
         :put(name, size) => {
           status = home.upload(owner, name.name, size_of(size)).status()
@@ -174,7 +204,12 @@ test "after any steps, the files match a plain map, and only transfers have woke
           expected = if sizes.swap_remove(name.name) is none { 404 } else { 204 }
           expect owner.delete("/files/{name.name}").status() == expected
         }
-        :plan => expect owner.post("/plans", "").status() == 200
+        :plan => {
+          // It's only refused if a move gets in the way of the search.
+          listed = owner.get("/files").body
+          status = owner.post("/plans", "").status()
+          expect status == 200 or (status == 409 and owner.get("/files").body != listed)
+        }
         :pause => wait(1500ms)
         :rest => home.rest()
         :crash => {
@@ -184,6 +219,15 @@ test "after any steps, the files match a plain map, and only transfers have woke
       }
 
       expect step is :put(_, _) | :get(_, _) or count_wakeups(owner) == wakeups
+      for (disk, its_wakeups, signs) in asleep {
+        expect home.wakeups_of(owner, disk, "total") > its_wakeups
+          or signs_of_use(owner, disk) == signs
+      }
+
+      for disk in sleepers {
+        expect watching.spin_ups(disk, 60s) == home.wakeups_of(owner, disk, "total")
+      }
+
       for (disk, capacity) in capacities {
         expect bytes_in(disk) <= home.used_on(owner, disk) <= capacity
       }

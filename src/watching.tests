@@ -2,6 +2,7 @@
 // down. It doesn't look at the server's records, so a test can hold those against it.
 import sim
 import system { At, FileAccess, FileId, FolderAccess, OpenFile, OpenMode }
+import tasks
 import server/scenarios { wait }
 import ./home
 import ./main
@@ -12,7 +13,7 @@ pub locked port Watcher = Notebook { note, touches_of, note_open, disk_of, set_d
 pub type Notebook {
   touches: Map<Text, List<Moment>> = Map(),
   open_files: List<(FileId, Text?)> = [],
-  delay_time: Duration = 0s,
+  delays: Map<Call, Duration> = Map(),
 }
 
 pub fn Notebook.new() -> Notebook { Notebook {} }
@@ -27,10 +28,12 @@ pub fn Notebook.disk_of(self, file: FileId) -> Text? {
   (try @open_files.last_where(((id, _)) => id == file)).1
 }
 
-// Each read and each removal in a disk's folder takes this long from now on.
-pub fn Notebook.set_delay(edit self, delay: Duration) { @delay_time = delay }
+pub type Call = read | sync | remove
 
-pub fn Notebook.delay(self) -> Duration { @delay_time }
+// Each such call in a disk's folder takes this long from now on.
+pub fn Notebook.set_delay(edit self, call: Call, delay: Duration) { @delays[call] = delay }
+
+pub fn Notebook.delay(self, call: Call) -> Duration { @delays.get(call) else 0s }
 
 fn disk_in(path: Path) -> Text? { (try path.display().cut_text("disks/").1).cut('/').0 }
 
@@ -43,9 +46,10 @@ fn disk_at(at: At) -> Text? {
 
 fn touch(disk: Text?) { Watcher.note(disk else return, Clock.now()) }
 
-fn touch_slowly(disk: Text?) {
+// The delay blocks the core, as a slow disk does.
+fn touch_slowly(call: Call, disk: Text?) {
   touch(disk)
-  if disk is not none and Watcher.delay() > 0s { Sim.delay(Watcher.delay().ms()) }
+  if disk is not none and Watcher.delay(call) > 0s { Sim.delay(Watcher.delay(call).ms()) }
 }
 
 data WatchedDisk {}
@@ -59,12 +63,12 @@ WatchedDisk is Disk {
   }
 
   fn read_at(self, file: OpenFile, at: Int, edit into: [u8]) -> Disk.read_at {
-    touch_slowly(Watcher.disk_of(file.id()))
+    touch_slowly(:read, Watcher.disk_of(file.id()))
     Disk.read_at(file, at, edit into)
   }
 
   fn read_at_yielding(self, file: OpenFile, at: Int, edit into: [u8]) -> Disk.read_at_yielding {
-    touch_slowly(Watcher.disk_of(file.id()))
+    touch_slowly(:read, Watcher.disk_of(file.id()))
     Disk.read_at_yielding(file, at, edit into)
   }
 
@@ -74,7 +78,9 @@ WatchedDisk is Disk {
   }
 
   fn sync_yielding(self, file: OpenFile, whole: Bool) -> Disk.sync_yielding {
-    touch(Watcher.disk_of(file.id()))
+    disk = Watcher.disk_of(file.id())
+    touch(disk)
+    if disk is not none and Watcher.delay(:sync) > 0s { _ = tasks.sleep(Watcher.delay(:sync)) }
     Disk.sync_yielding(file, whole)
   }
 
@@ -123,7 +129,7 @@ WatchedFs is Fs {
   }
 
   fn remove(self, at: At) -> Fs.remove {
-    touch_slowly(disk_at(at))
+    touch_slowly(:remove, disk_at(at))
     Fs.remove(at)
   }
 
