@@ -2,11 +2,12 @@
 import error
 import tasks
 import server/http { Request, SignedIn }
+import server/saved_state
 import server/verbs { Verbs }
 import ./drives
 import ./history
 import ./pins { Pin, Pins }
-import ./state { Blob, File, database }
+import ./state { Blob, File, State, database }
 import ./volumes
 
 // A download is a write, since it's recorded. So the library refuses HEAD here.
@@ -16,6 +17,21 @@ pub fn add_routes(edit router: http.Router<Text>) { router.write_stream("GET /fi
 unique type PinnedFile { file: File, blob: Blob, pin: Pin }
 
 fn pin_file(name: Str) -> PinnedFile {
+  // The pinned blob was still the file's once it was pinned, so no sweep had begun on it.
+  claim if succeeds {
+    after Pins.add returned _ { saved_state.Database<State>.state returned _ }
+  }
+
+  claim if succeeds {
+    last saved_state.Database<State>.state returned state
+      and state.files.row(name) == result.file
+      and state.blobs.row(result.file.blob) == result.blob
+  }
+
+  claim if succeeds {
+    last Pins.add(pinned) returned _ and pinned == result.file.blob
+  }
+
   loop {
     file = error.found(database.state().files.get(name))
     pin = Pins.add(file.blob)
