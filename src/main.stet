@@ -22,6 +22,7 @@ import ./setup
 import ./state { database, owner_role }
 import ./uploads
 import ./volumes
+import ./ledger
 import ./moving
 import ./sweeping
 
@@ -54,6 +55,26 @@ claim before volumes.remove(disk, _) inside sweeping.sweep { has_heartbeat(disk)
 spec fn has_heartbeat(disk: Str) -> Bool {
   last drives.heartbeat_for(disks) returned _ and disks.has(disk)
 }
+
+// A blob is only written where its space was reserved, and a file only gets it once that's done.
+claim before volumes.write(disk, blob, size, _) inside uploads.upload, moving.try_move {
+  ledger.reserve(_, blob, disk, size, _) returned _
+}
+
+claim before ledger.publish(_, _, _, blob, sha256) inside uploads.upload {
+  was_written(blob, sha256)
+}
+
+claim before ledger.finish_move(_, _, blob, sha256) inside moving.try_move {
+  was_written(blob, sha256)
+}
+
+spec fn was_written(blob: Str, sha256: Str) -> Bool {
+  any volumes.write(_, written, _, _) returned hash { written == blob and hash == sha256 }
+}
+
+// A blob's space is only freed once its bytes are deleted. Only a sweep does either.
+claim before ledger.release(_, blob) inside sweeping.sweep { volumes.remove(_, blob) returned _ }
 
 fn add_routes(edit router: http.Router<Text>) {
   accounts.add_routes(edit router)

@@ -21,12 +21,15 @@ const blobs_per_batch = 200
 // Deletes the disk's unwanted blobs if it's running, except for those that someone is still reading
 // and those in `failed`, to which it adds any that can't be deleted.
 pub fn sweep(disk: Str, edit failed: Set<Text>) {
+  claim before volumes.remove(_, id) { Pins.has(id) returned false }
+
   if not database.state().disk(disk).is_running(Clock.now()) { return }
 
   // The order matters: no new reader can pin a blob that was already unwanted.
   unwanted = database.state().blobs.all_with_key(it => it.unwanted, disk).keys()
-  removable = unwanted.filter(id => not failed.has(id) and not Pins.has(id))
-  for batch in removable.chunks(blobs_per_batch) {
+  for candidates in unwanted.filter(id => not failed.has(id)).chunks(blobs_per_batch) {
+    batch = without_pinned(candidates)
+    if batch.is_empty() { continue }
     if not drives.note_chore([disk]) { return }
     removed = drives.while_running([disk], () => remove_bytes(disk, batch, edit failed))
     database.change(rules.no_caller(), (state, tx) => {
@@ -36,10 +39,29 @@ pub fn sweep(disk: Str, edit failed: Set<Text>) {
   }
 }
 
+fn without_pinned(blobs: [Text]) -> List<Text> {
+  claim every id in result { Pins.has(id) returned false }
+
+  var unpinned = List<Text>()
+  for id in blobs {
+    invariant every earlier in unpinned { Pins.has(earlier) returned false }
+
+    if not Pins.has(id) { unpinned.push(id) }
+  }
+
+  unpinned
+}
+
 // Returns the blobs that are gone. It stops early if the disk falls asleep.
 fn remove_bytes(disk: Str, blobs: [Text], edit failed: Set<Text>) -> List<Text> {
+  claim if succeeds {
+    every id in result { volumes.remove(disk, id) returned _ }
+  }
+
   var removed = List<Text>()
   for id in blobs {
+    invariant every gone in removed { volumes.remove(disk, gone) returned _ }
+
     if not drives.may_go_on([disk]) { break }
     volumes.remove(disk, id) catch e {
       Log.line("couldn't delete a blob: {e}")

@@ -37,3 +37,17 @@ test "a slow upload keeps its space, and one that breaks off gives it back" {
     expect home.used_on(owner, "ssd") == 0 and count_files_containing("only a part") == 0
   })
 }
+
+test "a sweep goes on past its first batch" {
+  home.with_server(() => {
+    owner = home.log_in_owner()
+    expect home.upload(owner, "stays", 200).text_at("disk") == "left"
+    expect home.upload(owner, "filler", 100).text_at("disk") == "ssd"
+    for i in 0..=blobs_per_batch { expect home.upload(owner, "{i}", 3).status() == 201 }
+    home.rest()
+    for i in 0..=blobs_per_batch { expect owner.delete("/files/{i}").status() == 204 }
+    expect owner.get("/files/stays").status() == 200
+    wait(5s)
+    expect home.used_on(owner, "left") + home.used_on(owner, "ssd") == 300
+  })
+}

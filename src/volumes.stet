@@ -28,9 +28,17 @@ const max_unsynced_bytes = 32 << 20
 // Writes a new blob of exactly `size` bytes from the chunks of `source`, makes it durable, and
 // returns its SHA-256. It never writes more than that, since no more is reserved.
 pub fn write<E>(disk: Str, blob: Str, size: ByteCount, source: fn() -> List<u8>? fails E) -> Text {
+  claim if succeeds {
+    after io.File.add returned _ { io.File.sync returned _ }
+  }
+
+  claim if succeeds { io.sync_parent returned _ }
+  claim before io.sync_parent(synced) { io.create_new(synced) returned _ }
+
   // The folder is made here and not at the start, when the disk may be asleep.
   io.make_folders(folder_of(disk))
-  file = io.create_new(path_of(disk, blob), replacing: none)
+  path = path_of(disk, blob)
+  file = io.create_new(path, replacing: none)
   var hash = sha256.Sha256.new(), remaining: Int = size, unsynced = 0
   while source() is some(chunk) {
     if chunk.size > remaining { fail error.other("blob {blob} is longer than expected") }
@@ -46,7 +54,7 @@ pub fn write<E>(disk: Str, blob: Str, size: ByteCount, source: fn() -> List<u8>?
 
   if remaining > 0 { fail error.other("blob {blob} is shorter than expected") }
   file.sync()
-  io.sync_parent(path_of(disk, blob))
+  io.sync_parent(path)
   codec.hex(hash.digest())
 }
 
