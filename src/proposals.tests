@@ -67,6 +67,12 @@ test "a layout that costs the same or more is turned down" {
   expect judge(history, [1, 1]) is none and judge(history, [0, 1]) is none
 }
 
+test "a layout that doesn't fit is turned down, even if others leave to make room" {
+  expect judge(history_of([0, 1], [[0, 1]], [1000, 100, 0]), [1, 1])?.arriving_bytes == [0, 100, 0]
+  expect judge(history_of([0, 1], [[0, 1]], [1000, 99, 0]), [1, 1]) is none
+  expect judge(history_of([0, 1, 1], [[0, 1]], [1000, 99, 0]), [1, 1, 0]) is none
+}
+
 type Small = Int where 0 <= it < 6
 type OneOfThree = Int where 0 <= it < 3
 
@@ -84,10 +90,13 @@ test "whatever was read, a proposal saves energy and its moves all fit" (
     reads: reads.map(((second, file)) => Read { at: Moment.from_seconds(second), file }),
   }
 
-  proposal = propose(history) else return
-  expect proposal.after.millijoules < proposal.before.millijoules
+  if propose(history) is some(proposal) {
+    expect proposal.after.millijoules + proposal.moving_millijoules < proposal.before.millijoules
+  }
+
+  // This looks at the search's own answer, since one that didn't fit would just be turned down.
   var room = copy history.free_space
-  for file, disk in proposal.layout {
+  for file, disk in grouping.suggest_layout(history) {
     if disk != history.layout[file] { room[disk] -= history.sizes[file] }
   }
 

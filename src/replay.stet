@@ -31,9 +31,26 @@ pub spec fn energy(reads: [Read], layout: [Size], models: [Model]) -> Int {
   }
 }
 
+// How many of these reads are a disk's first, or don't come within the idle time after its last.
+pub spec fn wakeups(reads: [Read], layout: [Size], models: [Model]) -> Int {
+  last = reads.last() else return 0
+  disk = layout.get(last.file) else return 0
+  model = models.get(disk) else return 0
+  earlier = reads[..reads.size - 1]
+  wakeups(earlier, layout, models) + match last_read(earlier, layout, disk) {
+    some(before) if 0 <= last.at.ms() - before.ms() < model.idle_seconds * 1000 => 0
+    else => 1
+  }
+}
+
+pub spec fn is_cost_of(cost: Cost, reads: [Read], layout: [Size], models: [Model]) -> Bool {
+  cost.millijoules == energy(reads, layout, models)
+    and cost.wakeups == wakeups(reads, layout, models)
+}
+
 // Every drive starts asleep, and a download takes no time.
 pub fn cost_of(reads: [Read], layout: [Size], models: [Model]) -> Cost {
-  claim result.millijoules == energy(reads, layout, models)
+  claim is_cost_of(result, reads, layout, models)
 
   var last_used = List<Moment?>.filled(models.size, none), cost = Cost {}
   for done, request in reads {
