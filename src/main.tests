@@ -150,6 +150,10 @@ fn signs_of_use(owner: TestClient, disk: Str) -> (Text, Text, Int) {
   (report.at("power").text(), report.at("joules").json(), Watcher.touches_of(disk).size)
 }
 
+fn files_and_space(owner: TestClient) -> (Text, List<Int>) {
+  (owner.get("/files").body, sleepers.map(disk => home.used_on(owner, disk)))
+}
+
 // These leave chores waiting on sleeping disks, which drawn steps seldom do by themselves: a
 // planned move, a blob to sweep, and a held file to pass on.
 const chores_in_waiting: List<Step> = [
@@ -206,9 +210,9 @@ test "after any steps, the files match a plain map, and only transfers have woke
         }
         :plan => {
           // It's only refused if a move gets in the way of the search.
-          listed = owner.get("/files").body
+          before = files_and_space(owner)
           status = owner.post("/plans", "").status()
-          expect status == 200 or (status == 409 and owner.get("/files").body != listed)
+          expect status == 200 or (status == 409 and files_and_space(owner) != before)
         }
         :pause => wait(1500ms)
         :rest => home.rest()

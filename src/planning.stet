@@ -5,7 +5,8 @@ import tasks
 import server/http
 import server/rules
 import ./history { History }
-import ./proposals { Proposal }
+import ./ledger
+import ./proposals { Finding }
 import ./state { Move, Plan, State, database }
 
 const max_plans = 100
@@ -25,22 +26,126 @@ fn plan_hourly() {
 // Replaces the waiting moves with those that the history now calls for. Returns the new plan's
 // number, or none if no rearrangement saves energy.
 pub fn make_plan(recorded: History) -> Int? {
-  proposal = cores.compute(() => proposals.propose(recorded))
+  finding = cores.compute(() => proposals.study(recorded))
     else fail error.unavailable("the search was interrupted")
-  database.change(rules.no_caller(), (state, tx) => adopt(edit state, recorded, proposal, tx.now))
+  database.change(rules.no_caller(), (state, tx) => adopt(edit state, finding, tx.now))
 }
 
-fn adopt(edit state: State, recorded: History, found: Proposal?, now: Moment) -> Int? {
-  for file, name in recorded.file_names {
-    if state.files.get(name)?.blob != some(recorded.blobs[file]) {
-      fail error.conflict("files changed during the search, so try again", code: "changed")
-    }
+fn adopt(edit state: State, finding: Finding, now: Moment) -> Int? {
+  // It's refused just if the files or the room have changed since the history was gathered.
+  claim succeeds == (has_same_blobs(old state, finding.history) and has_room(old state, finding))
+  claim if succeeds and finding.proposal is none {
+    result is none and state.moves.entries().is_empty()
   }
 
-  for name in state.moves.all().keys() { state.moves.remove(name) }
-  proposal = try found
-  var bytes = 0
-  for file, disk in proposal.layout {
+  // The plan shows the proposal's figures, and the waiting moves lead to its layout.
+  claim if succeeds and finding.proposal is some(proposal) {
+    result == state.latest_plan
+      and are_moves_to(state, finding.history, proposal.layout)
+      and state.plans.row(state.latest_plan) is some(plan)
+      and plan.downloads == finding.history.reads.size
+      and plan.before == proposal.before
+      and plan.after == proposal.after
+      and plan.moving_millijoules == proposal.moving_millijoules
+      and plan.bytes == proposal.arriving_bytes.sum()
+      and plan.files == state.moves.size()
+  }
+
+  if not is_up_to_date(state, finding) {
+    fail error.conflict("files changed during the search, so try again", code: "changed")
+  }
+
+  state.moves.clear()
+  proposal = try finding.proposal
+  add_moves(edit state, finding.history, proposal.layout)
+  state.latest_plan += 1
+  state.plans.remove(state.latest_plan - max_plans)
+  state.plans.insert(state.latest_plan, Plan {
+    proposed_at: now,
+    downloads: finding.history.reads.size,
+    before: proposal.before,
+    after: proposal.after,
+    moving_millijoules: proposal.moving_millijoules,
+    files: state.moves.size(),
+    bytes: proposal.arriving_bytes.sum(),
+  })
+
+  state.latest_plan
+}
+
+spec fn has_same_blobs(state: State, recorded: History) -> Bool {
+  every file, name in recorded.file_names {
+    state.files.row(name) is some(stored) and recorded.blobs.get(file) == stored.blob
+  }
+}
+
+spec fn has_room(state: State, finding: Finding) -> Bool {
+  recorded = finding.history
+  proposal = finding.proposal else return true
+  every number, name in recorded.disk_names {
+    state.disks.row(name) is some(disk)
+      and disk.used + proposals.bytes_arriving(recorded, proposal.layout, number) <= disk.capacity
+  }
+}
+
+fn is_up_to_date(state: State, finding: Finding) -> Bool {
+  claim result == (has_same_blobs(state, finding.history) and has_room(state, finding))
+
+  recorded = finding.history
+  for file, name in recorded.file_names {
+    if state.files.get(name)?.blob != some(recorded.blobs[file]) { return false }
+  }
+
+  proposal = finding.proposal else return true
+  for disk, name in recorded.disk_names {
+    if proposal.arriving_bytes[disk] > ledger.free_space(state.disk(name)) { return false }
+  }
+
+  true
+}
+
+// This move takes the file, at the blob that was replayed, to another disk, as the layout says.
+spec fn is_move_of(move: Move, recorded: History, layout: [Size], file: Int) -> Bool {
+  disk = layout.get(file) else return false
+  recorded.layout.get(file) != disk
+    and recorded.file_names.get(file) == move.name
+    and recorded.blobs.get(file) == move.blob
+    and recorded.disk_names.get(disk) == move.to
+}
+
+spec fn has_move_of(state: State, recorded: History, layout: [Size], file: Int) -> Bool {
+  name = recorded.file_names.get(file) else return false
+  state.moves.row(name) is some(move) and is_move_of(move, recorded, layout, file)
+}
+
+// Each file that the layout puts elsewhere has its move, and there are no other moves.
+spec fn are_moves_to(state: State, recorded: History, layout: [Size]) -> Bool {
+  (every file, disk in layout {
+    recorded.layout.get(file) == disk or has_move_of(state, recorded, layout, file)
+  })
+    and every name: Text {
+      if state.moves.row(name) is some(move) {
+        move.name == name
+          and any file in 0..layout.size { is_move_of(move, recorded, layout, file) }
+      }
+    }
+}
+
+fn add_moves(edit state: State, recorded: History, layout: [Size]) {
+  proved require every name: Text { state.moves.row(name) is none }
+  claim are_moves_to(state, recorded, layout)
+
+  for file, disk in layout {
+    invariant every done in 0..file {
+      recorded.layout.get(done) == layout[done] or has_move_of(state, recorded, layout, done)
+    }
+
+    invariant every name: Text {
+      if state.moves.row(name) is some(move) {
+        move.name == name and any done in 0..file { is_move_of(move, recorded, layout, done) }
+      }
+    }
+
     if disk == recorded.layout[file] { continue }
     name = recorded.file_names[file]
     state.moves.insert(name, Move {
@@ -48,23 +153,7 @@ fn adopt(edit state: State, recorded: History, found: Proposal?, now: Moment) ->
       blob: recorded.blobs[file],
       to: recorded.disk_names[disk],
     })
-
-    bytes += recorded.sizes[file]
   }
-
-  state.latest_plan += 1
-  state.plans.remove(state.latest_plan - max_plans)
-  state.plans.insert(state.latest_plan, Plan {
-    proposed_at: now,
-    downloads: recorded.reads.size,
-    before: proposal.before,
-    after: proposal.after,
-    moving_millijoules: proposal.moving_millijoules,
-    files: state.moves.size(),
-    bytes,
-  })
-
-  state.latest_plan
 }
 
 // Returns the plan's moves that are still to be made, if any could be: each takes two disks.

@@ -1,6 +1,5 @@
 import server/scenarios { TestClient, kill, start, wait, write_file }
 import ./home
-import ./ledger
 import ./samples { add_file, empty_home, noon }
 
 fn visit(client: TestClient, names: [Str]) {
@@ -107,19 +106,26 @@ test "a proposal is refused if its files changed during the search" {
   var state = home_with_a_pair()
   recorded = history.gather(state)
   add_file(edit state, "r", "ssd", 10)
-  expect adopt(edit state, recorded, proposals.propose(recorded), noon) fails error.Error {
-    status: 409,
-    ..,
-  }
+  expect adopt(edit state, proposals.study(recorded), noon) fails error.Error { status: 409, .. }
+}
+
+test "a proposal is refused if an upload took its room during the search" {
+  var state = home_with_a_pair()
+  finding = proposals.study(history.gather(state))
+  for disk in ["left", "right"] { add_file(edit state, disk, disk, 980) }
+  expect adopt(edit state, finding, noon) == 1
+
+  for disk in ["left", "right"] { ledger.reserve(edit state, disk, disk, 1, noon) }
+  expect adopt(edit state, finding, noon) fails error.Error { status: 409, .. }
 }
 
 test "a move that's withdrawn during its copy isn't made" {
   var state = home_with_a_pair()
   recorded = history.gather(state)
-  expect adopt(edit state, recorded, proposals.propose(recorded), noon) == 1
+  expect adopt(edit state, proposals.study(recorded), noon) == 1
   move = state.moves.all().values()[0]
   ledger.reserve(edit state, "copy", move.to, 10, noon)
-  expect adopt(edit state, recorded, none, noon) is none
+  expect adopt(edit state, proposals.study(History {}), noon) is none
   ledger.finish_move(edit state, move, "copy", "hash")
   expect state.files.get(move.name)?.blob == move.blob
     and state.blobs.get("copy")?.status == :unwanted

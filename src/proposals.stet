@@ -65,7 +65,17 @@ pub spec fn is_sound(history: History, proposal: Proposal) -> Bool {
     }
 }
 
-pub fn propose(history: History) -> Proposal? {
+// What a search found for a history. Only this module can make one.
+pub type Finding { pub readonly history: History, pub readonly proposal: Proposal? }
+  claim if @proposal is some(proposal) { is_sound(@history, proposal) }
+
+pub fn study(history: History) -> Finding {
+  claim result.history == history and result.proposal == propose(history)
+
+  Finding { history, proposal: propose(history) }
+}
+
+fn propose(history: History) -> Proposal? {
   claim if result is some(proposal) { is_sound(history, proposal) }
   claim if result is some(proposal) { proposal.after.millijoules < proposal.before.millijoules }
 
