@@ -86,7 +86,15 @@ data PlanView {
   files_waiting: Int,
 }
 
+spec fn is_view_of(view: CostView, cost: Cost) -> Bool {
+  view.wakeups == cost.wakeups and view.joules == Energy.units(cost.millijoules)
+}
+
 fn view_plan(state: State, number: Int, plan: Plan) -> PlanView {
+  claim is_view_of(result.before, plan.before) and is_view_of(result.after, plan.after)
+  claim result.moving_joules == Energy.units(plan.moving_millijoules)
+  claim result.saved_joules == result.before.joules - result.after.joules - result.moving_joules
+
   PlanView {
     number,
     proposed_at: plan.proposed_at,
