@@ -62,7 +62,12 @@ fn is_planned(state: State, move: Move) -> Bool { state.moves.get(move.name) == 
 // Switches a file to its copy `id`, whose bytes are safely on their disk and have this hash. A
 // change that was made to the file during the copy wins.
 pub fn finish_move(edit state: State, move: Move, id: Str, sha256: Str) {
-  if source_of(state, move) is none { return abandon(edit state, id) }
+  source = source_of(state, move) else return abandon(edit state, id)
+  target = state.blobs.get(id) else panic("a blob isn't removed while it's pinned")
+  if target.disk != move.to or target.size != source.size {
+    panic("the copy was reserved for this move")
+  }
+
   file = state.files.get(move.name) else panic("a move that's wanted has its file")
   if sha256 != file.sha256 { fail error.other("blob {file.blob} is damaged") }
   if is_planned(state, move) {

@@ -102,9 +102,9 @@ pub State is saved_state.Stored {
       files,
       downloads: _,
       downloads_recorded: _,
-      plans: _,
-      latest_plan: _,
-      moves: _,
+      plans,
+      latest_plan,
+      moves,
       bytes_to_keep: _,
     } = after
 
@@ -164,6 +164,42 @@ pub State is saved_state.Stored {
     kept_by_uploader =
       tx.keeps_rule("only its uploader or the owner replaces or deletes a file", by_uploader)
     proved require kept_by_uploader
+
+    plans_save = plans.all_changes(before.plans, (_, was, now) => {
+      plan = now else return true
+      match was {
+        none => i128(plan.after.millijoules) + plan.moving_millijoules < plan.before.millijoules
+        some(old_plan) => plan == Plan { ..old_plan, files_moved: plan.files_moved }
+      }
+    })
+
+    kept_plans_save =
+      tx.keeps_rule("a plan saves more than its copying takes, and its figures stay", plans_save)
+    proved require kept_plans_save
+
+    moves_have_plan = moves.all_changes(before.moves, (_, _, now) => {
+      now is none or (latest_plan != before.latest_plan and plans.has(latest_plan))
+    })
+
+    kept_moves_have_plan = tx.keeps_rule("moves only come with a new plan", moves_have_plan)
+    proved require kept_moves_have_plan
+
+    moved_as_planned = files.all_changes(before.files, (name, was, now) => {
+      old_file = was else return true
+      file = now else return true
+      is_upload = file.uploader == tx.user_id and file.uploaded_at == tx.now
+      if is_upload or file.blob == old_file.blob { return true }
+      source = before.blobs.get(old_file.blob) else return false
+      target = blobs.get(file.blob) else return false
+      was_held = before.disks.get(source.disk)?.drive is none
+      target.size == source.size and (was_held or before.moves.get(name)?.to == target.disk)
+    })
+
+    kept_moved_as_planned = tx.keeps_rule(
+      "a file moves whole, and only leaves a sleeping disk as planned",
+      moved_as_planned,
+    )
+    proved require kept_moved_as_planned
   }
 }
 

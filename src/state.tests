@@ -7,9 +7,17 @@ import ./samples { add_file, empty_home, noon }
 // Returns the rule that this edit breaks, or "", in a home where Ann has the file "a" and the blob
 // "new" is being written.
 fn broken_rule(user_id: Str, make_edit: fn(edit State)) -> Text {
-  var before = empty_home()
-  add_file(edit before, "a", "ssd", 30)
-  ledger.reserve(edit before, "new", "left", 30, noon)
+  broken_rule_in(home_with_file_on("ssd"), user_id, make_edit)
+}
+
+fn home_with_file_on(disk: Str) -> State {
+  var state = empty_home()
+  add_file(edit state, "a", disk, 30)
+  ledger.reserve(edit state, "new", "left", 30, noon)
+  state
+}
+
+fn broken_rule_in(before: State, user_id: Str, make_edit: fn(edit State)) -> Text {
   var after = copy before, tx = saved_state.fake_tx(user_id, noon)
   make_edit(edit after)
   saved_state.run_rules(before, after, edit tx)
@@ -60,4 +68,56 @@ test "only its uploader or the owner replaces or deletes a file" {
   expect broken_rule("bo", state => {
     expect state.files.update("a", file => { file.sha256 = "other" })
   }).contains("uploader")
+}
+
+fn plan_that_saves_400(moving_millijoules: Int) -> Plan {
+  Plan {
+    proposed_at: noon,
+    downloads: 2,
+    before: Cost { wakeups: 2, millijoules: 800 },
+    after: Cost { wakeups: 1, millijoules: 400 },
+    moving_millijoules,
+    files: 1,
+    bytes: 30,
+  }
+}
+
+test "a plan saves more than its copying takes, and its figures stay" {
+  expect broken_rule("", state => state.plans.put(1, plan_that_saves_400(399))) == ""
+  expect broken_rule("", state => state.plans.put(1, plan_that_saves_400(400))).contains("copying")
+
+  var planned = empty_home()
+  planned.plans.put(1, plan_that_saves_400(5))
+  expect broken_rule_in(planned, "", state => state.plans.put(1, plan_that_saves_400(0)))
+    .contains("figures")
+}
+
+fn move_of_a(to: Str) -> Move { Move { name: "a", blob: "a@right", to } }
+
+test "moves only come with a new plan" {
+  expect broken_rule("", state => state.moves.put("a", move_of_a("left"))).contains("new plan")
+  expect broken_rule("", state => {
+    state.latest_plan = 1
+    state.plans.put(1, plan_that_saves_400(0))
+    state.moves.put("a", move_of_a("left"))
+  }) == ""
+}
+
+fn switch_a(edit state: State, from: Str, to: Str) {
+  expect state.files.update("a", file => { file.blob = to })
+  set_status(edit state, from, :unwanted)
+  set_status(edit state, to, :holds("a"))
+}
+
+test "a file moves whole, and only leaves a sleeping disk as planned" {
+  var held = home_with_file_on("ssd")
+  ledger.reserve(edit held, "short", "left", 29, noon)
+  expect broken_rule_in(held, "", state => switch_a(edit state, "a@ssd", "new")) == ""
+  expect broken_rule_in(held, "", state => switch_a(edit state, "a@ssd", "short")).contains("whole")
+
+  var settled = home_with_file_on("right")
+  planned_disk = each("", "ssd", "left")
+  if planned_disk != "" { settled.moves.put("a", move_of_a(planned_disk)) }
+  broken = broken_rule_in(settled, "", state => switch_a(edit state, "a@right", "new"))
+  expect if planned_disk == "left" { broken == "" } else { broken.contains("as planned") }
 }
