@@ -1,13 +1,7 @@
 import server/scenarios { anonymous, as_user }
-import ./home
+import ./home { path_of_member }
 
 with scenarios
-
-fn path_of(name: Str) -> Text {
-  everyone = json.decode<MembersView>(home.log_in_owner().get("/members").body).members
-  member = everyone.first_where(each => each.name == name) else panic("{name} isn't a member")
-  "/members/{member.id}"
-}
 
 test "only the owner adds, lists and removes members" {
   home.with_server(() => {
@@ -16,21 +10,21 @@ test "only the owner adds, lists and removes members" {
     expect anonymous().post("/members", bo).status() == 401
     expect ann.post("/members", bo).status() == 403
     expect ann.get("/members").status() == 403
-    expect ann.delete(path_of("olga")).status() == 403
+    expect ann.delete(path_of_member("olga")).status() == 403
     expect owner.get("/members").int_at("members.size") == 2
 
-    anns_path = path_of("ann")
+    anns_path = path_of_member("ann")
     expect owner.delete(anns_path).status() == 204
     expect ann.post("/logout", "").status() == 401
     expect owner.delete(anns_path).status() == 404
-    expect owner.delete(path_of("olga")).status() == 403
+    expect owner.delete(path_of_member("olga")).status() == 403
   })
 }
 
 test "a member whose name has an @ can be removed" {
   home.with_server(() => {
     _ = home.add_member("ann@example.com")
-    expect home.log_in_owner().delete(path_of("ann@example.com")).status() == 204
+    expect home.log_in_owner().delete(path_of_member("ann@example.com")).status() == 204
   })
 }
 

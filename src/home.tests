@@ -41,6 +41,14 @@ pub fn add_member(name: Str) -> TestClient {
   log_in(name)
 }
 
+pub fn path_of_member(name: Str) -> Text {
+  everyone =
+    json.parse(log_in_owner().get("/members").body).at("members").items().map(item => item.tree())
+  member =
+    everyone.first_where(item => item.at("name").text() == name) else panic("{name} isn't a member")
+  "/members/{member.at("id").text()}"
+}
+
 // Returns `size` bytes that start with the name, so that each file's are its own.
 pub fn contents(name: Str, size: Size) -> Text { name.pad_end(size, '.') }
 

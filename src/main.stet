@@ -77,6 +77,13 @@ spec fn was_written(blob: Str, sha256: Str) -> Bool {
 claim before ledger.release(_, blob) inside sweeping.sweep { volumes.remove(_, blob) returned _ }
 
 fn add_routes(edit router: http.Router<Text>) {
+  // Every other route is for the family.
+  claim before http.Router.adds(_, route, _) {
+    route.entry is :credential | :staff
+      or route.text == "POST /login"
+      or route.text == "GET /healthz"
+  }
+
   accounts.add_routes(edit router)
   catalog.add_routes(edit router)
   uploads.add_routes(edit router)

@@ -2,7 +2,8 @@
 import tasks
 import server/access_test { Customer }
 import server/request_search
-import server/scenarios { TestClient, kill, main_host, power_loss, start, wait }
+import server/scenarios { TestClient, anonymous, kill, main_host, power_loss, start, wait }
+import server/two_worlds
 import ./home
 import ./watching { Notebook, Watcher }
 
@@ -247,7 +248,31 @@ fn set_up_customer(name: Str) -> Customer {
   member = home.add_member(name)
   for size in [10, 60, 300] { _ = home.upload(member, "{name}/{size}", size) }
   _ = member.get("/files/{name}/300")
-  Customer { people: [member], staff: [home.log_in_owner()] }
+  Customer {
+    people: [member],
+    staff: [home.log_in_owner()],
+    staff_only: ["/disks", "/plans", "/moves", "/members/*"],
+  }
+}
+
+test "each route refuses those who aren't in the family, and a report refuses all but the owner" {
+  set_time_limit(5m)
+  access_test.run(home.with_server, set_up_customer, [:shared("/*")])
+}
+
+test "a stranger or a removed member can't tell that a file is there" {
+  set_time_limit(5m)
+  two_worlds.run(home.with_server, worlds => {
+    (ann, bo) = (home.add_member("ann"), home.add_member("bo"))
+    expect home.upload(bo, "souvenir", 10).status() == 201
+    expect home.log_in_owner().delete(home.path_of_member("bo")).status() == 204
+    _ = worlds.secretly(
+      owner: ann,
+      outsiders: [anonymous(), bo],
+      () => home.upload(ann, "diary", 200),
+    )
+    worlds.also_get(["/files/diary", "/info/diary", "/files?prefix=d"])
+  })
 }
 
 // This sends thousands of generated requests, and fails if one breaks a rule in state.stet, causes
