@@ -32,10 +32,16 @@ fn do_chores() {
 
   // A blob whose chore has failed is left alone until a disk next wakes. Each try uses its disk, so
   // trying again and again would never let that sleep.
-  var failed = Set<Text>(), wakeups = 0
+  var failed = Set<Text>(), wakeups = 0, next_sleep_check = Clock.monotonic()
   while tasks.sleep(1s) is :woke {
     if replace(edit wakeups, count_wakeups(database.state())) != wakeups { failed = Set() }
-    drives.note_sleep()
+    if Clock.monotonic() >= next_sleep_check {
+      drives.note_sleep() catch e {
+        Log.line("couldn't note a sleeping disk: {e}")
+        next_sleep_check = Clock.monotonic() + 1m
+      }
+    }
+
     sweeping.abandon_unfinished()
     for disk in database.state().disks.all().keys() { sweeping.sweep(disk, edit failed) }
     make_moves(planning.moves_to_try(database.state(), Clock.now(), failed), edit failed)

@@ -45,6 +45,12 @@ fn pin_file(name: Str) -> PinnedFile {
 }
 
 fn download(caller: SignedIn<Text>, edit out: http.Stream, request: Request, path: http.Rest) {
+  claim before volumes.open(disk, blob) {
+    any pin_file(name) returned pinned {
+      name == path.text and pinned.blob.disk == disk and pinned.pin.blob == blob
+    }
+  }
+
   found = pin_file(path.text)
   version = http.Version { tag: found.file.sha256, size: found.blob.size }
   base_name = path.text.split('/').last() else path.text

@@ -108,6 +108,26 @@ test "a disk stays running through a long download" with Watcher = Notebook() {
   })
 }
 
+test "a download that finds its disk asleep goes on, and counts a wake-up"
+    with Watcher = Notebook() {
+  watching.with_disks(drowsy_disks, () => {
+    owner = home.log_in_owner()
+    expect home.upload(owner, "film", 900_000).text_at("disk") == "left"
+    home.rest()
+
+    Watcher.set_delay(:read, 1s)
+    (got, _) = tasks.all(
+      () => owner.get("/files/film"),
+      () => {
+        wait(2s)
+        move_clock(1h)
+      },
+    )
+
+    expect got.body == home.contents("film", 900_000) and wakeups_of(owner, "left", "download") == 2
+  })
+}
+
 const film_size = 4_200_000
 
 // Returns as the file "film" is about to be copied from left to right, in five chunks.
@@ -252,5 +272,19 @@ test "files can be downloaded when nothing can be saved" {
     home.spread_two_files(owner)
     set_disk_fault(each(:full, :error))
     expect owner.get("/files/l").body == home.contents("l", 200)
+  })
+}
+
+test "downloads go on though a disk's falling asleep can't be saved" {
+  home.with_server(() => {
+    owner = home.log_in_owner()
+    expect home.upload(owner, "l", 200).text_at("disk") == "left"
+    set_disk_fault(each(:full, :error))
+    since = checkpoint()
+    wait(150s)
+    expect owner.get("/files/l").body == home.contents("l", 200)
+
+    // It's tried as the disk falls asleep, and again a minute later.
+    expect since.log_lines().count(line => line.contains("note a sleeping disk")) == 2
   })
 }

@@ -19,6 +19,11 @@ fn can_begin(state: State, move: Move, now: Moment) -> Bool {
 
 // Makes the move if it can be made now, and otherwise does nothing.
 pub fn try_move(move: Move) {
+  // Both blobs are pinned before the change that lets the copy begin.
+  claim before ledger.reserve {
+    Pins.add(move.blob) returned _ and pins.pin_new_blob returned _
+  }
+
   // Most calls end here, without a turn at the store.
   if not can_begin(database.state(), move, Clock.now()) { return }
 

@@ -130,3 +130,10 @@ test "a move that's withdrawn during its copy isn't made" {
   expect state.files.get(move.name)?.blob == move.blob
     and state.blobs.get("copy")?.status == :unwanted
 }
+
+test "the latest 100 plans are kept" {
+  var state = home_with_a_pair()
+  finding = proposals.study(history.gather(state))
+  for number in 1..=101 { expect adopt(edit state, finding, noon) == number }
+  expect state.plans.size() == 100 and not state.plans.has(1)
+}

@@ -92,6 +92,8 @@ spec fn is_view_of(view: CostView, cost: Cost) -> Bool {
 
 fn view_plan(state: State, number: Int, plan: Plan) -> PlanView {
   claim is_view_of(result.before, plan.before) and is_view_of(result.after, plan.after)
+  claim result.downloads_replayed == plan.downloads
+  claim result.files == plan.files and result.bytes == plan.bytes
   claim result.moving_joules == Energy.units(plan.moving_millijoules)
   claim result.saved_joules == result.before.joules - result.after.joules - result.moving_joules
 
