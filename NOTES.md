@@ -14,7 +14,8 @@
 ## What must always hold
 1. Listing or describing files never wakes a sleeping disk.
 2. Moving files and tidying up never wake a disk. Only a download or an upload that needs it does.
-3. A rearrangement is proposed only if it lowers the energy cost of the recorded requests.
+3. A rearrangement is proposed only if it lowers the energy cost of the recorded requests, by more
+   than its copying takes, and its moves fit.
 4. A file that I was told is saved can be read, with the same bytes, during a move and after a crash.
 5. No disk holds more than its capacity, counting unfinished uploads and both copies of a moving file.
 6. Nobody outside the family gets a file, and nobody but me or the owner replaces or deletes mine.
