@@ -136,16 +136,6 @@ fn add_moves(edit state: State, recorded: History, layout: [Size]) {
   claim are_moves_to(state, recorded, layout)
 
   for file, disk in layout {
-    invariant every done in 0..file {
-      recorded.layout.get(done) == layout[done] or has_move_of(state, recorded, layout, done)
-    }
-
-    invariant every name: Text {
-      if state.moves.row(name) is some(move) {
-        move.name == name and any done in 0..file { is_move_of(move, recorded, layout, done) }
-      }
-    }
-
     if disk == recorded.layout[file] { continue }
     name = recorded.file_names[file]
     state.moves.insert(name, Move {

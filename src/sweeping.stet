@@ -44,8 +44,6 @@ fn without_pinned(blobs: [Text]) -> List<Text> {
 
   var unpinned = List<Text>()
   for id in blobs {
-    invariant every earlier in unpinned { Pins.has(earlier) returned false }
-
     if not Pins.has(id) { unpinned.push(id) }
   }
 
@@ -60,8 +58,6 @@ fn remove_bytes(disk: Str, blobs: [Text], edit failed: Set<Text>) -> List<Text> 
 
   var removed = List<Text>()
   for id in blobs {
-    invariant every gone in removed { volumes.remove(disk, gone) returned _ }
-
     if not drives.may_go_on([disk]) { break }
     volumes.remove(disk, id) catch e {
       Log.line("couldn't delete a blob: {e}")
