@@ -1,5 +1,6 @@
-import server/scenarios { TestClient, wait }
+import server/scenarios { TestClient, checkpoint, wait }
 import ./home
+import ./watching { Notebook, Watcher }
 
 with scenarios
 
@@ -38,5 +39,41 @@ test "a steady trickle of uploads or deletions doesn't keep a disk running" {
     }
 
     expect home.power_of(owner, "left") == "asleep"
+  })
+}
+
+type OldFile = Int where 0 <= it < 8
+type Gap = Int where 0 <= it < 60
+
+// None of these needs a sleeping disk.
+type Errand = add | replace(OldFile) | delete(OldFile) | read_held | list | plan
+
+test "whatever else goes on, a disk is left alone soon after the last request that needed it" (
+  errands: [(Gap, Errand); 8],
+) with Watcher = Notebook() {
+  set_time_limit(5m)
+  watching.with_disks(eager_disks, () => {
+    owner = store_old_files()
+    var last_needed = checkpoint().at
+    for i, (gap, errand) in errands {
+      wait(Duration.from_seconds(gap))
+      match errand {
+        :add => expect home.upload(owner, "new{i}", 5).text_at("disk") == "ssd"
+        :replace(file) => expect home.upload(owner, "old{file}", 5).text_at("disk") == "ssd"
+        :delete(file) => expect owner.delete("/files/old{file}").status() is 204 | 404
+        :read_held => {
+          expect home.upload(owner, "new{i}", 5).status() == 201
+          expect owner.get("/files/new{i}").status() == 200
+
+          // If it was passed on in the meantime, that download did need the disk.
+          if home.disk_of(owner, "new{i}") == "left" { last_needed = checkpoint().at }
+        }
+        :list => expect owner.get("/files").status() == 200
+        :plan => expect owner.post("/plans", "").status() == 200
+      }
+    }
+
+    wait(2s)
+    expect Watcher.touches_of("left").all(at => at.ms() - last_needed < 32_000)
   })
 }
