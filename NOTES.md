@@ -14,6 +14,7 @@
 ## What must always hold
 1. Listing or describing files never wakes a sleeping disk.
 2. Moving files and tidying up never wake a disk. Only a download or an upload that needs it does.
+   Requests that don't need a disk can't keep it running either.
 3. A rearrangement is proposed only if it lowers the energy cost of the recorded requests, by more
    than its copying takes, and its moves fit.
 4. A file that I was told is saved can be read, with the same bytes, during a move and after a crash.
@@ -26,7 +27,9 @@
 - An upload that doesn't fit on the awake disk goes to the emptiest running disk with room, or else
   wakes the emptiest one with room. If there's none, it gets 507. A file is never split.
 - Replacing a file takes room for both versions. The new one belongs to whoever uploaded it.
-- A deleted or replaced file's space is freed when its disk next runs, and nobody is still reading it.
+- Sweeping a sleeping disk, or passing held uploads on to it, only begins within 30 s of a download
+  or an upload that used it. A disk is also swept after a plan's moves have taken files off it.
+- A deleted or replaced file's space is freed at the first sweep at which nobody is still reading it.
 - A download that sends no bytes (an empty file, a 304, 412 or 416) wakes nothing and isn't recorded.
   HEAD on a file gets 405: use `/info`.
 - If the store can't save, downloads still work, but their wake-ups aren't counted.

@@ -33,6 +33,7 @@ fn do_chores() {
   // A blob whose chore has failed is left alone until a disk next wakes. Each try uses its disk, so
   // trying again and again would never let that sleep.
   var failed = Set<Text>(), wakeups = 0, next_sleep_check = Clock.monotonic()
+  var has_backlog = List<Text>()  // the disks that were getting more than one batch of held files
   while tasks.sleep(1s) is :woke {
     if replace(edit wakeups, count_wakeups(database.state())) != wakeups { failed = Set() }
     if Clock.monotonic() >= next_sleep_check {
@@ -43,18 +44,38 @@ fn do_chores() {
     }
 
     sweeping.abandon_unfinished()
-    for disk in database.state().disks.all().keys() { sweeping.sweep(disk, edit failed) }
-    make_moves(planning.moves_to_try(database.state(), Clock.now(), failed), edit failed)
-    make_moves(holding.next_batch(database.state(), Clock.now(), failed), edit failed)
+    to_tidy = disks_to_tidy(database.state(), Clock.now(), has_backlog)
+    for disk in to_tidy { sweeping.sweep(disk, edit failed) }
+
+    planned = planning.moves_to_try(database.state(), Clock.now(), failed)
+    for source in make_moves(planned, edit failed) { sweeping.sweep(source, edit failed) }
+
+    batch = holding.next_batch(database.state(), to_tidy, Clock.now(), failed)
+    _ = make_moves(batch, edit failed)
+    has_backlog = if batch.size == holding.max_batch { to_tidy } else { [] }
   }
 }
 
-fn make_moves(moves: [Move], edit failed: Set<Text>) {
+// Returns the disks that may be swept and given held files.
+fn disks_to_tidy(state: State, now: Moment, has_backlog: [Text]) -> List<Text> {
+  state.disks.all().keys().filter(name => {
+    has_backlog.has(name) or (state.disk(name).drive?.may_be_tidied(now) else true)
+  })
+}
+
+// Returns the disks that files were copied from.
+fn make_moves(moves: [Move], edit failed: Set<Text>) -> List<Text> {
+  var sources = List<Text>()
   for move in moves {
-    moving.try_move(move) catch e {
-      if tasks.is_canceled() { return }
+    source = moving.try_move(move) catch e {
+      if tasks.is_canceled() { break }
       Log.line("couldn't move blob {move.blob} to {move.to}: {e}")
       failed.add(move.blob)
+      continue
     }
+
+    sources.push_unique(source else continue)
   }
+
+  sources
 }

@@ -77,3 +77,32 @@ test "whatever else goes on, a disk is left alone soon after the last request th
     expect Watcher.touches_of("left").all(at => at.ms() - last_needed < 32_000)
   })
 }
+
+test "a backlog of held files is all passed on, however long that takes" with Watcher = Notebook() {
+  set_time_limit(5m)
+  roomy = eager_disks.replace(`100, "keep`, `1010, "keep`)
+  watching.with_disks(roomy, () => {
+    owner = home.log_in_owner()
+    for i in 0..1010 { expect owner.put("/files/{i}", "x", :text).status() == 201 }
+    Watcher.set_delay(:sync, 40ms)  // So the first batch takes 40 s.
+    expect home.upload(owner, "overflow", 200).text_at("disk") == "left"
+    wait(100s)
+    expect home.used_on(owner, "ssd") == 0 and home.used_on(owner, "left") == 1210
+  })
+}
+
+test "a planned move's old copy is swept, though its disk's last request was a while ago" {
+  home.with_server(() => {
+    owner = home.log_in_owner()
+    home.spread_two_files(owner)
+    for name in ["l", "r"] { _ = owner.get("/files/{name}") }
+    home.rest()
+    expect owner.post("/plans", "").int_at("plan.files") == 1
+    for name in ["l", "r"] {
+      _ = owner.get("/files/{name}")
+      wait(40s)
+    }
+
+    expect home.used_on(owner, "left") == 0 and home.used_on(owner, "right") == 400
+  })
+}

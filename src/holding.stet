@@ -2,15 +2,16 @@
 import ./ledger
 import ./state { Move, State }
 
-const max_batch = 1000
+pub const max_batch = 1000
 
 // Returns the oldest held files, as many as bring the awake disk down to what it keeps. They go to
-// one running disk as far as they fit, since files that came together are often read together.
-pub fn next_batch(state: State, now: Moment, failed: Set<Text>) -> List<Move> {
+// a running disk of those `allowed`, and all to one as far as they fit, since files that came
+// together are often read together.
+pub fn next_batch(state: State, allowed: [Text], now: Moment, failed: Set<Text>) -> List<Move> {
   disks = state.disks.all().to_list()
   (awake, _) = disks.first_where(((_, disk)) => disk.drive is none) else panic("one disk is awake")
   var targets = disks
-    .filter(((name, disk)) => name != awake and disk.is_running(now))
+    .filter(((name, disk)) => name != awake and allowed.has(name) and disk.is_running(now))
     .map(((name, disk)) => Room { disk: name, free: ledger.free_space(disk) })
   targets.sort_by(room => -room.free)
 

@@ -4,7 +4,7 @@ import ./home
 import ./samples { add_file, empty_home, noon }
 
 fn batch_of(state: State, failed: [Text] = []) -> List<Text> {
-  next_batch(state, noon, Set.of(failed)).map(move => "{move.name}>{move.to}")
+  next_batch(state, ["left", "right"], noon, Set.of(failed)).map(move => "{move.name}>{move.to}")
 }
 
 test "a batch is what's over the share that's kept, and fits the running disks" {

@@ -17,15 +17,16 @@ fn can_begin(state: State, move: Move, now: Moment) -> Bool {
     and state.disk(source.disk).is_running(now)
 }
 
-// Makes the move if it can be made now, and otherwise does nothing.
-pub fn try_move(move: Move) {
+// Makes the move if it can be made now, and returns the disk that it was copied from. Otherwise it
+// does nothing.
+pub fn try_move(move: Move) -> Text? {
   // Both blobs are pinned before the change that lets the copy begin.
   claim before ledger.reserve {
     Pins.add(move.blob) returned _ and pins.pin_new_blob returned _
   }
 
   // Most calls end here, without a turn at the store.
-  if not can_begin(database.state(), move, Clock.now()) { return }
+  if not can_begin(database.state(), move, Clock.now()) { return none }
 
   source_pin = Pins.add(move.blob)
   target_pin = pins.pin_new_blob()
@@ -35,7 +36,7 @@ pub fn try_move(move: Move) {
     if not drives.use_if_running(edit state, [blob.disk, move.to], tx.now) { return none }
     ledger.reserve(edit state, target_pin.blob, move.to, blob.size, tx.now)
     some(blob)
-  }) else return
+  }) else return none
 
   sha256 = drives.while_running([source.disk, move.to], () => {
     volumes.copy_blob(source.disk, source_pin.blob, move.to, target_pin.blob, source.size)
@@ -44,4 +45,6 @@ pub fn try_move(move: Move) {
   database.change(rules.no_caller(), (state, _) => {
     ledger.finish_move(edit state, move, target_pin.blob, sha256)
   })
+
+  source.disk
 }

@@ -53,16 +53,26 @@ spec fn Wakeups.count_of(self, cause: Cause) -> Int {
   }
 }
 
+// `last_used` counts the chores too, and `last_requested` only downloads and uploads.
 pub data Drive {
   model: Model,
   last_used: Moment? = none,
+  last_requested: Moment? = none,
   wakeups: Wakeups = Wakeups {},
   millijoules: Int = 0,
 }
 
 pub fn Drive.is_running(self, now: Moment) -> Bool { @model.is_running(@last_used, now) }
 
-// Uses the drive, and wakes it first if it's asleep.
+// Tidying restarts a drive's idle time, so it only begins this soon after a request. Otherwise a
+// trickle of uploads or deletions would keep the drive running for good.
+const tidying_window = 30s
+
+pub fn Drive.may_be_tidied(self, now: Moment) -> Bool {
+  @is_running(now) and @last_requested is some(last) and last <= now < last + tidying_window
+}
+
+// Uses the drive for a request, and wakes it first if it's asleep.
 pub fn Drive.wake(edit self, cause: Cause, now: Moment) {
   // A start is counted once, under its cause, and nothing else is counted.
   claim @is_running(now)
@@ -81,6 +91,7 @@ pub fn Drive.wake(edit self, cause: Cause, now: Moment) {
 
   @millijoules += @model.cost_of_use(@last_used, now)
   @last_used = now
+  @last_requested = now
 }
 
 // Uses the drive if it's running. One that has fallen asleep stays so.
