@@ -71,3 +71,12 @@ test "a conditional write doesn't undo another" with scenarios {
     expect editor.delete("/files/a").status() == 412
   })
 }
+
+test "a resumed upload doesn't replace the file with its tail" with scenarios {
+  home.with_server(() => {
+    ann = home.add_member("ann")
+    expect ann.put("/files/a", "0123456789", :text).status() == 201
+    resumed = ann.with_header("content-range", "bytes 5-9/10").put("/files/a", "56789", :text)
+    expect resumed.status() == 400 and ann.get("/files/a").body == "0123456789"
+  })
+}
