@@ -80,3 +80,22 @@ test "a resumed upload doesn't replace the file with its tail" with scenarios {
     expect resumed.status() == 400 and ann.get("/files/a").body == "0123456789"
   })
 }
+
+test "whatever part of a file is sent, only the whole is stored" with scenarios {
+  home.with_server(() => {
+    owner = home.log_in_owner()
+    exists = each(true, false)
+    if exists { expect owner.put("/files/a", "old", :text).status() == 201 }
+    before = owner.get("/files/a").body
+    first = each(0..4)
+    last = each(first..4)
+    part = "0123"[first..=last]
+    sent = owner.with_header("content-range", "bytes {first}-{last}/4").put("/files/a", part, :text)
+    if part == "0123" {
+      expect sent.status() == if exists { 200 } else { 201 }
+      expect owner.get("/files/a").body == "0123"
+    } else {
+      expect sent.status() == 400 and owner.get("/files/a").body == before
+    }
+  })
+}
