@@ -26,6 +26,8 @@
   it has no backslash or ASCII control character.
 - An upload that doesn't fit on the awake disk goes to the emptiest running disk with room, or else
   wakes the emptiest one with room. If there's none, it gets 507. A file is never split.
+- An upload can't be resumed. One whose Content-Range isn't the whole file gets 400. A body is stored
+  as it's sent, whatever its Content-Encoding.
 - Replacing a file takes room for both versions. The new one belongs to whoever uploaded it.
 - Sweeping a sleeping disk, or passing held uploads on to it, only begins within 30 s of a download
   or an upload that used it. A disk is also swept after a plan's moves have taken files off it.

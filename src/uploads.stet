@@ -38,6 +38,12 @@ fn declared_size(request: Request) -> ByteCount {
   ByteCount.of(length) else fail no_room()
 }
 
+// A client that resumes an upload sends only a part, which mustn't be taken for the file.
+fn is_whole_file(request: Request, size: ByteCount) -> Bool {
+  range = request.header("content-range") else return true
+  range == "bytes 0-{size - 1}/{size}"
+}
+
 fn no_room() -> error.Error {
   error.new(507, "no disk has room for this file", code: "full")
 }
@@ -86,6 +92,7 @@ fn upload(caller: SignedIn<Text>, edit out: http.Stream, request: Request, path:
   name = path.text
   error.check(is_file_name(name), "that isn't a valid file name", code: "bad_name")
   size = declared_size(request)
+  error.check(is_whole_file(request, size), "an upload has to be the whole file", code: "partial")
   pin = pins.pin_new_blob()
   disk = reserve_space(caller, request, name, pin.blob, size)
   sha256 = drives.while_busy(disk, :upload, () => {
