@@ -288,3 +288,13 @@ test "downloads go on though a disk's falling asleep can't be saved" {
     expect since.log_lines().count(line => line.contains("note a sleeping disk")) == 2
   })
 }
+
+test "a move doesn't write to a disk that fell asleep during a hung read"
+    with Watcher = Notebook() {
+  watching.with_disks(drowsy_disks, () => {
+    owner = begin_long_move()
+    Watcher.set_delay(:read, 6s)
+    wait(20s)
+    expect watching.spin_ups("right", 4s) == wakeups_of(owner, "right", "total")
+  })
+}
