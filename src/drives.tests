@@ -298,3 +298,24 @@ test "a move doesn't write to a disk that fell asleep during a hung read"
     expect watching.spin_ups("right", 4s) == wakeups_of(owner, "right", "total")
   })
 }
+
+fn count_touches() -> Int {
+  Watcher.touches_of("left").size + Watcher.touches_of("right").size
+}
+
+test "whichever call of a move hangs, no disk starts without a counted wake-up"
+    with Watcher = Notebook() {
+  set_time_limit(5m)
+  watching.with_disks(drowsy_disks, () => {
+    owner = begin_long_move()
+    (calls, touches) = (each(0..=24), count_touches())
+    Watcher.hang_after(calls)
+    wait(20s)
+    for disk in ["left", "right"] {
+      expect watching.spin_ups(disk, 4s) == wakeups_of(owner, disk, "total")
+    }
+
+    // The last choice is past the move's end, so every one of its calls has had a turn.
+    if calls == 24 { expect 0 < count_touches() - touches <= 24 }
+  })
+}

@@ -8,12 +8,22 @@ import ./home
 import ./main
 
 // A test that runs a watched server says `with scenarios, Watcher = Notebook()`.
-pub locked port Watcher = Notebook { note, touches_of, note_open, disk_of, set_delay, delay }
+pub locked port Watcher = Notebook {
+  note,
+  touches_of,
+  note_open,
+  disk_of,
+  set_delay,
+  delay,
+  hang_after,
+  take_hang,
+}
 
 pub type Notebook {
   touches: Map<Text, List<Moment>> = Map(),
   open_files: List<(FileId, Text?)> = [],
   delays: Map<Call, Duration> = Map(),
+  calls_until_hang: Int = -1,
 }
 
 pub fn Notebook.new() -> Notebook { Notebook {} }
@@ -35,6 +45,15 @@ pub fn Notebook.set_delay(edit self, call: Call, delay: Duration) { @delays[call
 
 pub fn Notebook.delay(self, call: Call) -> Duration { @delays.get(call) else 0s }
 
+// After this many more calls to the disks' folders, one blocks the core for `hang_seconds`.
+pub fn Notebook.hang_after(edit self, calls: Int) { @calls_until_hang = calls }
+
+pub fn Notebook.take_hang(edit self) -> Bool {
+  replace(edit @calls_until_hang, @calls_until_hang - 1) == 0
+}
+
+const hang_seconds = 6
+
 fn disk_in(path: Path) -> Text? { (try path.display().cut_text("disks/").1).cut('/').0 }
 
 fn disk_at(at: At) -> Text? {
@@ -44,7 +63,17 @@ fn disk_at(at: At) -> Text? {
   }
 }
 
-fn touch(disk: Text?) { Watcher.note(disk else return, Clock.now()) }
+fn touch(disk: Text?) {
+  name = disk else return
+  Watcher.note(name, Clock.now())
+  if not Watcher.take_hang() { return }
+
+  // The disk that a call hangs on is busy all the while.
+  for _ in 0..hang_seconds {
+    Sim.delay(1000)
+    Watcher.note(name, Clock.now())
+  }
+}
 
 // The delay blocks the core, as a slow disk does.
 fn touch_slowly(call: Call, disk: Text?) {
