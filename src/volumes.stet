@@ -63,10 +63,12 @@ pub fn remove(disk: Str, blob: Str) { io.remove(path_of(disk, blob)) }
 
 const chunk_bytes = 1 << 20
 
-// Writes a new blob from another, as `write` does. It fails if either disk is or falls asleep.
+// Writes a new blob from another, as `write` does. It fails if either disk is or falls asleep. One
+// can do so while a call to the other hangs, so they're checked at each turn from one to the other.
 pub fn copy_blob(from: Str, old_blob: Str, to: Str, new_blob: Str, size: ByteCount) -> Text {
   check_running([from, to])
   source = open(from, old_blob)
+  check_running([from, to])
   var position = 0
   write(to, new_blob, size, () => {
     // Requests get their turn between chunks, and a shutdown doesn't wait for a large file.
@@ -75,6 +77,7 @@ pub fn copy_blob(from: Str, old_blob: Str, to: Str, new_blob: Str, size: ByteCou
     if position == size { return none }
     chunk = source.read_exact(position, min(size - position, chunk_bytes))
       else fail error.other("blob {old_blob} is shorter than its file")
+    check_running([from, to])
     position += chunk.size
     some(chunk)
   })
