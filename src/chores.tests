@@ -1,4 +1,4 @@
-import server/scenarios { TestClient, checkpoint, wait }
+import server/scenarios { TestClient, checkpoint, move_clock, wait }
 import ./home
 import ./watching { Notebook, Watcher }
 
@@ -104,5 +104,50 @@ test "a planned move's old copy is swept, though its disk's last request was a w
     }
 
     expect home.used_on(owner, "left") == 0 and home.used_on(owner, "right") == 400
+  })
+}
+
+const three_disks = `
+  {
+    "awake": { "name": "ssd", "capacity": 100 },
+    "sleeping": [
+      { "name": "left", "capacity": 1000, "idle_seconds": 60 },
+      { "name": "right", "capacity": 1000, "idle_seconds": 60 },
+      { "name": "third", "capacity": 900, "idle_seconds": 60 }
+    ]
+  }
+  `
+
+// Returns with "l", "r" and "t" each on a sleeping disk of its own.
+fn spread_three_files() -> TestClient {
+  owner = home.log_in_owner()
+  home.spread_two_files(owner)
+  expect home.upload(owner, "t", 200).text_at("disk") == "third"
+  home.rest()
+  owner
+}
+
+fn begin_slow_planned_move(owner: TestClient) {
+  for name in ["l", "r"] { _ = owner.get("/files/{name}") }
+  home.rest()
+  expect owner.post("/plans", "").int_at("plan.files") == 1
+  Watcher.set_delay(:sync, 200s)
+  for name in ["l", "r"] { _ = owner.get("/files/{name}") }
+}
+
+// It lets third fall asleep, and sets the clock back to when it was running.
+fn expect_third_to_stay_asleep(owner: TestClient) {
+  expect owner.get("/files/t").status() == 200
+  wait(130s)
+  move_clock(-120s)
+  expect home.power_of(owner, "third") == "asleep"
+}
+
+test "a disk that falls asleep during a long move isn't started by an earlier date"
+    with Watcher = Notebook() {
+  watching.with_disks(three_disks, () => {
+    owner = spread_three_files()
+    begin_slow_planned_move(owner)
+    expect_third_to_stay_asleep(owner)
   })
 }
