@@ -135,19 +135,38 @@ fn begin_slow_planned_move(owner: TestClient) {
   for name in ["l", "r"] { _ = owner.get("/files/{name}") }
 }
 
-// It lets third fall asleep, and sets the clock back to when it was running.
-fn expect_third_to_stay_asleep(owner: TestClient) {
-  expect owner.get("/files/t").status() == 200
-  wait(130s)
-  move_clock(-120s)
-  expect home.power_of(owner, "third") == "asleep"
+fn begin_slow_batch(owner: TestClient) {
+  expect home.upload(owner, "held", 80).text_at("disk") == "ssd"
+  Watcher.set_delay(:sync, 200s)
+  expect owner.get("/files/l").status() == 200
+  wait(2s)
 }
 
-test "a disk that falls asleep during a long move isn't started by an earlier date"
+fn begin_slow_sweep(owner: TestClient) {
+  expect owner.get("/files/l").status() == 200
+  for i in 0..7 {
+    expect home.upload(owner, "{i}", 101).text_at("disk") == "left"
+  }
+
+  home.rest()
+  for i in 0..7 { expect owner.delete("/files/{i}").status() == 204 }
+  Watcher.set_delay(:remove, 25s)
+  expect owner.get("/files/l").status() == 200
+}
+
+test "a disk that falls asleep during any long chore isn't started by an earlier date"
     with Watcher = Notebook() {
   watching.with_disks(three_disks, () => {
     owner = spread_three_files()
-    begin_slow_planned_move(owner)
-    expect_third_to_stay_asleep(owner)
+    match each(0..3) {
+      0 => begin_slow_sweep(owner)
+      1 => begin_slow_batch(owner)
+      else => begin_slow_planned_move(owner)
+    }
+
+    expect owner.get("/files/t").status() == 200
+    wait(130s)
+    move_clock(-120s)
+    expect home.power_of(owner, "third") == "asleep"
   })
 }
