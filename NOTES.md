@@ -41,7 +41,7 @@
 - A drive can still fall asleep during a transfer, if the clock jumps, the machine is suspended or a
   call hangs. A download or an upload then counts another wake-up. A move or a sweep stops.
 - If the clock is set back to before a drive's last use, the drive counts as asleep. Once the server
-  has seen a drive asleep, which it checks each second between chores, only a wake-up starts it.
+  has seen a drive asleep, which it checks each second, only a wake-up starts it.
 - The recorded requests are the latest 20,000 downloads. They follow a file's name, and a replay
   takes each as an instant. It leaves out those of files that are now deleted or on the awake disk.
 - Plans move files only between sleeping disks, and only into space that's already free. So two full

@@ -11,7 +11,21 @@ import ./state { Move, State, database }
 import ./sweeping
 import ./volumes
 
-pub fn add_work(edit router: http.Router<Text>) { router.background(do_chores) }
+pub fn add_work(edit router: http.Router<Text>) {
+  router.background(do_chores)
+  router.background(watch_for_sleep)
+}
+
+// This has a task of its own, so that a long chore doesn't hold it up.
+fn watch_for_sleep() {
+  while tasks.sleep(1s) is :woke {
+    drives.note_sleep() catch e {
+      if tasks.is_canceled() { return }
+      Log.line("couldn't note a sleeping disk: {e}")
+      _ = tasks.sleep(1m)
+    }
+  }
+}
 
 fn count_wakeups(state: State) -> Int {
   state.disks.all().values().sum(disk => disk.drive?.wakeups.total() else 0)
@@ -32,17 +46,10 @@ fn do_chores() {
 
   // A blob whose chore has failed is left alone until a disk next wakes. Each try uses its disk, so
   // trying again and again would never let that sleep.
-  var failed = Set<Text>(), wakeups = 0, next_sleep_check = Clock.monotonic()
+  var failed = Set<Text>(), wakeups = 0
   var has_backlog = List<Text>()  // the disks that were getting more than one batch of held files
   while tasks.sleep(1s) is :woke {
     if replace(edit wakeups, count_wakeups(database.state())) != wakeups { failed = Set() }
-    if Clock.monotonic() >= next_sleep_check {
-      drives.note_sleep() catch e {
-        Log.line("couldn't note a sleeping disk: {e}")
-        next_sleep_check = Clock.monotonic() + 1m
-      }
-    }
-
     sweeping.abandon_unfinished()
     to_tidy = disks_to_tidy(database.state(), Clock.now(), has_backlog)
     for disk in to_tidy { sweeping.sweep(disk, edit failed) }
