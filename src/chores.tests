@@ -127,11 +127,11 @@ fn spread_three_files() -> TestClient {
   owner
 }
 
-fn begin_slow_planned_move(owner: TestClient) {
+fn begin_slow_planned_move(owner: TestClient, takes: Duration = 200s) {
   for name in ["l", "r"] { _ = owner.get("/files/{name}") }
   home.rest()
   expect owner.post("/plans", "").int_at("plan.files") == 1
-  Watcher.set_delay(:sync, 200s)
+  Watcher.set_delay(:sync, takes)
   for name in ["l", "r"] { _ = owner.get("/files/{name}") }
 }
 
@@ -168,5 +168,18 @@ test "a disk that falls asleep during any long chore isn't started by an earlier
     wait(130s)
     move_clock(-120s)
     expect home.power_of(owner, "third") == "asleep"
+  })
+}
+
+test "planning again doesn't throw away a copy for taking the room that it was given"
+    with Watcher = Notebook() {
+  watching.with_disks(home.small_disks, () => {
+    owner = home.log_in_owner()
+    home.spread_two_files(owner, 400)
+    begin_slow_planned_move(owner)
+    wait(100s)
+    _ = owner.post("/plans", "")
+    wait(110s)
+    expect home.disk_of(owner, "l") == "right"
   })
 }
