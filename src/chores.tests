@@ -183,3 +183,21 @@ test "planning again doesn't throw away a copy for taking the room that it was g
     expect home.disk_of(owner, "l") == "right"
   })
 }
+
+test "whoever plans meanwhile, and whatever the room, a move takes one copy and the disks then sleep"
+    with Watcher = Notebook() {
+  set_time_limit(5m)
+  watching.with_disks(home.small_disks, () => {
+    owner = home.log_in_owner()
+    is_hourly = each(true, false)
+    home.spread_two_files(owner, each(200, 334, 500))
+    takes = if is_hourly { 61m } else { 200s }
+    begin_slow_planned_move(owner, takes)
+    wait(100s)
+    if not is_hourly { _ = owner.post("/plans", "") }
+    for _ in 0..takes.seconds() / 20 { wait(20s) }
+    expect home.disk_of(owner, "l") == "right" and home.used_on(owner, "left") == 0
+    for disk in ["left", "right"] { expect home.power_of(owner, disk) == "asleep" }
+    expect owner.post("/plans", "").json_at("plan") == "null"
+  })
+}
