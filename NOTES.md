@@ -49,8 +49,8 @@
 - A plan's savings are for all of its moves, as of when it was made. Planning again withdraws the
   moves that are still waiting, and so does a change to the disks' setup. Replacing or deleting a
   file drops its move. The latest 100 plans are kept.
-- `POST /plans` gets 409 if a replayed file is changed or moved during the search, or if the room
-  that its moves need is taken.
+- `POST /plans` gets 409 if a replayed file is changed or moved during the search, if the room that
+  its moves need is taken, or while a planned move is being copied. The hourly plan is skipped then.
 - A move or a removal that fails is logged, and is tried again after the next wake-up or restart.
 - The server won't start if disks.json drops a disk that has files, or makes one smaller than what
   it holds. A disk's deleted files count until they're swept.

@@ -6,11 +6,24 @@ import ./state { Blob, ByteCount, Disk, File, Move, State, owner_role }
 pub fn free_space(disk: Disk) -> Int { disk.capacity - disk.used }
 
 // Sets space aside for a new blob, which may then be written.
-pub fn reserve(edit state: State, id: Str, disk_name: Str, size: ByteCount, now: Moment) {
+pub fn reserve(
+  edit state: State,
+  id: Str,
+  disk_name: Str,
+  size: ByteCount,
+  now: Moment,
+  is_for_plan: Bool = false,
+) {
   disk = state.disk(disk_name)
   if size > free_space(disk) { panic("the caller has found room on this disk") }
   state.disks.put(disk_name, Disk { ..disk, used: disk.used + size })
-  state.blobs.insert(id, Blob { disk: disk_name, size, added_at: now, status: :writing })
+  state.blobs.insert(id, Blob {
+    disk: disk_name,
+    size,
+    added_at: now,
+    status: :writing,
+    is_for_plan,
+  })
 }
 
 // Gives up on a blob that isn't finished. It does nothing if the blob was finished after all.
@@ -57,7 +70,11 @@ pub fn source_of(state: State, move: Move) -> Blob? {
   if file.blob == move.blob and (is_held or is_planned(state, move)) { blob } else { none }
 }
 
-fn is_planned(state: State, move: Move) -> Bool { state.moves.get(move.name) == some(move) }
+pub fn is_planned(state: State, move: Move) -> Bool { state.moves.get(move.name) == some(move) }
+
+pub fn is_copying_for_plan(state: State) -> Bool {
+  state.blobs.all_by(it => it.writing).values().any(blob => blob.is_for_plan)
+}
 
 // Switches a file to its copy `id`, whose bytes are safely on their disk and have this hash. A
 // change that was made to the file during the copy wins.

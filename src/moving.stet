@@ -34,7 +34,8 @@ pub fn try_move(move: Move) -> Text? {
     if not can_begin(state, move, tx.now) { return none }
     blob = try ledger.source_of(state, move)
     if not drives.use_if_running(edit state, [blob.disk, move.to], tx.now) { return none }
-    ledger.reserve(edit state, target_pin.blob, move.to, blob.size, tx.now)
+    is_for_plan = ledger.is_planned(state, move)
+    ledger.reserve(edit state, target_pin.blob, move.to, blob.size, tx.now, is_for_plan)
     some(blob)
   }) else return none
 

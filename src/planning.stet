@@ -28,7 +28,14 @@ fn plan_hourly() {
 pub fn make_plan(recorded: History) -> Int? {
   finding = cores.compute(() => proposals.study(recorded))
     else fail error.unavailable("the search was interrupted")
-  database.change(rules.no_caller(), (state, tx) => adopt(edit state, finding, tx.now))
+  database.change(rules.no_caller(), (state, tx) => {
+    // The search takes that copy's room for used, so it might undo the very move that has it.
+    if ledger.is_copying_for_plan(state) {
+      fail error.conflict("a planned move is being made, so try again after it", code: "moving")
+    }
+
+    adopt(edit state, finding, tx.now)
+  })
 }
 
 fn adopt(edit state: State, finding: Finding, now: Moment) -> Int? {

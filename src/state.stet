@@ -17,7 +17,14 @@ pub fn Disk.is_running(self, now: Moment) -> Bool { @drive?.is_running(now) else
 
 // One copy of a file's bytes on one disk. Its row is saved before the first byte is written, and
 // removed after the last is deleted, so the rows always cover what's really on the disk.
-pub data Blob { disk: Text, size: ByteCount, added_at: Moment, status: Status }
+// `is_for_plan` says that it was reserved for one of a plan's moves.
+pub data Blob {
+  disk: Text,
+  size: ByteCount,
+  added_at: Moment,
+  status: Status,
+  is_for_plan: Bool = false,
+}
 
 // A blob only goes forward through these, though it may skip `holds`.
 pub type Status = writing | holds(file: Text) | unwanted
