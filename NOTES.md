@@ -40,8 +40,10 @@
 - A drive runs throughout a transfer, but its idle time may begin up to 5 s before a long one ends.
 - A drive can still fall asleep during a transfer, if the clock jumps, the machine is suspended or a
   call hangs. A download or an upload then counts another wake-up. A move or a sweep stops.
-- If the clock is set back to before a drive's last use, the drive counts as asleep. Once the server
-  has seen a drive asleep, which it checks each second, only a wake-up starts it.
+- If the clock is set back by over a minute, to before a drive's last use, the drive counts as
+  asleep. Once that or any other sleep is saved, which is checked each second, only a wake-up starts
+  it. After a smaller step the drive goes on running, but until the clock is back at its last use,
+  it's shown as asleep and no chore begins on it.
 - The recorded requests are the latest 20,000 downloads. They follow a file's name, and a replay
   takes each as an instant. It leaves out those of files that are now deleted or on the awake disk.
 - Plans move files only between sleeping disks, and only into space that's already free. So two full

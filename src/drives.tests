@@ -319,3 +319,14 @@ test "whichever call of a move hangs, no disk starts without a counted wake-up"
     if calls == 24 { expect 0 < count_touches() - touches <= 24 }
   })
 }
+
+// The store's clock stands still through such a step, and the report's doesn't.
+test "a small step back of the clock costs a running disk no wake-up" {
+  home.with_server(() => {
+    owner = home.log_in_owner()
+    expect home.upload(owner, "l", 200).text_at("disk") == "left"
+    move_clock(-20s)
+    wait(each(3s, 30s))
+    expect owner.get("/files/l").status() == 200 and wakeups_of(owner, "left", "total") == 1
+  })
+}
