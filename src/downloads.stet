@@ -75,6 +75,9 @@ fn download(caller: SignedIn<Text>, edit out: http.Stream, request: Request, pat
 
 // The family gets its files even when nothing can be saved, as when the awake disk has failed.
 fn record_download(caller: SignedIn<Text>, name: Str, disk: Str) {
+  // A download is still counted when the store is short of room.
+  claim before history.record { saved_state.Tx.allow_when_full called }
+
   database.change(caller, (state, tx) => {
     tx.allow_when_full()
     drives.wake(edit state, disk, :download, tx.now)

@@ -59,7 +59,11 @@ pub fn write<E>(disk: Str, blob: Str, size: ByteCount, source: fn() -> List<u8>?
 }
 
 // Deletes a blob for good. It may have been only partly written, or not at all.
-pub fn remove(disk: Str, blob: Str) { io.remove(path_of(disk, blob)) }
+pub fn remove(disk: Str, blob: Str) {
+  claim if succeeds { io.remove(_, true) returned _ }
+
+  io.remove(path_of(disk, blob))
+}
 
 const chunk_bytes = 1 << 20
 
