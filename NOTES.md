@@ -10,6 +10,19 @@
   new uploads, and doesn't have to show a saving. It never wakes a disk.
 - **Whose are the files?** The whole family reads all of them. Only a file's uploader and the owner
   can replace or delete it.
+- **How hard should the search look?** Files count as used together if no gap between their
+  downloads would let every drive sleep. So under a steady reader, such as a photo frame, the whole
+  history is one group, and a pair that's worth gathering is missed unless all of a disk's
+  downloaded files fit on another. Grouping by shorter gaps would find it, with a longer search.
+- **Should a plan be withdrawn as soon as it's out of date?** Here, if one file of a pair is deleted,
+  the other's move waits until the next plan, and may be made for nothing before that.
+- **Should a download check its bytes?** Here only a move does. A copy that's been damaged or cut
+  short on its disk is sent as it is, under the file's ETag. Checking would mean hashing each
+  download, and couldn't cover a Range.
+- **Should a Range need an If-Range?** Here it doesn't, since media players send none. So a download
+  that's resumed without one, after its file was replaced, joins two versions.
+- **Should there be a limit for each member?** There's none. One can fill the disks, or hold space
+  and keep a disk running with a very slow upload.
 
 ## What must always hold
 1. Listing or describing files never wakes a sleeping disk.
@@ -48,6 +61,8 @@
   takes each as an instant. It leaves out those of files that are now deleted or on the awake disk.
 - Plans move files only between sleeping disks, and only into space that's already free. So two full
   disks can't swap files.
+- A plan's cost of copying is the time that the copies take. It leaves out the idle time that they
+  start again.
 - A plan's savings are for all of its moves, as of when it was made. Planning again withdraws the
   moves that are still waiting, and so does a change to the disks' setup. Replacing or deleting a
   file drops its move. The latest 100 plans are kept.
