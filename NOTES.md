@@ -1,28 +1,13 @@
 # Notes
 
 ## Open questions about the spec
-- **Does a proposal wait for the owner's approval?** Here it doesn't, since the owner is away. The
-  owner sees each plan and its savings, and its moves are made when their disks next run.
-- **What is "the waking disk"?** It's read as the one that's always awake.
-- **What if an upload doesn't fit on the awake disk?** It goes straight to a sleeping disk, and is
-  refused only if no disk has room.
-- **Is passing held uploads on to a sleeping disk a "rearrangement"?** Not here. It makes room for
-  new uploads, and doesn't have to show a saving. It never wakes a disk.
-- **Whose are the files?** The whole family reads all of them. Only a file's uploader and the owner
-  can replace or delete it.
 - **How hard should the search look?** Files count as used together if no gap between their
   downloads would let every drive sleep. So under a steady reader, such as a photo frame, the whole
   history is one group, and a pair that's worth gathering is missed unless all of a disk's
   downloaded files fit on another. Grouping by shorter gaps would find it, with a longer search.
-- **Should a plan be withdrawn as soon as it's out of date?** Here, if one file of a pair is deleted,
-  the other's move waits until the next plan, and may be made for nothing before that.
 - **Should a download check its bytes?** Here only a move does. A copy that's been damaged or cut
   short on its disk is sent as it is, under the file's ETag. Checking would mean hashing each
   download, and couldn't cover a Range.
-- **Should a Range need an If-Range?** Here it doesn't, since media players send none. So a download
-  that's resumed without one, after its file was replaced, joins two versions.
-- **Should there be a limit for each member?** There's none. One can fill the disks, or hold space
-  and keep a disk running with a very slow upload.
 
 ## What must always hold
 1. Listing or describing files never wakes a sleeping disk.
@@ -35,6 +20,10 @@
 6. Nobody outside the family gets a file, and nobody but me or the owner replaces or deletes mine.
 
 ## Other rules
+- The spec's "waking disk" is the one that's always awake.
+- The whole family reads every file.
+- Members have no quotas. One can fill the disks, or hold space and keep a disk running with a very
+  slow upload.
 - A file's name is up to 1,024 bytes, in parts separated by `/`. No part is empty, `.` or `..`, and
   it has no backslash or ASCII control character.
 - An upload that doesn't fit on the awake disk goes to the emptiest running disk with room, or else
@@ -42,11 +31,15 @@
 - An upload can't be resumed. One whose Content-Range isn't the whole file gets 400. A body is stored
   as it's sent, whatever its Content-Encoding.
 - Replacing a file takes room for both versions. The new one belongs to whoever uploaded it.
+- Passing held uploads on to a sleeping disk isn't a rearrangement. It makes room for new uploads,
+  and doesn't have to show a saving.
 - Sweeping a sleeping disk, or passing held uploads on to it, only begins within 30 s of a download
   or an upload that used it. A disk is also swept after a plan's moves have taken files off it.
 - A deleted or replaced file's space is freed at the first sweep at which nobody is still reading it.
 - A download that sends no bytes (an empty file, a 304, 412 or 416) wakes nothing and isn't recorded.
   HEAD on a file gets 405: use `/info`.
+- A Range needs no If-Range, since media players send none. So a download that's resumed without
+  one, after its file was replaced, joins two versions.
 - If the store can't save, downloads still work, but their wake-ups aren't counted.
 - A drive's energy is what it uses beyond sleeping, counted up to when it would next fall asleep. The
   awake disk's isn't counted. Waking takes no time.
@@ -59,6 +52,7 @@
   it's shown as asleep and no chore begins on it.
 - The recorded requests are the latest 20,000 downloads. They follow a file's name, and a replay
   takes each as an instant. It leaves out those of files that are now deleted or on the awake disk.
+- A plan doesn't wait for the owner's approval. Its moves are made when their disks next run.
 - Plans move files only between sleeping disks, and only into space that's already free. So two full
   disks can't swap files.
 - A plan's cost of copying is the time that the copies take. It leaves out the idle time that they
@@ -66,6 +60,8 @@
 - A plan's savings are for all of its moves, as of when it was made. Planning again withdraws the
   moves that are still waiting, and so does a change to the disks' setup. Replacing or deleting a
   file drops its move. The latest 100 plans are kept.
+- A plan isn't withdrawn for being out of date. If one file of a pair is deleted, the other's move
+  waits until the next plan, and may be made for nothing before that.
 - `POST /plans` gets 409 if a replayed file is changed or moved during the search, if the room that
   its moves need is taken, or while a planned move is being copied. The hourly plan is skipped then.
 - A move or a removal that fails is logged, and is tried again after the next wake-up or restart.
