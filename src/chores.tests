@@ -201,3 +201,12 @@ test "whoever plans meanwhile, and whatever the room, a move takes one copy and 
     expect owner.post("/plans", "").json_at("plan") == "null"
   })
 }
+
+test "passing held files on doesn't hold up planning" with Watcher = Notebook() {
+  watching.with_disks(three_disks, () => {
+    owner = spread_three_files()
+    begin_slow_batch(owner)
+    expect home.used_on(owner, "left") == 280 and home.disk_of(owner, "held") == "ssd"
+    expect owner.post("/plans", "").status() == 200
+  })
+}

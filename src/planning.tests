@@ -137,3 +137,16 @@ test "the latest 100 plans are kept" {
   for number in 1..=101 { expect adopt(edit state, finding, noon) == number }
   expect state.plans.size() == 100 and not state.plans.has(1)
 }
+
+test "an upload that's half sent doesn't hold up planning" with scenarios {
+  home.with_server(() => {
+    owner = home.log_in_owner()
+    (size, disk) = each((80, "ssd"), (200, "left"))
+    head = "{home.head_of_upload(owner, "a")}content-length: {size}\r\n\r\n"
+    _ = scenarios.write("upload", head + home.contents("a", size / 2), 1s)
+    expect home.used_on(owner, disk) == size
+
+    made = owner.post("/plans", "")
+    expect made.status() == 200 and made.json_at("plan") == "null"
+  })
+}
