@@ -91,6 +91,45 @@ test "a backlog of held files is all passed on, however long that takes" with Wa
   })
 }
 
+const one_sleeper = `
+  {
+    "awake": { "name": "ssd", "capacity": 100 },
+    "sleeping": [{ "name": "left", "capacity": 2000 }]
+  }
+  `
+
+test "a file's old version is swept after an upload, however long that took" {
+  home.with_disks(one_sleeper, () => {
+    owner = home.log_in_owner()
+    expect home.upload(owner, "film", 500).text_at("disk") == "left"
+    slow = owner.with_slow_body(each(45s, 5s, 12m)).with_timeout(15m)
+    expect home.upload(slow, "film", 450).status() == 200
+    wait(3s)
+    expect home.used_on(owner, "left") == 450
+  })
+}
+
+test "a file that's deleted during a long download is swept after it" with Watcher = Notebook() {
+  watching.with_disks(one_sleeper.replace("2000", "900000"), () => {
+    owner = home.log_in_owner()
+    expect home.upload(owner, "film", 900_000).text_at("disk") == "left"
+    Watcher.set_delay(:read, 4s)
+    began = checkpoint().at
+    (got, deleted) = tasks.all(
+      () => owner.with_timeout(5m).get("/files/film"),
+      () => {
+        wait(1s)
+        owner.delete("/files/film")
+      },
+    )
+
+    expect got.body == home.contents("film", 900_000) and deleted.status() == 204
+    expect checkpoint().at - began > 45_000
+    wait(3s)
+    expect home.used_on(owner, "left") == 0
+  })
+}
+
 test "a planned move's old copy is swept, though its disk's last request was a while ago" {
   home.with_server(() => {
     owner = home.log_in_owner()
