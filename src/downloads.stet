@@ -1,5 +1,6 @@
 // Sending a file's bytes.
 import error
+import io
 import tasks
 import server/http { Request, SignedIn }
 import server/saved_state
@@ -48,6 +49,13 @@ fn download(caller: SignedIn<Text>, edit out: http.Stream, request: Request, pat
   claim before volumes.open(disk, blob) {
     any pin_file(name) returned pinned {
       name == path.text and pinned.blob.disk == disk and pinned.pin.blob == blob
+    }
+  }
+
+  // A copy is only sent if it was found to have the size that's recorded for its file.
+  claim before http.Stream.send_file(_, _, sent, _) {
+    any io.File.size(measured) returned size {
+      measured.name == sent.name and any pin_file(_) returned pinned { size == pinned.blob.size }
     }
   }
 
