@@ -5,9 +5,6 @@
   downloads would let every drive sleep. So under a steady reader, such as a photo frame, the whole
   history is one group, and a pair that's worth gathering is missed unless all of a disk's
   downloaded files fit on another. Grouping by shorter gaps would find it, with a longer search.
-- **Should a download check its bytes?** Here only a move does. A copy that's been damaged or cut
-  short on its disk is sent as it is, under the file's ETag. Checking would mean hashing each
-  download, and couldn't cover a Range.
 
 ## What must always hold
 1. Listing or describing files never wakes a sleeping disk.
@@ -18,6 +15,7 @@
 4. A file that I was told is saved can be read, with the same bytes, during a move and after a crash.
 5. No disk holds more than its capacity, counting unfinished uploads and both copies of a moving file.
 6. Nobody outside the family gets a file, and nobody but me or the owner replaces or deletes mine.
+7. A copy of the wrong length is never sent as my file.
 
 ## Other rules
 - The spec's "waking disk" is the one that's always awake.
@@ -36,8 +34,11 @@
 - Sweeping a sleeping disk, or passing held uploads on to it, only begins within 30 s of a download
   or an upload that used it. A disk is also swept after a plan's moves have taken files off it.
 - A deleted or replaced file's space is freed at the first sweep at which nobody is still reading it.
-- A download that sends no bytes (an empty file, a 304, 412 or 416) wakes nothing and isn't recorded.
+- A download that needs no bytes (an empty file, a 304, 412 or 416) wakes nothing and isn't recorded.
   HEAD on a file gets 405: use `/info`.
+- A download that gets 503 for its copy has used the disk, and is recorded like any other.
+- A move takes just the recorded length of a copy, and goes ahead if that has the file's hash. So it
+  mends a copy that has only grown.
 - A Range needs no If-Range, since media players send none. So a download that's resumed without
   one, after its file was replaced, joins two versions.
 - If the store can't save, downloads still work, but their wake-ups aren't counted.

@@ -74,11 +74,9 @@ fn download(caller: SignedIn<Text>, edit out: http.Stream, request: Request, pat
 
   disk = found.blob.disk
   record_download(caller, path.text, disk)
-  drives.while_busy(
-    disk,
-    :download,
-    () => out.send_file(request, volumes.open(disk, found.pin.blob), head),
-  )
+  drives.while_busy(disk, :download, () => {
+    out.send_file(request, volumes.open_whole(disk, found.pin.blob, found.blob.size), head)
+  })
 }
 
 // The family gets its files even when nothing can be saved, as when the awake disk has failed.

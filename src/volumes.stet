@@ -22,6 +22,18 @@ fn path_of(disk: Str, blob: Str) -> Path { "{folder_of(disk)}/{blob}" }
 
 pub fn open(disk: Str, blob: Str) -> io.File { io.open(path_of(disk, blob)) }
 
+// Opens a blob that should have `size` bytes. One of any other length is as good as missing.
+pub fn open_whole(disk: Str, blob: Str, size: ByteCount) -> io.File {
+  file = open(disk, blob)
+  length = file.size()
+  if length != size {
+    Log.line("blob {blob} on disk {disk} has {length} bytes, but its file has {size}")
+    fail error.unavailable("a file's copy has the wrong length")
+  }
+
+  file
+}
+
 // Syncing gigabytes at once would hold up the store's own syncs, and so every request that saves.
 const max_unsynced_bytes = 32 << 20
 
