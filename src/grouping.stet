@@ -1,18 +1,17 @@
 // The search for a layout that keeps files together if they're read together. It only suggests:
 // proposals.stet decides, by a replay of its own.
 import ./history { History }
-import ./replay
+import ./timeline { Timeline }
 
-// The search stops with the best that it has after replaying this many reads, in under a second.
-const max_work = 50_000_000
+// The search stops with the best that it has after trying this many reads on other disks.
+const max_work = 10_000_000
 
-// A run of reads with no gap in which every drive would fall asleep. So a burst's cost doesn't
-// depend on the others, and trying a move only takes replaying the bursts that read its files.
-data Burst { from: Size, to: Size, millijoules: Int }
+// A stretch of reads with no gap in which every drive would fall asleep.
+data Burst { from: Size, to: Size }
 
 type Search {
   history: read History,
-  layout: List<Size>,
+  timeline: Timeline,
   free_space: List<Int>,
   bursts: List<Burst>,
   bursts_of_file: List<List<Size>>,
@@ -34,7 +33,7 @@ pub fn suggest_layout(history: History) -> List<Size> {
       }
     }
 
-    if not has_improved { return search.layout }
+    if not has_improved { return search.timeline.layout }
   }
 }
 
@@ -52,12 +51,17 @@ fn start_search(history: History) -> Search {
       continue
     }
 
-    cost = replay.cost_of(history.reads[from..to], history.layout, history.models)
-    bursts.push(Burst { from, to, millijoules: cost.millijoules })
+    bursts.push(Burst { from, to })
     from = to
   }
 
-  Search { history, layout: history.layout, free_space: history.free_space, bursts, bursts_of_file }
+  Search {
+    history,
+    timeline: Timeline(history),
+    free_space: history.free_space,
+    bursts,
+    bursts_of_file,
+  }
 }
 
 // Returns the sets of files to try gathering. First come the families that overlapping bursts link,
@@ -76,7 +80,7 @@ fn Search.files_of(self, burst: Burst) -> List<Size> {
 
 fn Search.families(self) -> List<List<Size>> {
   var families = List<List<Size>>(), seen_files = Set<Size>(), seen_bursts = Set<Size>()
-  for first in 0..@layout.size {
+  for first in 0..@history.layout.size {
     if not seen_files.add(first) { continue }
     var family = List<Size>(), waiting: List<Size> = [first]
     while waiting.pop() is some(file) {
@@ -99,10 +103,10 @@ fn Search.families(self) -> List<List<Size>> {
 // saves energy. Those disks run together whenever the group is read, so the move will get its
 // chance.
 fn Search.best_step(edit self, group: [Size]) -> Step? {
-  disks = Set.of(group.map(file => @layout[file])).keys()
+  disks = Set.of(group.map(file => @timeline.layout[file])).keys()
   var best: Step? = none
   for from in disks {
-    files = group.filter(file => @layout[file] == from)
+    files = group.filter(file => @timeline.layout[file] == from)
     for to in disks {
       if @work > max_work { return best }
       if to == from or @space_needed(files, to) > @free_space[to] { continue }
@@ -119,33 +123,16 @@ fn Search.space_needed(self, files: [Size], disk: Size) -> Int {
   files.sum(file => if @history.layout[file] == disk { 0 } else { @history.sizes[file] })
 }
 
-fn Search.bursts_reading(self, files: [Size]) -> List<Size> {
-  Set.of(files.flat_map(file => copy @bursts_of_file[file])).keys()
-}
-
-fn Search.replay_burst(edit self, index: Size) -> Int {
-  reads = @history.reads[@bursts[index].from..@bursts[index].to]
-  @work += reads.size + @history.models.size
-  replay.cost_of(reads, @layout, @history.models).millijoules
-}
-
 // Returns the energy that moving these files would save, after paying for the move.
 fn Search.try_moving(edit self, files: [Size], from: Size, to: Size) -> Int {
-  var saving =
-    files.sum(file => @history.cost_to_move(file, from) - @history.cost_to_move(file, to))
-  for file in files { @layout[file] = to }
-  for index in @bursts_reading(files) {
-    saving += @bursts[index].millijoules - @replay_burst(index)
-  }
-
-  for file in files { @layout[file] = from }
-  saving
+  @work += files.size + @timeline.count_reads(files)
+  copying = files.sum(file => @history.cost_to_move(file, to) - @history.cost_to_move(file, from))
+  @timeline.try_moving(files, from, to) - copying
 }
 
 fn Search.take_step(edit self, step: Step) {
-  from = @layout[step.files[0]]
+  from = @timeline.layout[step.files[0]]
   @free_space[from] += @space_needed(step.files, from)
   @free_space[step.to] -= @space_needed(step.files, step.to)
-  for file in step.files { @layout[file] = step.to }
-  for index in @bursts_reading(step.files) { @bursts[index].millijoules = @replay_burst(index) }
+  @timeline.move_files(step.files, step.to)
 }
