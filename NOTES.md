@@ -1,11 +1,5 @@
 # Notes
 
-## Open questions about the spec
-- **How hard should the search look?** Files count as used together if no gap between their
-  downloads would let every drive sleep. So under a steady reader, such as a photo frame, the whole
-  history is one group, and a pair that's worth gathering is missed unless all of a disk's
-  downloaded files fit on another. Grouping by shorter gaps would find it, with a longer search.
-
 ## What must always hold
 1. Listing or describing files never wakes a sleeping disk.
 2. Moving files and tidying up never wake a disk. Only a download or an upload that needs it does.
@@ -53,9 +47,10 @@
   it's shown as asleep and no chore begins on it.
 - The recorded requests are the latest 20,000 downloads. They follow a file's name, and a replay
   takes each as an instant. It leaves out those of files that are now deleted or on the awake disk.
-- A plan doesn't wait for the owner's approval. Its moves are made when their disks next run.
+- A plan doesn't wait for the owner's approval. Each move is made when both of its disks next run.
 - Plans move files only between sleeping disks, and only into space that's already free. So two full
   disks can't swap files.
+- A file that the search moves more than once is copied, and priced, straight to where it ends up.
 - A plan's cost of copying is the time that the copies take. It leaves out the idle time that they
   start again.
 - A plan's savings are for all of its moves, as of when it was made. Planning again withdraws the

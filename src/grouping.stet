@@ -1,10 +1,12 @@
 // The search for a layout that keeps files together if they're read together. It only suggests:
 // proposals.stet decides, by a replay of its own.
 import ./history { History }
-import ./timeline { Timeline }
+import ./timeline { Run, Timeline }
 
-// The search stops with the best that it has after trying this many reads on other disks.
+// Each of the search's two stages stops with the best that it has after this much work, in about
+// a third of a second. A unit is about what it takes to try one read on another disk.
 const max_work = 10_000_000
+const work_per_group = 10
 
 // A stretch of reads with no gap in which every drive would fall asleep.
 data Burst { from: Size, to: Size }
@@ -24,17 +26,60 @@ data Step { files: List<Size>, to: Size, saving: Int }
 pub fn suggest_layout(history: History) -> List<Size> {
   var search = start_search(history)
   groups = search.groups()
-  loop {
-    var has_improved = false
-    for group in groups {
-      while search.best_step(group) is some(step) {
-        search.take_step(step)
-        has_improved = true
-      }
-    }
+  while search.gather_groups(groups) {}
 
-    if not has_improved { return search.timeline.layout }
+  // A steady reader joins the bursts into one, but the other disks' runs stay apart. This stage has
+  // a limit of its own, so that the first can't crowd it out.
+  search.work = 0
+  while search.move_runs() {}
+  search.timeline.layout
+}
+
+// Tries each group once, and returns true if anything moved.
+fn Search.gather_groups(edit self, groups: [List<Size>]) -> Bool {
+  var has_improved = false
+  for group in groups {
+    if @improve(group, []) { has_improved = true }
   }
+
+  has_improved
+}
+
+// Tries each run's files on the disks that ran during it, and returns true if anything moved. That
+// changes the runs, so only a pass that moves nothing shows that no such saving is left.
+fn Search.move_runs(edit self) -> Bool {
+  var runs_of = Map<List<Size>, List<Run>>()
+  for run in take @timeline.runs() {
+    @work += work_per_group + run.files.size
+    runs_of.get_or_insert(Set.of(run.files).keys().sorted(), []).push(run)
+  }
+
+  // The commonest get the room first. Then the quickest to try come first, in case of the limit.
+  var has_improved = false
+  in_order =
+    runs_of.entry_list().sorted_by(entry => (-entry.value.size, @timeline.count_reads(entry.key)))
+  for entry in in_order {
+    if @work > max_work { break }
+    (files, runs) = (entry.key, entry.value)
+    @work += runs.size * @history.models.size
+    beside = List
+      .filled_by(@history.models.size, disk => Size(disk))
+      .filter(disk => runs.any(run => @timeline.is_running_during(disk, run)))
+    if @improve(files, beside) { has_improved = true }
+  }
+
+  has_improved
+}
+
+// Takes the group's best step for as long as there is one, and returns true if there was any.
+fn Search.improve(edit self, group: [Size], other_disks: [Size]) -> Bool {
+  var has_improved = false
+  while @best_step(group, other_disks) is some(step) {
+    @take_step(step)
+    has_improved = true
+  }
+
+  has_improved
 }
 
 fn start_search(history: History) -> Search {
@@ -99,15 +144,17 @@ fn Search.families(self) -> List<List<Size>> {
   families
 }
 
-// Returns the best way to take the group off one of its disks and onto another of them, if any
-// saves energy. Those disks run together whenever the group is read, so the move will get its
-// chance.
-fn Search.best_step(edit self, group: [Size]) -> Step? {
+// Returns the best way to take the group off one of its disks and onto another of them or one of
+// `other_disks`, if any saves energy. Those disks run together when the group is read, so the move
+// will get its chance.
+fn Search.best_step(edit self, group: [Size], other_disks: [Size]) -> Step? {
   disks = Set.of(group.map(file => @timeline.layout[file])).keys()
+  targets = disks + other_disks.filter(disk => not disks.has(disk))
+  @work += work_per_group + group.size * targets.size
   var best: Step? = none
   for from in disks {
     files = group.filter(file => @timeline.layout[file] == from)
-    for to in disks {
+    for to in targets {
       if @work > max_work { return best }
       if to == from or @space_needed(files, to) > @free_space[to] { continue }
       saving = @try_moving(files, from, to)
@@ -125,7 +172,7 @@ fn Search.space_needed(self, files: [Size], disk: Size) -> Int {
 
 // Returns the energy that moving these files would save, after paying for the move.
 fn Search.try_moving(edit self, files: [Size], from: Size, to: Size) -> Int {
-  @work += files.size + @timeline.count_reads(files)
+  @work += @timeline.count_reads(files)
   copying = files.sum(file => @history.cost_to_move(file, to) - @history.cost_to_move(file, from))
   @timeline.try_moving(files, from, to) - copying
 }

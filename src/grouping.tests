@@ -145,7 +145,10 @@ test "a full history of different pairs under a frame is all gathered, within th
 test "a pair is gathered under a frame though the clock was set back between its visits" {
   visits = under_a_frame([[1], [2], [3, 4]])
   found = proposals.study(history_of([0, 1, 2, 1, 2], [0, 100, 100], visits + visits)).proposal
-  expect found?.before.wakeups == 10 and found?.after.wakeups == 8
+
+  // Each of the pair's visits saves one. The disk that it leaves is then read twice at one moment,
+  // which saves a third.
+  expect found?.before.wakeups == 10 and found?.after.wakeups == 7
 }
 
 test "the last room beside a frame goes to the file that's read most" {

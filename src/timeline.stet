@@ -32,6 +32,37 @@ pub fn Timeline.count_reads(self, files: [Size]) -> Int {
   files.sum(file => @reads_of_file[file].size)
 }
 
+// A disk's time from a wake-up until it next sleeps. `first` and `last` are reads, and `files` has
+// the file of each read from one to the other.
+pub data Run { disk: Size, first: Size, last: Size, files: List<Size> = [] }
+
+// Returns the runs of all the disks, in the order that they began.
+pub fn Timeline.runs(self) -> List<Run> {
+  var runs = List<Run>(), latest_run = List.filled(@history.models.size, 0)
+  for index, request in @history.reads {
+    disk = @layout[request.file]
+    if not @history.models[disk].is_running(@last_used[index], request.at) {
+      latest_run[disk] = runs.size
+      runs.push(Run { disk, first: index, last: index })
+    }
+
+    edit run = runs[latest_run[disk]]
+    run.last = index
+    run.files.push(request.file)
+  }
+
+  runs
+}
+
+// Returns true if the disk is running as the run begins, or is read before the run ends.
+pub fn Timeline.is_running_during(self, disk: Size, run: Run) -> Bool {
+  (models, reads) = (@history.models[..], @history.reads[..])
+  next = next_from(@reads_on_disk[disk], run.first)
+  if models[disk].is_running(@last_used[next], reads[run.first].at) { return true }
+  later = reads.get(next) else return false
+  next <= run.last or models[run.disk].is_running(reads[run.last].at, later.at)
+}
+
 pub fn Timeline.move_files(edit self, files: [Size], to: Size) {
   for file in files {
     _ = @take_off(file)
