@@ -94,7 +94,7 @@ test "whatever was read, no run's files are left that would save energy on a dis
   seed: u64,
 ) {
   var rng = random.new(seed)
-  for _ in 0..10 {
+  for _ in 0..100 {
     history = draw_history(edit rng)
     planned = proposals.study(history).proposal?.layout else history.layout
     expect saving_left(history, planned) is none
@@ -163,4 +163,14 @@ test "a file isn't sent to a cheaper disk that never runs with its own, since it
   }
 
   expect suggest_layout(history) == [0, 1]
+}
+
+// Each slide is only worth moving once the next has gone to the frame's disk, so a pass moves one.
+test "a search that's too long stops at its limit, and proposes what it has found" {
+  set_time_limit(120s)
+  slides = 2000
+  layout = List.filled_by(slides + 1, file => Size(if file == 0 { 0 } else { 1 + file % 2 }))
+  reads = List.filled_by(20_000, i => (3 * i, Size(if i < slides { i + 1 } else { 0 })))
+  found = proposals.study(history_of(layout, [50 * slides - 100, 0, 0], reads)).proposal
+  expect found is some(proposal) and 0 < proposal.arriving_bytes[0] < 50 * slides - 100
 }
