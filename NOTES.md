@@ -10,6 +10,10 @@
 5. No disk holds more than its capacity, counting unfinished uploads and both copies of a moving file.
 6. Nobody outside the family gets a file, and nobody but me or the owner replaces or deletes mine.
 7. A copy of the wrong length is never sent as my file.
+8. The shelf never holds more than its size, whatever is uploaded, planned or moved at the same time.
+9. A shelved file stays on the awake disk until a plan moves it, it's replaced or deleted, or the
+   shelf is made smaller.
+10. A plan that uses the shelf saves more than its copying takes, and its moves wake no disk.
 
 ## Other rules
 - The spec's "waking disk" is the one that's always awake.
@@ -46,20 +50,34 @@
   it. After a smaller step the drive goes on running, but until the clock is back at its last use,
   it's shown as asleep and no chore begins on it.
 - The recorded requests are the latest 20,000 downloads. They follow a file's name, and a replay
-  takes each as an instant. It leaves out those of files that are now deleted or on the awake disk.
+  takes each as an instant. It leaves out those of files that are now deleted or are held uploads.
 - A plan doesn't wait for the owner's approval. Each move is made when both of its disks next run.
-- Plans move files only between sleeping disks, and only into space that's already free. So two full
-  disks can't swap files.
+- Plans move files between sleeping disks, and on and off the shelf, but only into space that's
+  already free. So two full disks can't swap files. Only the shelf's own limit counts the files that
+  a plan takes off it.
+- A plan only takes files off the shelf to make room, and sends them to a disk that one of its
+  newcomers comes from. It never shelves a held upload.
+- A copy to or from the shelf is priced by the sleeping disk's speed and watts alone.
+- A newcomer takes its place on the shelf when its copy is finished. If a replaced file has grown
+  into that place meanwhile, the copy is dropped and the move waits.
+- A shelf of 0 bytes takes no newcomer, not even an empty file.
+- An upload that replaces a shelved file stays shelved if it lands on the awake disk and, as it
+  finishes, fits in the old version's place. Otherwise the place is freed, as it is by a deletion.
+- If the server starts with a shelf that's too small, its files become held uploads, the largest
+  first and then by name, until the rest fit. If another disk is made the awake one, the shelf's
+  files stay on the old one, as ordinary files.
 - A file that the search moves more than once is copied, and priced, straight to where it ends up.
 - A plan's cost of copying is the time that the copies take. It leaves out the idle time that they
   start again.
 - A plan's savings are for all of its moves, as of when it was made. Planning again withdraws the
-  moves that are still waiting, and so does a change to the disks' setup. Replacing or deleting a
-  file drops its move. The latest 100 plans are kept.
+  moves that are still waiting, and so does a change to the disks' setup or the shelf's size.
+  Replacing or deleting a file drops its move. The latest 100 plans are kept.
 - A plan isn't withdrawn for being out of date. If one file of a pair is deleted, the other's move
-  waits until the next plan, and may be made for nothing before that.
-- `POST /plans` gets 409 if a replayed file is changed or moved during the search, if the room that
-  its moves need is taken, or while a planned move is being copied. The hourly plan is skipped then.
+  waits until the next plan, and may be made for nothing before that. The same goes for a file that's
+  to leave the shelf, if its newcomer is deleted.
+- `POST /plans` gets 409 if a replayed or shelved file is changed or moved during the search, if the
+  room that its moves need is taken, or while a planned move is being copied. The hourly plan is
+  skipped then.
 - A move or a removal that fails is logged, and is tried again after the next wake-up or restart.
 - The server won't start if disks.json drops a disk that has files, or makes one smaller than what
   it holds. A disk's deleted files count until they're swept.
