@@ -66,12 +66,17 @@ test "a move is dropped when its file, its reason or the disks change" with scen
   home.with_server(() => {
     owner = set_up()
     expect owner.post("/plans", "").int_at("plan.files_waiting") == 1
-    match each(0..4) {
+    match each(0..5) {
       0 => expect owner.delete("/files/l").status() == 204
       1 => expect home.upload(owner, "l", 5).status() == 200
       2 => {
         expect owner.delete("/files/r").status() == 204
         expect owner.post("/plans", "").json_at("plan") == "null"
+      }
+      3 => {
+        kill()
+        write_file("disks.json", home.small_disks.replace(`"ssd",`, `"ssd", "shelf_percent": 1,`))
+        start([])
       }
       else => {
         kill()

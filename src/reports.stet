@@ -9,7 +9,7 @@ import ./ledger
 import ./planning
 import ./power { Wakeups }
 import ./replay { Cost }
-import ./state { Disk, Plan, State, database }
+import ./state { Disk, Plan, Shelf, State, database }
 
 pub fn add_routes(edit router: http.Router<Text>) {
   router.read("GET /disks", show_disks)
@@ -26,18 +26,22 @@ type Power = always_awake | running | asleep
 
 data WakeupsView { total: Int, download: Int, upload: Int, cleanup: Int }
 
+data ShelfView { capacity: Int, used: Int }
+
+// Only the awake disk has a `shelf`.
 data DiskView {
   name: Text,
   power: Power,
   capacity: Int,
   used: Int,
+  shelf: ShelfView?,
   wakeups: WakeupsView,
   joules: Energy,
 }
 
 data DisksView is Json { disks: List<DiskView> }
 
-fn view_disk(name: Str, disk: Disk, now: Moment) -> DiskView {
+fn view_disk(name: Str, disk: Disk, shelf: Shelf, now: Moment) -> DiskView {
   wakeups = disk.drive?.wakeups else Wakeups {}
   DiskView {
     name,
@@ -47,6 +51,11 @@ fn view_disk(name: Str, disk: Disk, now: Moment) -> DiskView {
     },
     capacity: disk.capacity,
     used: disk.used,
+    shelf: if disk.drive is none {
+      ShelfView { capacity: shelf.capacity, used: shelf.used }
+    } else {
+      none
+    },
     wakeups: WakeupsView {
       total: wakeups.total(),
       download: wakeups.download,
@@ -60,9 +69,8 @@ fn view_disk(name: Str, disk: Disk, now: Moment) -> DiskView {
 fn show_disks(_: Staff<Text>, request: Request) -> DisksView {
   now = Clock.now()
   database.read(request, state => {
-    DisksView {
-      disks: state.disks.all().to_list().map(((name, disk)) => view_disk(name, disk, now)),
-    }
+    rows = state.disks.all().to_list()
+    DisksView { disks: rows.map(((name, disk)) => view_disk(name, disk, state.shelf, now)) }
   })
 }
 

@@ -14,8 +14,13 @@ fn is_disk_name(name: Str) -> Bool {
 type Percent = Int where 0 <= it <= 100
 
 // Reading from the awake disk costs nothing, so it keeps its newest files, up to `keep_percent`
-// full.
-data AwakeDisk { name: DiskName, capacity: ByteCount, keep_percent: Percent = 50 }
+// full, and a shelf of much-read files, up to `shelf_percent`.
+data AwakeDisk {
+  name: DiskName,
+  capacity: ByteCount,
+  keep_percent: Percent = 50,
+  shelf_percent: Percent = 0,
+} where keep_percent + shelf_percent <= 100, "keep_percent and shelf_percent add up to over 100"
 
 // The defaults are those of an ordinary 3.5-inch drive.
 data SleepingDisk {
@@ -50,7 +55,7 @@ pub fn read() -> Setup {
 
 // Makes the saved disks those of this setup. It fails if that would lose or overfill one.
 pub fn Setup.apply(self, edit state: State, now: Moment) {
-  described_before = describe_disks(state)
+  described_before = (describe_disks(state), state.shelf.capacity)
   names: List<Text> = [@awake.name] + @sleeping.map(disk => disk.name)
   if Set.of(names).size != names.size {
     fail settings.invalid("DISKS", "two disks have the same name")
@@ -78,8 +83,10 @@ pub fn Setup.apply(self, edit state: State, now: Moment) {
     )
   }
 
-  // The waiting moves were planned for other disks.
-  if describe_disks(state) != described_before {
+  state.shelf.capacity = @awake.capacity * @awake.shelf_percent / 100
+
+  // The waiting moves were planned for other disks, or another shelf.
+  if (describe_disks(state), state.shelf.capacity) != described_before {
     for name in state.moves.all().keys() { state.moves.remove(name) }
   }
 }

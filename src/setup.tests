@@ -45,3 +45,34 @@ test "a disk can't be dropped or shrunk from under its files" {
   just_enough.apply(edit state, samples.noon)
   expect state.disk("ssd").used == 30
 }
+
+fn with_awake_disk(fields: Str) -> Text {
+  "\{\"awake\":\{\"name\":\"ssd\",{fields}},\"sleeping\":[]}"
+}
+
+test "the awake disk has a shelf, whose size is rounded down and is 0 by default" with scenarios {
+  with_server(() => {
+    owner = log_in_owner()
+    expect home.report_on(owner, "ssd").at("shelf").json() == `{"capacity":0,"used":0}`
+    expect owner.get("/disks").body.count("shelf") == 1
+
+    kill()
+    write_file("disks.json", with_awake_disk(`"capacity":999,"shelf_percent":30`))
+    start([])
+    expect home.report_on(owner, "ssd").at("shelf").json() == `{"capacity":299,"used":0}`
+  })
+}
+
+test "the shelf and the share that's kept can't add up to more than the disk" {
+  for (shares, is_valid) in [
+    (`"shelf_percent":30,"keep_percent":70`, true),
+    (`"shelf_percent":30,"keep_percent":71`, false),
+    (`"shelf_percent":50`, true),
+    (`"shelf_percent":51`, false),
+    (`"shelf_percent":100,"keep_percent":0`, true),
+    (`"shelf_percent":-1`, false),
+  ] {
+    setup = json.try_decode<Setup>(with_awake_disk(`"capacity":1000,` + shares))
+    expect (setup is not none) == is_valid
+  }
+}

@@ -15,6 +15,9 @@ pub data Disk { capacity: ByteCount, used: ByteCount = 0, drive: Drive? = none }
 
 pub fn Disk.is_running(self, now: Moment) -> Bool { @drive?.is_running(now) else true }
 
+// The part of the awake disk that's for much-read files. It reserves no space there.
+pub data Shelf { capacity: ByteCount = 0, used: ByteCount = 0 } where used <= capacity
+
 // One copy of a file's bytes on one disk. Its row is saved before the first byte is written, and
 // removed after the last is deleted, so the rows always cover what's really on the disk.
 // `is_for_plan` says that it was reserved for one of a plan's moves.
@@ -82,6 +85,7 @@ pub type State {
   // the latest plan's waiting moves, by file name
   pub moves: store.Table<Text, Move> = store.Table(),
   pub bytes_to_keep: Int = 0,  // Held files beyond this are passed on from the awake disk.
+  pub shelf: Shelf = Shelf {},
 }
 
 pub State is store.Tables
@@ -113,6 +117,7 @@ pub State is saved_state.Stored {
       latest_plan,
       moves,
       bytes_to_keep: _,
+      shelf: _,
     } = after
 
     space_adds_up = blobs.totals_match(
