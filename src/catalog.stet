@@ -18,6 +18,7 @@ pub data FileView {
   size: Int,
   sha256: Text,
   disk: Text,
+  shelved: Bool,
   uploader: Text?,
   uploaded_at: Moment,
 }
@@ -31,6 +32,7 @@ pub fn view(state: State, family: Members, name: Str, file: File) -> FileView {
     size: blob.size,
     sha256: file.sha256,
     disk: blob.disk,
+    shelved: blob.is_shelved,
     uploader: family.get(file.uploader)?.name,
     uploaded_at: file.uploaded_at,
   }

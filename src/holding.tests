@@ -42,3 +42,12 @@ test "many uploads share one wake-up, and the oldest are passed on" with scenari
     expect home.wakeups_of(owner, "right", "total") == 0
   })
 }
+
+test "shelved files aren't passed on, and don't count toward the share that's kept" {
+  var state = samples.home_with_shelf([("a", 30)])
+  drives.wake(edit state, "left", :download, noon)
+  add_file(edit state, "b", "ssd", 50)
+  expect batch_of(state) == []
+  add_file(edit state, "c", "ssd", 1)
+  expect batch_of(state) == ["b>left"]
+}

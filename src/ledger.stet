@@ -48,10 +48,13 @@ pub fn check_may_change(state: State, name: Str, member: Str, role: Int) {
   }
 }
 
-// Makes a blob whose bytes are safely on its disk the file of this name.
+// Makes a blob whose bytes are safely on its disk the file of this name. It takes a shelved
+// file's place if it can.
 pub fn publish(edit state: State, tx: Tx, name: Str, id: Str, sha256: Str) {
   check_may_change(state, name, tx.user_id, tx.role)
-  put_file(edit state, name, File { blob: id, sha256, uploader: tx.user_id, uploaded_at: tx.now })
+  was_shelved = state.files.get(name) is some(replaced) and state.blob_of(replaced).is_shelved
+  file = File { blob: id, sha256, uploader: tx.user_id, uploaded_at: tx.now }
+  put_file(edit state, name, file, may_shelve: was_shelved)
 }
 
 pub fn delete(edit state: State, tx: Tx, name: Str) {
@@ -62,22 +65,30 @@ pub fn delete(edit state: State, tx: Tx, name: Str) {
 }
 
 // Returns the blob that a move copies, or none if the move is no longer wanted. Its file may have
-// changed, and a file only leaves a sleeping disk while the latest plan says so.
+// changed, and a file only leaves a sleeping disk or the shelf while the latest plan says so.
 pub fn source_of(state: State, move: Move) -> Blob? {
   file = try state.files.get(move.name)
   blob = state.blob_of(file)
-  is_held = state.disk(blob.disk).drive is none
-  if file.blob == move.blob and (is_held or is_planned(state, move)) { blob } else { none }
+  is_wanted = file.blob == move.blob and (state.is_held(blob) or is_planned(state, move))
+  if is_wanted { blob } else { none }
 }
 
 pub fn is_planned(state: State, move: Move) -> Bool { state.moves.get(move.name) == some(move) }
+
+// A move to the awake disk is always one to the shelf.
+pub fn is_to_shelf(state: State, move: Move) -> Bool { state.disk(move.to).drive is none }
+
+pub fn waits_for_shelf(state: State, move: Move, size: ByteCount) -> Bool {
+  is_to_shelf(state, move) and size > state.shelf.room()
+}
 
 pub fn is_copying_for_plan(state: State) -> Bool {
   state.blobs.all_by(it => it.writing).values().any(blob => blob.is_for_plan)
 }
 
 // Switches a file to its copy `id`, whose bytes are safely on their disk and have this hash. A
-// change that was made to the file during the copy wins.
+// change that was made to the file during the copy wins, and so does an upload that took its place
+// on the shelf.
 pub fn finish_move(edit state: State, move: Move, id: Str, sha256: Str) {
   source = source_of(state, move) else return abandon(edit state, id)
   target = state.blobs.get(id) else panic("a blob isn't removed while it's pinned")
@@ -85,20 +96,26 @@ pub fn finish_move(edit state: State, move: Move, id: Str, sha256: Str) {
     panic("the copy was reserved for this move")
   }
 
+  if waits_for_shelf(state, move, source.size) { return abandon(edit state, id) }
   file = state.files.get(move.name) else panic("a move that's wanted has its file")
   if sha256 != file.sha256 { fail error.other("blob {file.blob} is damaged") }
-  if is_planned(state, move) {
+  is_for_plan = is_planned(state, move)
+  if is_for_plan {
     _ = state.plans.update(state.latest_plan, plan => { plan.files_moved += 1 })
   }
 
-  put_file(edit state, move.name, File { ..file, blob: id })
+  put_file(edit state, move.name, File { ..file, blob: id }, may_shelve: is_for_plan)
 }
 
-fn put_file(edit state: State, name: Str, take file: File) {
+// With `may_shelve`, the file is shelved if its blob is on the awake disk and fits.
+fn put_file(edit state: State, name: Str, take file: File, may_shelve: Bool) {
   if state.files.get(name) is some(replaced) { discard_blob_of(edit state, name, replaced) }
   blob = state.blobs.get(file.blob) else panic("a blob isn't removed while it's pinned")
   if blob.status is not :writing { panic("a blob isn't abandoned while it's pinned") }
-  state.blobs.put(file.blob, Blob { ..blob, status: :holds(name) })
+  is_shelved =
+    may_shelve and state.disk(blob.disk).drive is none and blob.size <= state.shelf.room()
+  if is_shelved { state.shelf.used += blob.size }
+  state.blobs.put(file.blob, Blob { ..blob, status: :holds(name), is_shelved })
   state.files.put(name, file)
   state.moves.remove(name)
 }
@@ -106,5 +123,6 @@ fn put_file(edit state: State, name: Str, take file: File) {
 fn discard_blob_of(edit state: State, name: Str, file: File) {
   blob = state.blob_of(file)
   if blob.status != :holds(name) { panic("a file's blob holds no other file") }
-  state.blobs.put(file.blob, Blob { ..blob, status: :unwanted })
+  state.shelf.used -= blob.bytes_on_shelf()
+  state.blobs.put(file.blob, Blob { ..blob, status: :unwanted, is_shelved: false })
 }

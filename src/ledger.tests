@@ -1,4 +1,4 @@
-import ./samples { add_file, empty_home, noon }
+import ./samples { add_file, empty_home, home_with_shelf, noon, shelved_in }
 
 test "a replaced file takes up space until its old blob is released" {
   var state = empty_home()
@@ -28,4 +28,41 @@ test "a member can't replace or delete someone else's file" {
   expect publish(edit state, bo, "a", "new", "hash") fails error.Error { status: 403, .. }
   expect delete(edit state, bo, "a") fails error.Error { status: 403, .. }
   check_may_change(state, "a", "olga", owner_role)
+}
+
+test "a new version stays shelved just if it's on the awake disk, and fits in the old one's place" {
+  for (disk, size, used) in [("ssd", 20, 30), ("ssd", 0, 10), ("ssd", 21, 10), ("left", 5, 10)] {
+    var state = home_with_shelf([("a", 15), ("b", 10)])
+    add_file(edit state, "a", disk, size)
+    expect state.shelf.used == used
+    expect shelved_in(state).has("a") == (disk == "ssd" and size <= 20)
+  }
+}
+
+test "a deletion frees its place on the shelf at once, and a new upload doesn't take it" {
+  var state = home_with_shelf([("a", 15), ("b", 10)])
+  delete(edit state, saved_state.fake_tx("ann", noon), "a")
+  expect state.shelf.used == 10
+  add_file(edit state, "a", "ssd", 15)
+  expect shelved_in(state) == ["b"]
+}
+
+test "a newcomer whose place was taken during its copy goes on waiting" {
+  var state = home_with_shelf([("a", 15)])
+  move = samples.begin_shelving(edit state, "b", 15)
+  add_file(edit state, "a", "ssd", 16)
+  finish_move(edit state, move, "b@shelf", "hash")
+  expect state.files.get("b")?.blob == "b@left" and state.blobs.get("b@shelf")?.status == :unwanted
+  expect is_planned(state, move) and state.shelf.used == 16
+}
+
+test "a shelved file only moves while a plan says so, and then frees its place" {
+  var state = home_with_shelf([("a", 15)])
+  move = Move { name: "a", blob: "a@shelf", to: "right" }
+  expect source_of(state, move) is none
+
+  state.moves.put("a", move)
+  reserve(edit state, "copy", "right", 15, noon)
+  finish_move(edit state, move, "copy", "hash")
+  expect state.files.get("a")?.blob == "copy" and shelved_in(state) == [] and state.shelf.used == 0
 }

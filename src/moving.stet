@@ -13,6 +13,7 @@ fn can_begin(state: State, move: Move, now: Moment) -> Bool {
   source = ledger.source_of(state, move) else return false
   target = state.disk(move.to)
   source.size <= ledger.free_space(target)
+    and not ledger.waits_for_shelf(state, move, source.size)
     and target.is_running(now)
     and state.disk(source.disk).is_running(now)
 }

@@ -15,8 +15,11 @@ pub data Disk { capacity: ByteCount, used: ByteCount = 0, drive: Drive? = none }
 
 pub fn Disk.is_running(self, now: Moment) -> Bool { @drive?.is_running(now) else true }
 
-// The part of the awake disk that's for much-read files. It reserves no space there.
+// The part of the awake disk that's for much-read files. It reserves no space there. `used` is
+// the size of the shelved blobs.
 pub data Shelf { capacity: ByteCount = 0, used: ByteCount = 0 } where used <= capacity
+
+pub fn Shelf.room(self) -> Int { @capacity - @used }
 
 // One copy of a file's bytes on one disk. Its row is saved before the first byte is written, and
 // removed after the last is deleted, so the rows always cover what's really on the disk.
@@ -27,16 +30,22 @@ pub data Blob {
   added_at: Moment,
   status: Status,
   is_for_plan: Bool = false,
+  is_shelved: Bool = false,
+} where not is_shelved or status is :holds(_)
+
+pub fn Blob.bytes_on_shelf(self) -> Int {
+  if @is_shelved { @size } else { 0 }
 }
 
 // A blob only goes forward through these, though it may skip `holds`.
 pub type Status = writing | holds(file: Text) | unwanted
 
-// Each of these finds a disk's blobs that have one status.
+// Each of these finds a disk's blobs that have one status. A shelved one is only in `shelved`.
 pub data BlobIndexes {
   writing: store.Index<Text>,
   holding: store.Index<Text>,
   holding_by_age: store.Index<(Text, Moment)>,
+  shelved: store.Index<Text>,
   unwanted: store.Index<Text>,
 }
 
@@ -44,6 +53,7 @@ pub BlobIndexes is store.Indexes<Text, Blob> {
   fn add_keys(edit self, _id: Text, blob: Blob) {
     match blob.status {
       :writing => @writing.add(blob.disk)
+      :holds(_) if blob.is_shelved => @shelved.add(blob.disk)
       :holds(_) => {
         @holding.add_amount(blob.disk, blob.size)
         @holding_by_age.add((blob.disk, blob.added_at))
@@ -102,6 +112,11 @@ pub fn State.blob_of(self, file: File) -> Blob {
   @blobs.get(file.blob) else panic("every file has its blob")
 }
 
+// Returns true if a file's blob is an upload that's waiting to be passed on.
+pub fn State.is_held(self, blob: Blob) -> Bool {
+  @disk(blob.disk).drive is none and not blob.is_shelved
+}
+
 pub State is saved_state.Stored {
   keeps_members = true
 
@@ -117,7 +132,7 @@ pub State is saved_state.Stored {
       latest_plan,
       moves,
       bytes_to_keep: _,
-      shelf: _,
+      shelf,
     } = after
 
     space_adds_up = blobs.totals_match(
@@ -131,6 +146,12 @@ pub State is saved_state.Stored {
     kept_space_adds_up =
       tx.keeps_rule("a disk's used space is the size of its blobs", space_adds_up)
     proved require kept_space_adds_up
+
+    shelf_adds_up = blobs.total_change(before.blobs, blob => blob.bytes_on_shelf())
+      == i128(shelf.used) - i128(before.shelf.used)
+    kept_shelf_adds_up =
+      tx.keeps_rule("the shelf's used space is the size of its blobs", shelf_adds_up)
+    proved require kept_shelf_adds_up
 
     starts_by_wakeup = disks.all_changes(before.disks, (_, was, now) => {
       drive = now?.drive else return true
@@ -203,15 +224,31 @@ pub State is saved_state.Stored {
       if is_upload or file.blob == old_file.blob { return true }
       source = before.blobs.get(old_file.blob) else return false
       target = blobs.get(file.blob) else return false
-      was_held = before.disks.get(source.disk)?.drive is none
+      was_held = before.disks.get(source.disk)?.drive is none and not source.is_shelved
       target.size == source.size and (was_held or before.moves.get(name)?.to == target.disk)
     })
 
     kept_moved_as_planned = tx.keeps_rule(
-      "a file moves whole, and only leaves a sleeping disk as planned",
+      "a file moves whole, and only leaves a sleeping disk or the shelf as planned",
       moved_as_planned,
     )
     proved require kept_moved_as_planned
+
+    shelved_as_planned = blobs.all_changes(before.blobs, (_, was, now) => {
+      blob = now else return true
+      if not blob.is_shelved or was?.is_shelved == true { return true }
+      :holds(name) = blob.status else return false
+      old_file = before.files.get(name) else return false
+      has_place = before.moves.get(name)?.to == blob.disk
+        or before.blobs.get(old_file.blob)?.is_shelved == true
+      has_place and disks.get(blob.disk)?.drive is none
+    })
+
+    kept_shelved_as_planned = tx.keeps_rule(
+      "a file is only shelved on the awake disk, as planned or in its old version's place",
+      shelved_as_planned,
+    )
+    proved require kept_shelved_as_planned
   }
 }
 
@@ -220,7 +257,8 @@ fn is_next_step(was: Blob?, now: Blob?) -> Bool {
     (none, none) => true
     (none, some(blob)) => blob.status is :writing
     (some(blob), none) => blob.status is :unwanted
-    (some(first), some(second)) => second == Blob { ..first, status: second.status }
+    (some(first), some(second)) => second
+        == Blob { ..first, status: second.status, is_shelved: second.is_shelved }
       and (first.status == second.status or first.status is :writing or second.status is :unwanted)
   }
 }

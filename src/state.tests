@@ -121,3 +121,53 @@ test "a file moves whole, and only leaves a sleeping disk as planned" {
   broken = broken_rule_in(settled, "", state => switch_a(edit state, "a@right", "new"))
   expect if planned_disk == "left" { broken == "" } else { broken.contains("as planned") }
 }
+
+fn shelve(edit state: State, id: Str) {
+  expect state.blobs.update(id, blob => { blob.is_shelved = true })
+  state.shelf.used += 30
+}
+
+test "the shelf's used space is the size of its blobs" {
+  shelved = samples.home_with_shelf([("a", 20)])
+  expect broken_rule_in(shelved, "", state => { state.shelf.used = each(19, 21) })
+    .contains("shelf's used space")
+}
+
+test "a file only leaves the shelf as planned" {
+  var shelved = samples.home_with_shelf([("a", 30)])
+  ledger.reserve(edit shelved, "new", "left", 30, noon)
+  is_planned = each(true, false)
+  if is_planned {
+    shelved.moves.put("a", Move { name: "a", blob: "a@shelf", to: "left" })
+  }
+
+  broken = broken_rule_in(shelved, "", state => {
+    expect state.blobs.update("a@shelf", blob => { blob.is_shelved = false })
+    state.shelf.used = 0
+    switch_a(edit state, "a@shelf", "new")
+  })
+
+  expect if is_planned { broken == "" } else { broken.contains("the shelf as planned") }
+}
+
+test "a file is only shelved on the awake disk, as planned or in its old version's place" {
+  var held = home_with_file_on("ssd")
+  held.shelf.capacity = 30
+  ledger.reserve(edit held, "second", "ssd", 30, noon)
+  expect broken_rule_in(held, "", state => {
+    switch_a(edit state, "a@ssd", "second")
+    shelve(edit state, "second")
+  }).contains("only shelved")
+
+  held.moves.put("a", move_of_a("left"))
+  expect broken_rule_in(held, "", state => {
+    switch_a(edit state, "a@ssd", "new")
+    shelve(edit state, "new")
+  }).contains("only shelved")
+
+  var replacing = samples.home_with_shelf([("a", 30)])
+  ledger.reserve(edit replacing, "second", "ssd", 30, noon)
+  expect broken_rule_in(replacing, "ann", state => {
+    ledger.publish(edit state, saved_state.fake_tx("ann", noon), "a", "second", "hash")
+  }) == ""
+}
