@@ -21,11 +21,10 @@ pub fn next_batch(state: State, allowed: [Text], now: Moment, failed: Set<Text>)
     if excess <= 0 or targets.is_empty() or batch.size == max_batch { break }
     (id, blob) = (row.key(), row.value())
     if failed.has(id) { continue }
-    :holds(name) = blob.status else panic("this index has only the blobs that hold a file")
     edit target = targets.first_where(room => room.free >= blob.size) else continue
     target.free -= blob.size
     excess -= blob.size
-    batch.push(Move { name, blob: id, to: target.disk })
+    batch.push(Move { name: blob.file_name(), blob: id, to: target.disk })
   }
 
   batch

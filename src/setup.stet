@@ -2,7 +2,7 @@
 import json { Json }
 import settings
 import ./power { Drive, IdleSeconds, Joules, Model, Speed, Watts }
-import ./state { ByteCount, Disk, State }
+import ./state { Blob, ByteCount, Disk, State }
 
 // A disk's name is also its folder's.
 type DiskName = Text where is_disk_name(it), "must be 1 to 32 of a-z, 0-9, _ and -"
@@ -83,7 +83,7 @@ pub fn Setup.apply(self, edit state: State, now: Moment) {
     )
   }
 
-  state.shelf.capacity = @awake.capacity * @awake.shelf_percent / 100
+  resize_shelf(edit state, @awake.capacity * @awake.shelf_percent / 100)
 
   // The waiting moves were planned for other disks, or another shelf.
   if (describe_disks(state), state.shelf.capacity) != described_before {
@@ -102,4 +102,18 @@ fn put_disk(edit state: State, name: Str, capacity: ByteCount, drive: Drive?) {
   }
 
   state.disks.put(name, Disk { capacity, used, drive })
+}
+
+// Files that no longer fit become held uploads, the largest first. Those on a disk that's no longer
+// the awake one become ordinary files there.
+fn resize_shelf(edit state: State, capacity: ByteCount) {
+  shelved = state.blobs.all_by(it => it.shelved).to_list()
+  for (id, _) in shelved.sorted_by(((_, blob)) => (-blob.size, blob.file_name())) {
+    blob = state.blobs.get(id) else panic("it was just listed")
+    if state.shelf.used <= capacity and state.disk(blob.disk).drive is none { continue }
+    state.shelf.used -= blob.bytes_on_shelf()
+    state.blobs.put(id, Blob { ..blob, is_shelved: false })
+  }
+
+  state.shelf.capacity = capacity
 }

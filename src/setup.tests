@@ -76,3 +76,25 @@ test "the shelf and the share that's kept can't add up to more than the disk" {
     expect (setup is not none) == is_valid
   }
 }
+
+fn with_shelf_on(awake: Str, sleeper: Str, percent: Int) -> Setup {
+  Setup {
+    awake: AwakeDisk { name: awake, capacity: 100, shelf_percent: percent },
+    sleeping: [SleepingDisk { name: sleeper, capacity: 100 }],
+  }
+}
+
+test "a smaller shelf gives up its largest files, and then goes by name" {
+  for (percent, kept) in [(30, "abcd"), (29, "abd"), (18, "abd"), (17, "bd"), (2, "d"), (1, "")] {
+    var state = samples.home_with_shelf([("d", 2), ("c", 12), ("b", 8), ("a", 8)])
+    with_shelf_on("ssd", "left", percent).apply(edit state, samples.noon)
+    expect samples.shelved_in(state).join("") == kept
+    expect state.shelf.used + state.blobs.sum_by(it => it.holding, "ssd") == 30
+  }
+}
+
+test "nothing stays shelved on a disk that's made to sleep" {
+  var state = samples.home_with_shelf([("a", 10), ("empty", 0)])
+  with_shelf_on("left", "ssd", 30).apply(edit state, samples.noon)
+  expect samples.shelved_in(state) == [] and state.shelf.used == 0
+}

@@ -33,6 +33,11 @@ pub data Blob {
   is_shelved: Bool = false,
 } where not is_shelved or status is :holds(_)
 
+pub fn Blob.file_name(self) -> Text {
+  :holds(name) = @status else panic("the caller has found this blob among those that hold a file")
+  name
+}
+
 pub fn Blob.bytes_on_shelf(self) -> Int {
   if @is_shelved { @size } else { 0 }
 }
@@ -178,7 +183,7 @@ pub State is saved_state.Stored {
     proved require kept_has_blob
 
     keeps_blob = blobs.all_changes(before.blobs, (id, was, now) => {
-      if was is some(blob) and blob.status is :holds(name) and now != was {
+      if was is some(blob) and blob.status is :holds(name) and now?.status != blob.status {
         files.get(name)?.blob != some(id)
       } else {
         true
@@ -249,6 +254,18 @@ pub State is saved_state.Stored {
       shelved_as_planned,
     )
     proved require kept_shelved_as_planned
+
+    stays_shelved = blobs.all_changes(before.blobs, (_, was, now) => {
+      blob = now else return true
+      if was?.is_shelved != true or blob.is_shelved or blob.status is :unwanted { return true }
+      shelf.capacity < before.shelf.used or disks.get(blob.disk)?.drive is not none
+    })
+
+    kept_stays_shelved = tx.keeps_rule(
+      "a file's blob stays shelved, unless the shelf is made too small or its disk can sleep",
+      stays_shelved,
+    )
+    proved require kept_stays_shelved
   }
 }
 

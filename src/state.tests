@@ -171,3 +171,13 @@ test "a file is only shelved on the awake disk, as planned or in its old version
     ledger.publish(edit state, saved_state.fake_tx("ann", noon), "a", "second", "hash")
   }) == ""
 }
+
+test "a file's blob stays shelved, unless the shelf is made too small" {
+  capacity = each(19, 20, 30)
+  broken = broken_rule_in(samples.home_with_shelf([("a", 20)]), "", state => {
+    expect state.blobs.update("a@shelf", blob => { blob.is_shelved = false })
+    state.shelf = Shelf { capacity }
+  })
+
+  expect if capacity < 20 { broken == "" } else { broken.contains("stays shelved") }
+}
