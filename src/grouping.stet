@@ -1,6 +1,7 @@
 // The search for a layout that keeps files together if they're read together. It only suggests:
 // proposals.stet decides, by a replay of its own.
 import ./history { History }
+import ./replay { Read }
 import ./timeline { Run, Timeline }
 
 // Each of the search's two stages stops with the best that it has after this much work, in about
@@ -15,6 +16,7 @@ type Search {
   history: read History,
   timeline: Timeline,
   free_space: List<Int>,
+  costly_reads: List<Read>,  // those of files that aren't shelved, which the bursts divide
   bursts: List<Burst>,
   bursts_of_file: List<List<Size>>,
   work: Int = 0,
@@ -85,14 +87,15 @@ fn Search.improve(edit self, group: [Size], other_disks: [Size]) -> Bool {
 fn start_search(history: History) -> Search {
   longest_idle = history.models.map(model => model.idle_time()).max() else 0s
   var bursts = List<Burst>(), bursts_of_file = List.filled(history.layout.size, List<Size>())
+  costly_reads = history.reads.filter(request => history.layout[request.file] != history.on_shelf())
   var from = 0
-  for index, request in history.reads {
+  for index, request in costly_reads {
     if bursts_of_file[request.file].last() != some(bursts.size) {
       bursts_of_file[request.file].push(bursts.size)
     }
 
     to = index + 1
-    if history.reads.get(to) is some(next) and request.at <= next.at < request.at + longest_idle {
+    if costly_reads.get(to) is some(next) and request.at <= next.at < request.at + longest_idle {
       continue
     }
 
@@ -104,6 +107,7 @@ fn start_search(history: History) -> Search {
     history,
     timeline: Timeline(history),
     free_space: history.free_space,
+    costly_reads,
     bursts,
     bursts_of_file,
   }
@@ -120,7 +124,7 @@ fn Search.groups(self) -> List<List<Size>> {
 }
 
 fn Search.files_of(self, burst: Burst) -> List<Size> {
-  @history.reads[burst.from..burst.to].map(request => request.file)
+  @costly_reads[burst.from..burst.to].map(request => request.file)
 }
 
 fn Search.families(self) -> List<List<Size>> {

@@ -174,3 +174,9 @@ test "a search that's too long stops at its limit, and proposes what it has foun
   found = proposals.study(history_of(layout, [50 * slides - 100, 0, 0], reads)).proposal
   expect found is some(proposal) and 0 < proposal.arriving_bytes[0] < 50 * slides - 100
 }
+
+test "a frame whose photo is shelved doesn't hide an album that's read a few files at a time" {
+  visits = under_a_frame([[1, 2], [1, 2], [3, 4], [3, 4], [2, 3]])
+  found = proposals.study(history_of([3, 0, 0, 1, 1], [1000, 1000, 0, 0], visits)).proposal
+  expect found?.before.wakeups == 6 and found?.after.wakeups == 5
+}

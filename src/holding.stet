@@ -9,7 +9,7 @@ pub const max_batch = 1000
 // together are often read together.
 pub fn next_batch(state: State, allowed: [Text], now: Moment, failed: Set<Text>) -> List<Move> {
   disks = state.disks.all().to_list()
-  (awake, _) = disks.first_where(((_, disk)) => disk.drive is none) else panic("one disk is awake")
+  awake = state.awake_disk()
   var targets = disks
     .filter(((name, disk)) => name != awake and allowed.has(name) and disk.is_running(now))
     .map(((name, disk)) => Room { disk: name, free: ledger.free_space(disk) })

@@ -38,6 +38,11 @@ pub fn cost_of_copy(bytes: Size, from: Model, to: Model) -> Int {
   ms * (from.running_watts + to.running_watts)
 }
 
+// The same for a copy to or from the awake disk, whose speed and energy aren't counted.
+pub fn Model.cost_of_shelf_copy(self, bytes: Size) -> Int {
+  bytes.ceil_div(@megabytes_per_second * 1000) * @running_watts
+}
+
 // `cleanup` is an upload that only fits once deleted files are cleared off a sleeping disk.
 pub type Cause = download | upload | cleanup
 

@@ -1,5 +1,6 @@
 // What a list of downloads would cost with the files laid out in a given way. Files and disks are
-// numbered from 0, and a layout has each file's disk.
+// numbered from 0, and a layout has each file's disk. The shelf is numbered after the sleeping
+// disks, and has no model, since reading from it costs nothing.
 import ./power { Model }
 
 pub data Read { at: Moment, file: Size }
@@ -21,8 +22,8 @@ pub spec fn last_read(reads: [Read], layout: [Size], disk: Int) -> Moment? {
 pub spec fn energy(reads: [Read], layout: [Size], models: [Model]) -> Int {
   last = reads.last() else return 0
   disk = layout.get(last.file) else return 0
-  model = models.get(disk) else return 0
   earlier = reads[..reads.size - 1]
+  model = models.get(disk) else return energy(earlier, layout, models)
   idle_ms = model.idle_seconds * 1000
   energy(earlier, layout, models) + match last_read(earlier, layout, disk) {
     some(before) if 0 <= last.at.ms() - before.ms() < idle_ms =>
@@ -35,8 +36,8 @@ pub spec fn energy(reads: [Read], layout: [Size], models: [Model]) -> Int {
 pub spec fn wakeups(reads: [Read], layout: [Size], models: [Model]) -> Int {
   last = reads.last() else return 0
   disk = layout.get(last.file) else return 0
-  model = models.get(disk) else return 0
   earlier = reads[..reads.size - 1]
+  model = models.get(disk) else return wakeups(earlier, layout, models)
   wakeups(earlier, layout, models) + match last_read(earlier, layout, disk) {
     some(before) if 0 <= last.at.ms() - before.ms() < model.idle_seconds * 1000 => 0
     else => 1
@@ -60,6 +61,7 @@ pub fn cost_of(reads: [Read], layout: [Size], models: [Model]) -> Cost {
     }
 
     disk = layout[request.file]
+    if disk == models.size { continue }
     if not models[disk].is_running(last_used[disk], request.at) { cost.wakeups += 1 }
     cost.millijoules += models[disk].cost_of_use(last_used[disk], request.at)
     last_used[disk] = request.at

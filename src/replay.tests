@@ -37,10 +37,11 @@ fn cost_by_the_second(uses_at: [(Int, Size)], models: [Model]) -> Cost {
 
 type Gap = Int where 0 <= it <= 70
 type OneOfThree = Int where 0 <= it < 3
+type DiskOrShelf = Int where 0 <= it <= 3
 
 test "a replay costs what the drives would use, second by second" (
   steps: List<(Gap, OneOfThree)>,
-  layout: [OneOfThree; 3],
+  layout: [DiskOrShelf; 3],
 ) {
   models = [
     model,

@@ -113,6 +113,12 @@ pub fn State.disk(self, name: Str) -> Disk {
   @disks.get(name) else panic("a disk is only removed when it's empty")
 }
 
+pub fn State.awake_disk(self) -> Text {
+  disks = @disks.all().to_list()
+  (name, _) = disks.first_where(((_, disk)) => disk.drive is none) else panic("one disk is awake")
+  name
+}
+
 pub fn State.blob_of(self, file: File) -> Blob {
   @blobs.get(file.blob) else panic("every file has its blob")
 }

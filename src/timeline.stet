@@ -4,7 +4,8 @@ import bitset { BitSet }
 import ./history { History }
 
 // A read is known by its index in the history. Each disk's set ends with a mark of its own, which
-// is numbered after all the reads, so that every read has something that follows it.
+// is numbered after all the reads, so that every read has something that follows it. A shelved
+// file's reads are in no set.
 pub type Timeline {
   history: read History,
   pub readonly layout: List<Size>,
@@ -41,6 +42,7 @@ pub fn Timeline.runs(self) -> List<Run> {
   var runs = List<Run>(), latest_run = List.filled(@history.models.size, 0)
   for index, request in @history.reads {
     disk = @layout[request.file]
+    if disk == @history.on_shelf() { continue }
     if not @history.models[disk].is_running(@last_used[index], request.at) {
       latest_run[disk] = runs.size
       runs.push(Run { disk, first: index, last: index })
@@ -84,6 +86,7 @@ pub fn Timeline.try_moving(edit self, files: [Size], from: Size, to: Size) -> In
 // It goes backward, so that looking for the next read never passes the file's own next one.
 fn Timeline.put_on(edit self, file: Size, disk: Size) {
   @layout[file] = disk
+  if disk == @history.on_shelf() { return }
   for index in reverse @reads_of_file[file] {
     next = next_from(@reads_on_disk[disk], index)
     @reads_on_disk[disk].add(index)
@@ -95,6 +98,7 @@ fn Timeline.put_on(edit self, file: Size, disk: Size) {
 // to its disk's next.
 fn Timeline.take_off(edit self, file: Size) -> Int {
   disk = @layout[file]
+  if disk == @history.on_shelf() { return 0 }
   model = @history.models[disk]
   var energy = 0
   for index in @reads_of_file[file] {

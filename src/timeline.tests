@@ -3,7 +3,7 @@ import ./replay { Read }
 import ./samples { model }
 
 type File = Int where 0 <= it < 5
-type Disk = Int where 0 <= it < 3
+type Disk = Int where 0 <= it <= 3  // The last is the shelf.
 
 // The times are in no order, as when the clock has been set back.
 test "each move saves just what two whole replays say" (
