@@ -89,7 +89,8 @@ spec fn has_same_blobs(state: State, recorded: History) -> Bool {
 spec fn has_room(state: State, finding: Finding) -> Bool {
   recorded = finding.history
   proposal = finding.proposal else return true
-  every number, name in recorded.disk_names {
+  growth = proposals.growth_of_shelf(recorded, proposal.layout)
+  state.shelf.used + growth <= state.shelf.capacity and every number, name in recorded.disk_names {
     state.disks.row(name) is some(disk)
       and disk.used + proposals.bytes_arriving(recorded, proposal.layout, number) <= disk.capacity
   }
@@ -108,7 +109,7 @@ fn is_up_to_date(state: State, finding: Finding) -> Bool {
     if proposal.arriving_bytes[disk] > ledger.free_space(state.disk(name)) { return false }
   }
 
-  true
+  proposal.shelf_growth <= state.shelf.room()
 }
 
 // This move takes the file, at the blob that was replayed, to another disk, as the layout says.

@@ -4,25 +4,33 @@ import ./history { History }
 import ./replay { Cost }
 
 // `before` and `after` are what the recorded downloads cost, as the files lie now and in `layout`.
-// `arriving_bytes` is what each disk would have to take.
+// `arriving_bytes` is what each disk would have to take, and `shelf_growth` is how much more the
+// shelf would hold.
 pub data Proposal {
   layout: List<Size>,
   before: Cost,
   after: Cost,
   moving_millijoules: Int,
   arriving_bytes: List<Int>,
+  shelf_growth: Int,
 }
 
-// A copy keeps both drives running, for as many whole milliseconds as the slower one needs.
+// A copy keeps both drives running, for as many whole milliseconds as the slower one needs. To or
+// from the shelf, only the sleeping one counts.
 spec fn copy_energy(history: History, layout: [Size], file: Int) -> Int {
   old_disk = history.layout.get(file) else return 0
   new_disk = layout.get(file) else return 0
   if old_disk == new_disk { return 0 }
-  from = history.models.get(old_disk) else return 0
-  to = history.models.get(new_disk) else return 0
   bytes = history.sizes.get(file) else return 0
-  bytes_per_ms = min(from.megabytes_per_second, to.megabytes_per_second) * 1000
-  bytes.ceil_div(bytes_per_ms) * (from.running_watts + to.running_watts)
+  match (history.models.get(old_disk), history.models.get(new_disk)) {
+    (some(from), some(to)) => {
+      bytes_per_ms = min(from.megabytes_per_second, to.megabytes_per_second) * 1000
+      bytes.ceil_div(bytes_per_ms) * (from.running_watts + to.running_watts)
+    }
+    (some(drive), none) | (none, some(drive)) =>
+      bytes.ceil_div(drive.megabytes_per_second * 1000) * drive.running_watts
+    (none, none) => 0
+  }
 }
 
 spec fn moving_energy(history: History, layout: [Size]) -> Int {
@@ -40,13 +48,40 @@ spec fn size_if_arriving(history: History, layout: [Size], file: Int, disk: Int)
   if is_arriving { history.sizes.get(file) else 0 } else { 0 }
 }
 
+// The size of the files that this layout puts on the shelf, less those that it takes off.
+pub spec fn growth_of_shelf(history: History, layout: [Size]) -> Int {
+  range_list(0, layout.size).sum(file => {
+    size_if_shelved(history, layout, file) - size_if_shelved(history, history.layout, file)
+  })
+}
+
+spec fn size_if_shelved(history: History, layout: [Size], file: Int) -> Int {
+  if layout.get(file) == some(history.models.size) { history.sizes.get(file) else 0 } else { 0 }
+}
+
+spec fn goes(history: History, layout: [Size], file: Int, from: Int, to: Int) -> Bool {
+  history.layout.get(file) == some(from) and layout.get(file) == some(to)
+}
+
+// A file only leaves the shelf for a disk that a newcomer comes from.
+spec fn leavers_meet_newcomers(history: History, layout: [Size]) -> Bool {
+  shelf = history.models.size
+  every leaver, disk in layout {
+    if disk != shelf and history.layout.get(leaver) == some(shelf) {
+      any newcomer in 0..layout.size { goes(history, layout, newcomer, disk, shelf) }
+    }
+  }
+}
+
 spec fn is_worth_it(history: History, layout: [Size]) -> Bool {
   replay.energy(history.reads, layout, history.models) + moving_energy(history, layout)
     < replay.energy(history.reads, history.layout, history.models)
 }
 
 spec fn fits(history: History, layout: [Size]) -> Bool {
-  every disk, free in history.free_space { bytes_arriving(history, layout, disk) <= free }
+  (every disk, free in history.free_space { bytes_arriving(history, layout, disk) <= free })
+    and history.shelf.used + growth_of_shelf(history, layout) <= history.shelf.capacity
+    and leavers_meet_newcomers(history, layout)
 }
 
 // The proposal's figures are true, it saves more than its copying takes, and its moves fit.
@@ -59,6 +94,7 @@ pub spec fn is_sound(history: History, proposal: Proposal) -> Bool {
     and proposal.moving_millijoules >= 0
     and is_worth_it(history, layout)
     and fits(history, layout)
+    and proposal.shelf_growth == growth_of_shelf(history, layout)
     and proposal.arriving_bytes.size == history.free_space.size
     and every disk, bytes in proposal.arriving_bytes {
       bytes == bytes_arriving(history, layout, disk)
@@ -99,7 +135,9 @@ fn judge(history: History, take layout: List<Size>) -> Proposal? {
     if arriving_bytes[disk] > free { return none }
   }
 
-  Proposal { layout, before, after, moving_millijoules, arriving_bytes }
+  shelf_growth = count_shelf_growth(history, layout)
+  if shelf_growth > history.shelf.room() or has_stray_leaver(history, layout) { return none }
+  Proposal { layout, before, after, moving_millijoules, arriving_bytes, shelf_growth }
 }
 
 fn cost_of_moves(history: History, layout: [Size]) -> Int {
@@ -129,4 +167,36 @@ fn count_arriving(history: History, layout: [Size]) -> List<Int> {
   }
 
   arriving
+}
+
+fn count_shelf_growth(history: History, layout: [Size]) -> Int {
+  claim result == growth_of_shelf(history, layout)
+
+  var growth = 0
+  for file, to in layout {
+    if to == history.on_shelf() { growth += history.sizes[file] }
+    if history.layout[file] == history.on_shelf() { growth -= history.sizes[file] }
+  }
+
+  growth
+}
+
+fn has_stray_leaver(history: History, layout: [Size]) -> Bool {
+  claim result == not leavers_meet_newcomers(history, layout)
+
+  shelf = history.on_shelf()
+  var has_newcomer = List.filled(shelf + 1, false)
+  for file, to in layout {
+    invariant every disk, has in has_newcomer {
+      has == any newcomer in 0..file { goes(history, layout, newcomer, disk, shelf) }
+    }
+
+    if to == shelf { has_newcomer[history.layout[file]] = true }
+  }
+
+  for file, to in layout {
+    if to != shelf and history.layout[file] == shelf and not has_newcomer[to] { return true }
+  }
+
+  false
 }

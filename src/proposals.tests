@@ -1,7 +1,7 @@
 import ./power { Model }
 import ./replay { Read }
 import ./samples { model }
-import ./state { ByteCount }
+import ./state { ByteCount, Shelf }
 
 // Three like disks, and files of 100 bytes. Each visit reads its files at once, an hour after the
 // last.
@@ -71,6 +71,31 @@ test "a layout that doesn't fit is turned down, even if others leave to make roo
   expect judge(history_of([0, 1], [[0, 1]], [1000, 100, 0]), [1, 1])?.arriving_bytes == [0, 100, 0]
   expect judge(history_of([0, 1], [[0, 1]], [1000, 99, 0]), [1, 1]) is none
   expect judge(history_of([0, 1, 1], [[0, 1]], [1000, 99, 0]), [1, 1, 0]) is none
+}
+
+// File 0 is on the shelf, and files 1 and 2 are each read from a disk of their own.
+fn with_full_shelf(capacity: ByteCount, free_on_awake: Int) -> History {
+  history = history_of([3, 0, 1], [[1], [2]], [100, 100, 100, free_on_awake])
+  History { ..history, shelf: Shelf { capacity, used: 100 } }
+}
+
+test "the shelf's limit counts the files that leave it, but the awake disk's free space doesn't" {
+  expect judge(with_full_shelf(100, 100), [0, 3, 1])?.shelf_growth == 0
+  expect judge(with_full_shelf(100, 99), [0, 3, 1]) is none
+  expect judge(with_full_shelf(200, 100), [3, 3, 1])?.shelf_growth == 100
+  expect judge(with_full_shelf(199, 100), [3, 3, 1]) is none
+}
+
+test "a file only leaves the shelf for a disk that a newcomer comes from" {
+  expect judge(with_full_shelf(100, 100), [1, 0, 3]) is not none
+  expect judge(with_full_shelf(100, 100), [each(0, 2), 0, 3]) is none
+}
+
+test "a copy to or from the shelf is priced by its sleeping disk alone" {
+  slow = Model { ..model, megabytes_per_second: 1, running_watts: 7 }
+  history = History { ..with_full_shelf(100, 100), models: [slow, model, model] }
+  expect cost_of_moves(History { ..history, sizes: [2001, 1000, 100_001] }, [0, 3, 3])
+    == 3 * 7 + 1 * 7 + 2 * 5
 }
 
 type Small = Int where 0 <= it < 6
