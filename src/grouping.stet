@@ -1,13 +1,16 @@
-// The search for a layout that keeps files together if they're read together. It only suggests:
-// proposals.stet decides, by a replay of its own.
+// The search for a layout that keeps files together if they're read together, and shelves those
+// that are read most. It only suggests: proposals.stet decides, by a replay of its own.
+part shelving
+
 import ./history { History }
 import ./replay { Read }
 import ./timeline { Run, Timeline }
 
-// Each of the search's two stages stops with the best that it has after this much work, in about
+// Each of the search's three stages stops with the best that it has after this much work, in about
 // a third of a second. A unit is about what it takes to try one read on another disk.
 const max_work = 10_000_000
 const work_per_group = 10
+const work_per_file = 2
 
 // A stretch of reads with no gap in which every drive would fall asleep.
 data Burst { from: Size, to: Size }
@@ -16,6 +19,7 @@ type Search {
   history: read History,
   timeline: Timeline,
   free_space: List<Int>,
+  shelf_room: Int,
   costly_reads: List<Read>,  // those of files that aren't shelved, which the bursts divide
   bursts: List<Burst>,
   bursts_of_file: List<List<Size>>,
@@ -34,6 +38,17 @@ pub fn suggest_layout(history: History) -> List<Size> {
   // a limit of its own, so that the first can't crowd it out.
   search.work = 0
   while search.move_runs() {}
+
+  // The shelf comes last, so that it isn't spent on files that only needed gathering. Filling it
+  // changes the runs, and moving those may leave more to shelve.
+  if history.shelf.capacity > 0 {
+    search.work = 0
+    ranking = search.rank_files()
+    while search.fill_shelf(ranking) {
+      while search.move_runs() {}
+    }
+  }
+
   search.timeline.layout
 }
 
@@ -77,7 +92,7 @@ fn Search.move_runs(edit self) -> Bool {
 fn Search.improve(edit self, group: [Size], other_disks: [Size]) -> Bool {
   var has_improved = false
   while @best_step(group, other_disks) is some(step) {
-    @take_step(step)
+    for file in step.files { _ = @move_file(file, step.to) }
     has_improved = true
   }
 
@@ -107,6 +122,7 @@ fn start_search(history: History) -> Search {
     history,
     timeline: Timeline(history),
     free_space: history.free_space,
+    shelf_room: history.shelf.room(),
     costly_reads,
     bursts,
     bursts_of_file,
@@ -181,9 +197,16 @@ fn Search.try_moving(edit self, files: [Size], from: Size, to: Size) -> Int {
   @timeline.try_moving(files, from, to) - copying
 }
 
-fn Search.take_step(edit self, step: Step) {
-  from = @timeline.layout[step.files[0]]
-  @free_space[from] += @space_needed(step.files, from)
-  @free_space[step.to] -= @space_needed(step.files, step.to)
-  @timeline.move_files(step.files, step.to)
+// Returns the energy that this saves in the replay, without the copying.
+fn Search.move_file(edit self, file: Size, to: Size) -> Int {
+  @count_on(@timeline.layout[file], file, -1)
+  @count_on(to, file, 1)
+  @timeline.move_file(file, to)
+}
+
+// Counts a file that comes to this disk, or with -1, one that leaves it.
+fn Search.count_on(edit self, disk: Size, file: Size, count: Int) {
+  (home, bytes) = (@history.layout[file], count * @history.sizes[file])
+  if disk == @history.on_shelf() { @shelf_room -= bytes }
+  if disk != home { @free_space[disk] -= bytes }
 }

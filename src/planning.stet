@@ -154,9 +154,11 @@ fn add_moves(edit state: State, recorded: History, layout: [Size]) {
   }
 }
 
-// Returns the plan's moves that are still to be made, if any could be: each takes two disks.
+// Returns the plan's moves that are still to be made, if any could be: each takes two sleeping
+// disks, or one and the shelf.
 pub fn moves_to_try(state: State, now: Moment, failed: Set<Text>) -> List<Move> {
   running = state.disks.all().values().count(disk => disk.drive?.is_running(now) == true)
-  if running < 2 { return [] }
+  needed = if state.shelf.capacity > 0 { 1 } else { 2 }
+  if running < needed { return [] }
   state.moves.all().values().filter(move => not failed.has(move.blob))
 }

@@ -65,11 +65,13 @@ pub fn Timeline.is_running_during(self, disk: Size, run: Run) -> Bool {
   next <= run.last or models[run.disk].is_running(reads[run.last].at, later.at)
 }
 
-pub fn Timeline.move_files(edit self, files: [Size], to: Size) {
-  for file in files {
-    _ = @take_off(file)
-    @put_on(file, to)
-  }
+// Returns the energy that this saves in the replay, which may be negative.
+pub fn Timeline.move_file(edit self, file: Size, to: Size) -> Int {
+  before = @take_off(file)
+  @put_on(file, to)
+  after = @take_off(file)
+  @put_on(file, to)
+  before - after
 }
 
 // Returns the energy that moving these files would save in the replay, which may be negative. They

@@ -24,7 +24,7 @@ test "each move saves just what two whole replays say" (
     for file in files { expected[file] = to }
     after = replay.cost_of(history.reads, expected, history.models)
     expect timeline.try_moving(files, from, to) == before.millijoules - after.millijoules
-    timeline.move_files(files, to)
+    expect files.sum(file => timeline.move_file(file, to)) == before.millijoules - after.millijoules
     expect timeline.layout == expected
   }
 }

@@ -1,0 +1,228 @@
+// The shelf, as the family and the owner see it.
+import json
+import server/scenarios { Reply, TestClient, checkpoint, kill, start, wait, write_file }
+import ./home
+
+with scenarios
+
+pub const usual_shares = `"keep_percent":0,"shelf_percent":30`
+
+// A lone download from a sleeping disk costs 200 + 4 * 5 = 220 joules.
+pub fn disks_with(shares: Str, sleepers: [Str] = ["a"]) -> Text {
+  sleeping = sleepers.map(name => "\{\"name\":\"{name}\",\"capacity\":5000,\"idle_seconds\":4}")
+  "\{\"awake\":\{\"name\":\"ssd\",\"capacity\":1000,{shares}},\"sleeping\":[{sleeping.join(",")}]}"
+}
+
+pub fn with_shelf(scene: fn()) { home.with_disks(disks_with(usual_shares), scene) }
+
+// Leaves "film" and these files on a, which is asleep.
+pub fn store_on_a(files: [(Text, Size)]) -> TestClient {
+  owner = home.log_in_owner()
+  for (name, size) in files { expect home.upload(owner, name, size).status() == 201 }
+  expect home.upload(owner, "film", 2000).text_at("disk") == "a"
+  wait(8s)
+  for (name, _) in files { expect home.disk_of(owner, name) == "a" }
+  owner
+}
+
+pub fn visit(owner: TestClient, names: [Str], times: Int = 1) {
+  for _ in 0..times {
+    for name in names { expect owner.get("/files/{name}").status() == 200 }
+    wait(6s)
+  }
+}
+
+pub fn plan(owner: TestClient) -> Reply { owner.post("/plans", "") }
+
+fn wakeups_in(made: Reply) -> (Int, Int) {
+  (made.int_at("plan.before.wakeups"), made.int_at("plan.after.wakeups"))
+}
+
+pub fn moves_of(owner: TestClient) -> List<Text> {
+  moves = json.parse(owner.get("/moves").body).at("moves").items().map(item => item.tree())
+  moves.map(move => "{move.at("name").text()}: {move.at("from").text()} > {move.at("to").text()}")
+}
+
+// Returns the file's disk, or "shelf".
+pub fn place_of(owner: TestClient, name: Str) -> Text {
+  info = owner.get("/info/{name}")
+  if info.json_at("shelved") == "false" { return info.text_at("disk") }
+  expect info.json_at("shelved") == "true" and info.text_at("disk") == "ssd"
+  "shelf"
+}
+
+// Returns what's used, and the capacity.
+pub fn shelf_of(owner: TestClient) -> (Int, Int) {
+  shelf = home.report_on(owner, "ssd").at("shelf")
+  (shelf.at("used").int(), shelf.at("capacity").int())
+}
+
+pub fn wakeups_of_a(owner: TestClient) -> Int { home.wakeups_of(owner, "a", "total") }
+
+fn restart_with(shares: Str) {
+  kill()
+  write_file("disks.json", disks_with(shares))
+  start([])
+}
+
+fn look_at_list(size: Size = 100) -> TestClient {
+  owner = store_on_a([("list", size)])
+  visit(owner, ["film"])
+  visit(owner, ["list"], 3)
+  owner
+}
+
+// Leaves these files on the shelf, and "film" on a.
+pub fn shelve(files: [(Text, Size)]) -> TestClient {
+  owner = store_on_a(files)
+  for (name, _) in files { visit(owner, [name], 3) }
+  expect plan(owner).int_at("plan.files") == files.size
+  visit(owner, ["film"])
+  for (name, _) in files { expect place_of(owner, name) == "shelf" }
+  owner
+}
+
+test "a much-read file is shelved when its disk next runs, and then wakes nothing" {
+  with_shelf(() => {
+    owner = look_at_list()
+    asleep = owner.get("/disks").body
+    made = plan(owner)
+    expect moves_of(owner) == ["list: a > ssd"] and wakeups_in(made) == (4, 1)
+    expect made.json_at("plan.before.joules") == "880.000"
+    expect made.json_at("plan.after.joules") == "220.000"
+    expect made.json_at("plan.moving_joules") == "0.005"
+    expect made.json_at("plan.saved_joules") == "659.995"
+    wait(1m)
+    expect owner.get("/disks").body == asleep and place_of(owner, "list") == "a"
+
+    wakeups = wakeups_of_a(owner)
+    visit(owner, ["film"])
+    expect place_of(owner, "list") == "shelf" and shelf_of(owner) == (100, 300)
+    expect owner.get("/files?prefix=list").json_at("files.0.shelved") == "true"
+    expect home.used_on(owner, "a") == 2000
+
+    visit(owner, ["list"], 3)
+    expect owner.get("/files/list").body == home.contents("list", 100)
+    expect wakeups_of_a(owner) == wakeups + 1
+  })
+}
+
+test "nothing is shelved without a shelf, or if it's too large" {
+  (shares, size) = each((`"keep_percent":0`, 100), (usual_shares, 301))
+  home.with_disks(disks_with(shares), () => {
+    expect plan(look_at_list(size)).json_at("plan") == "null"
+  })
+}
+
+test "a frame's photos are all shelved, though no one of them is worth it" {
+  with_shelf(() => {
+    photos = List.filled_by(10, i => ("photo{i}", Size(25)))
+    owner = store_on_a(photos)
+    began = checkpoint().at
+    for second in 0..30 {
+      expect owner.get("/files/photo{second % 10}").status() == 200
+      if second == 15 { expect owner.get("/files/film").status() == 200 }
+      wait(Duration.from_ms(began + (second + 1) * 1000 - checkpoint().at))
+    }
+
+    wait(6s)
+    made = plan(owner)
+    expect moves_of(owner) == photos.map(((name, _)) => "{name}: a > ssd")
+    expect wakeups_in(made) == (1, 1) and made.json_at("plan.after.joules") == "220.000"
+    expect made.text_at("plan.before.joules").to_float() is some(joules) and 364.9 < joules < 365.1
+  })
+}
+
+test "a shelved file outlasts a kill, and is no part of the held uploads" {
+  with_shelf(() => {
+    owner = shelve([("list", 100)])
+    restart_with(`"keep_percent":20,"shelf_percent":30`)
+    for i in 1..=4 {
+      expect home.upload(owner, "h{i}", 100).json_at("shelved") == "false"
+    }
+
+    visit(owner, ["film"])
+    expect ["h1", "h2", "h3", "h4", "list"].map(name => place_of(owner, name))
+      == ["a", "a", "ssd", "ssd", "shelf"]
+    expect home.upload(owner, "large", 700).text_at("disk") == "ssd"
+  })
+}
+
+test "a replaced file stays shelved while it fits, and is then an ordinary upload" {
+  with_shelf(() => {
+    owner = shelve([("list", 100)])
+    expect home.upload(owner, "list", 300).json_at("shelved") == "true"
+    expect shelf_of(owner) == (300, 300)
+
+    expect home.upload(owner, "list", 301).json_at("shelved") == "false"
+    expect place_of(owner, "list") == "ssd" and shelf_of(owner) == (0, 300)
+    visit(owner, ["film"])
+    expect place_of(owner, "list") == "a"
+  })
+}
+
+test "deleting a shelved file frees its place at once" {
+  with_shelf(() => {
+    owner = shelve([("list", 100)])
+    expect owner.delete("/files/list").status() == 204
+    expect shelf_of(owner) == (0, 300)
+  })
+}
+
+test "a smaller shelf makes its largest file a held upload, and wakes nothing" {
+  with_shelf(() => {
+    owner = shelve([("x", 150), ("y", 100), ("z", 50)])
+    asleep = home.report_on(owner, "a")
+    restart_with(`"keep_percent":0,"shelf_percent":15`)
+    wait(5s)
+    expect ["x", "y", "z"].map(name => place_of(owner, name)) == ["ssd", "shelf", "shelf"]
+    expect shelf_of(owner) == (150, 150) and home.report_on(owner, "a") == asleep
+
+    visit(owner, ["film"])
+    expect ["x", "y", "z"].map(name => place_of(owner, name)) == ["a", "shelf", "shelf"]
+  })
+}
+
+test "one plan both shelves and gathers" {
+  home.with_disks(disks_with(usual_shares, ["b", "a"]), () => {
+    owner = home.log_in_owner()
+    expect home.upload(owner, "list", 100).status() == 201
+    expect home.upload(owner, "film", 2000).text_at("disk") == "a"
+    wait(8s)
+    expect home.upload(owner, "subs", 400).status() == 201
+    expect home.upload(owner, "filler", 1001).text_at("disk") == "b"
+    wait(8s)
+    visit(owner, ["film", "subs"], 3)
+    visit(owner, ["list"], 3)
+
+    expect wakeups_in(plan(owner)) == (9, 3)
+    expect moves_of(owner) is ["film: a > b", "list: a > ssd"] | ["list: a > ssd", "subs: b > a"]
+    visit(owner, ["film", "subs"])
+    expect place_of(owner, "list") == "shelf" and place_of(owner, "film") == place_of(owner, "subs")
+  })
+}
+
+test "a file isn't shelved until held uploads have left room on the awake disk" {
+  with_shelf(() => {
+    owner = look_at_list()
+    expect home.upload(owner, "held", 950).text_at("disk") == "ssd"
+    expect plan(owner).json_at("plan") == "null"
+
+    visit(owner, ["film"])
+    expect plan(owner).status() == 200
+    expect moves_of(owner) == ["list: a > ssd"]
+  })
+}
+
+test "a held upload isn't shelved, but may come back once it's been passed on" {
+  with_shelf(() => {
+    owner = store_on_a([])
+    expect home.upload(owner, "list", 100).text_at("disk") == "ssd"
+    visit(owner, ["list"], 3)
+    expect plan(owner).json_at("plan") == "null"
+
+    visit(owner, ["film"])
+    expect plan(owner).status() == 200
+    expect moves_of(owner) == ["list: a > ssd"]
+  })
+}
