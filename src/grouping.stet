@@ -2,6 +2,7 @@
 // that are read most. It only suggests: proposals.stet decides, by a replay of its own.
 part shelving
 
+import bitset { BitSet }
 import ./history { History }
 import ./replay { Read }
 import ./timeline { Run, Timeline }
@@ -20,7 +21,9 @@ type Search {
   timeline: Timeline,
   free_space: List<Int>,
   shelf_room: Int,
-  costly_reads: List<Read>,  // those of files that aren't shelved, which the bursts divide
+  newcomers_from: List<Int>,  // for each sleeping disk, how many of its files go to the shelf
+  leavers_to: List<Int>,      // and how many it gets from there
+  costly_reads: List<Read>,   // those of files that aren't shelved, which the bursts divide
   bursts: List<Burst>,
   bursts_of_file: List<List<Size>>,
   work: Int = 0,
@@ -43,8 +46,8 @@ pub fn suggest_layout(history: History) -> List<Size> {
   // changes the runs, and moving those may leave more to shelve.
   if history.shelf.capacity > 0 {
     search.work = 0
-    ranking = search.rank_files()
-    while search.fill_shelf(ranking) {
+    var ranking = search.rank_files()
+    while search.fill_shelf(edit ranking) {
       while search.move_runs() {}
     }
   }
@@ -123,6 +126,8 @@ fn start_search(history: History) -> Search {
     timeline: Timeline(history),
     free_space: history.free_space,
     shelf_room: history.shelf.room(),
+    newcomers_from: List.filled(history.models.size, 0),
+    leavers_to: List.filled(history.models.size, 0),
     costly_reads,
     bursts,
     bursts_of_file,
@@ -174,9 +179,11 @@ fn Search.best_step(edit self, group: [Size], other_disks: [Size]) -> Step? {
   var best: Step? = none
   for from in disks {
     files = group.filter(file => @timeline.layout[file] == from)
+    has_leaver = files.any(file => @history.layout[file] == @history.on_shelf())
     for to in targets {
       if @work > max_work { return best }
       if to == from or @space_needed(files, to) > @free_space[to] { continue }
+      if has_leaver and @newcomers_from[to] == 0 { continue }
       saving = @try_moving(files, from, to)
       if saving > (best?.saving else 0) { best = Step { files, to, saving } }
     }
@@ -208,5 +215,8 @@ fn Search.move_file(edit self, file: Size, to: Size) -> Int {
 fn Search.count_on(edit self, disk: Size, file: Size, count: Int) {
   (home, bytes) = (@history.layout[file], count * @history.sizes[file])
   if disk == @history.on_shelf() { @shelf_room -= bytes }
-  if disk != home { @free_space[disk] -= bytes }
+  if disk == home { return }
+  @free_space[disk] -= bytes
+  if disk == @history.on_shelf() { @newcomers_from[home] += count }
+  if home == @history.on_shelf() { @leavers_to[disk] += count }
 }

@@ -76,10 +76,8 @@ pub fn source_of(state: State, move: Move) -> Blob? {
 pub fn is_planned(state: State, move: Move) -> Bool { state.moves.get(move.name) == some(move) }
 
 // A move to the awake disk is always one to the shelf.
-pub fn is_to_shelf(state: State, move: Move) -> Bool { state.disk(move.to).drive is none }
-
 pub fn waits_for_shelf(state: State, move: Move, size: ByteCount) -> Bool {
-  is_to_shelf(state, move) and size > state.shelf.room()
+  state.disk(move.to).drive is none and size > state.shelf.room()
 }
 
 pub fn is_copying_for_plan(state: State) -> Bool {

@@ -155,10 +155,12 @@ fn add_moves(edit state: State, recorded: History, layout: [Size]) {
 }
 
 // Returns the plan's moves that are still to be made, if any could be: each takes two sleeping
-// disks, or one and the shelf.
+// disks, or one and the shelf. Newcomers to the shelf come last, once the others have made room.
 pub fn moves_to_try(state: State, now: Moment, failed: Set<Text>) -> List<Move> {
   running = state.disks.all().values().count(disk => disk.drive?.is_running(now) == true)
   needed = if state.shelf.capacity > 0 { 1 } else { 2 }
   if running < needed { return [] }
-  state.moves.all().values().filter(move => not failed.has(move.blob))
+  moves = state.moves.all().values().filter(move => not failed.has(move.blob))
+  awake = state.awake_disk()
+  moves.filter(move => move.to != awake) + moves.filter(move => move.to == awake)
 }

@@ -1,6 +1,8 @@
 // The shelf, as the family and the owner see it.
 import json
-import server/scenarios { Reply, TestClient, checkpoint, kill, start, wait, write_file }
+import server/scenarios {
+  Reply, TestClient, checkpoint, consistently, kill, start, wait, write_file,
+}
 import ./home
 
 with scenarios
@@ -224,5 +226,57 @@ test "a held upload isn't shelved, but may come back once it's been passed on" {
     visit(owner, ["film"])
     expect plan(owner).status() == 200
     expect moves_of(owner) == ["list: a > ssd"]
+  })
+}
+
+// Leaves "old" on the shelf, which it fills, and a plan to swap it for "new".
+pub fn plan_swap() -> TestClient {
+  owner = store_on_a([("old", 300), ("new", 200)])
+  visit(owner, ["old"], 2)
+  expect plan(owner).int_at("plan.files") == 1
+  visit(owner, ["film"])
+  expect place_of(owner, "old") == "shelf"
+  visit(owner, ["new"], 2)
+  expect plan(owner).json_at("plan") == "null"
+
+  visit(owner, ["new"], 3)
+  made = plan(owner)
+  expect moves_of(owner) == ["new: a > ssd", "old: ssd > a"]
+  expect made.int_at("plan.downloads_replayed") == 8 and wakeups_in(made) == (6, 3)
+  expect made.json_at("plan.saved_joules") == "659.990"
+  owner
+}
+
+test "a better file takes a shelved one's place, and both move at one wake-up" {
+  with_shelf(() => {
+    owner = plan_swap()
+    wakeups = wakeups_of_a(owner)
+    expect owner.get("/files/film").status() == 200
+    expect consistently(6s, () => shelf_of(owner).0 <= 300)
+    expect place_of(owner, "old") == "a" and place_of(owner, "new") == "shelf"
+    expect shelf_of(owner) == (200, 300) and wakeups_of_a(owner) == wakeups + 1
+    expect home.used_on(owner, "ssd") == 200 and home.used_on(owner, "a") == 2300
+  })
+}
+
+test "a newcomer waits until the shelf has room, and isn't copied meanwhile" {
+  with_shelf(() => {
+    owner = plan_swap()
+    expect home.upload(owner, "old", 101).json_at("shelved") == "true"
+    visit(owner, ["film"])
+    expect moves_of(owner) == ["new: a > ssd"] and home.power_of(owner, "a") == "asleep"
+
+    expect home.upload(owner, "old", 100).json_at("shelved") == "true"
+    visit(owner, ["film"])
+    expect place_of(owner, "new") == "shelf" and shelf_of(owner) == (300, 300)
+  })
+}
+
+test "a shelved file stays if the plan to take it off is withdrawn" {
+  with_shelf(() => {
+    owner = plan_swap()
+    restart_with(`"keep_percent":0,"shelf_percent":31`)
+    visit(owner, ["film"])
+    expect moves_of(owner) == [] and place_of(owner, "old") == "shelf"
   })
 }
