@@ -3,7 +3,7 @@ import random
 import ./power { Model }
 import ./proposals
 import ./replay { Read }
-import ./state { ByteCount }
+import ./state { ByteCount, Shelf }
 
 // A disk's time from a wake-up until it next sleeps, and the files that were read from it.
 data Awake { disk: Size, from: Moment, until: Moment, files: List<Size> = [] }
@@ -41,7 +41,20 @@ fn has_room_for(history: History, layout: [Size]) -> Bool {
     if disk != history.layout[file] { room[disk] -= history.sizes[file] }
   }
 
+  shelf = history.models.size
+  newcomers_disks = files_on(layout, shelf).map(file => history.layout[file])
+  leavers = files_on(history.layout, shelf).filter(file => layout[file] != shelf)
   room.all(bytes => bytes >= 0)
+    and bytes_on_shelf(history, layout) <= history.shelf.capacity
+    and leavers.all(file => newcomers_disks.has(layout[file]))
+}
+
+fn files_on(layout: [Size], disk: Size) -> List<Size> {
+  List.filled_by(layout.size, file => Size(file)).filter(file => layout[file] == disk)
+}
+
+fn bytes_on_shelf(history: History, layout: [Size]) -> Int {
+  files_on(layout, history.models.size).sum(file => Int(history.sizes[file]))
 }
 
 // Returns a better layout that fits, if one run's files can go to a disk that ran during it.
@@ -97,6 +110,85 @@ test "whatever was read, no run's files are left that would save energy on a dis
   for _ in 0..100 {
     history = draw_history(edit rng)
     planned = proposals.study(history).proposal?.layout else history.layout
+    expect saving_left(history, planned) is none
+  }
+}
+
+fn downloads_of(history: History, file: Size) -> Int {
+  history.reads.count(request => request.file == file)
+}
+
+fn by_rank(history: History, files: [Size]) -> List<Size> {
+  files.sorted_by(file => {
+    (-F64(downloads_of(history, file)) / F64(history.sizes[file]), history.file_names[file][..])
+  })
+}
+
+// Shelves the newcomers, and sends the lowest-ranked files to the disk if they need the room.
+fn with_shelved(history: History, layout: [Size], newcomers: [Size], disk: Size) -> List<Size> {
+  var moved = copy layout, shelved = by_rank(history, files_on(layout, history.models.size))
+  for file in newcomers { moved[file] = history.models.size }
+  while bytes_on_shelf(history, moved) > history.shelf.capacity {
+    moved[shelved.pop() else break] = disk
+  }
+
+  moved
+}
+
+// Returns a better layout that fits, if one of a disk's downloaded files can be shelved, or its
+// first so many. That's tried with the files where the layout has them, and also where they really
+// are.
+fn shelf_saving_left(history: History, layout: [Size]) -> List<Size>? {
+  shelf = history.models.size
+  energy = energy_with_copying(history, layout)
+  for disk in 0..shelf {
+    for is_real in [false, true] {
+      files = by_rank(history, files_on(if is_real { history.layout } else { layout }, disk))
+        .filter(file => layout[file] != shelf and downloads_of(history, file) > 0)
+      first_few = List.filled_by(files.size, last => copy files[..last + 1])
+      for newcomers in first_few + files.chunks(1).map(one => copy one) {
+        var moved = with_shelved(history, layout, newcomers, disk)
+        for file in files_on(layout, shelf) {
+          is_turned_back = is_real and moved[file] != shelf and history.layout[file] != shelf
+          if is_turned_back { moved[file] = history.layout[file] }
+        }
+
+        if has_room_for(history, moved) and energy_with_copying(history, moved) < energy {
+          return moved
+        }
+      }
+    }
+  }
+
+  none
+}
+
+// The shelf takes up to eight of the smallest files. Some files are on it already, and the names
+// are in no order.
+fn draw_history_with_shelf(edit rng: random.Rng) -> History {
+  var history = draw_history(edit rng)
+  history.shelf.capacity = (1 + rng.below(8)) * 5_000_000
+  history.free_space.push(rng.below(10) * 5_000_000)
+  for file, size in copy history.sizes {
+    history.file_names.push("{rng.below(10)}-{file}")
+    if rng.below(3) > 0 or size > history.shelf.room() { continue }
+    history.layout[file] = history.models.size
+    history.shelf.used += size
+  }
+
+  history
+}
+
+test "whatever was read and shelved, the plan fits, and leaves nothing to shelve or to gather" (
+  seed: u64,
+) {
+  set_time_limit(120s)
+  var rng = random.new(seed)
+  for _ in 0..100 {
+    history = draw_history_with_shelf(edit rng)
+    planned = proposals.study(history).proposal?.layout else history.layout
+    expect planned == suggest_layout(history) and has_room_for(history, planned)
+    expect shelf_saving_left(history, planned) is none
     expect saving_left(history, planned) is none
   }
 }
@@ -179,4 +271,61 @@ test "a frame whose photo is shelved doesn't hide an album that's read a few fil
   visits = under_a_frame([[1, 2], [1, 2], [3, 4], [3, 4], [2, 3]])
   found = proposals.study(history_of([3, 0, 0, 1, 1], [1000, 1000, 0, 0], visits)).proposal
   expect found?.before.wakeups == 6 and found?.after.wakeups == 5
+}
+
+// The same disks, with a shelf that's numbered 3. The files are named by their numbers.
+fn with_shelf(history: History, capacity: ByteCount, sizes: [ByteCount]) -> History {
+  sized = History { ..history, sizes }
+  History {
+    ..sized,
+    shelf: Shelf { capacity, used: bytes_on_shelf(sized, history.layout) },
+    free_space: history.free_space + [Int(capacity)],
+    file_names: List.filled_by(sizes.size, file => file.zero_pad(5)),
+  }
+}
+
+// Each of these files is read by itself, 6 s after the last.
+fn one_by_one(files: [Size]) -> List<(Int, Size)> {
+  List.filled_by(files.size, visit => (6 * visit, files[visit]))
+}
+
+test "the shelf's last room goes to the file that saves most, and then by name" {
+  history = history_of([0, 1, 1], [0, 0, 0], one_by_one([0, 1, 1, 2, 2]))
+  expect suggest_layout(with_shelf(history, 100, [100, 100, 100])) == [0, 3, 1]
+}
+
+test "the files that leave the shelf are the lowest-ranked, and as few as make room" {
+  history = history_of([3, 3, 3, 3, 1], [999, 999, 999], one_by_one([0, 1, 2, 4, 4, 4]))
+  expect suggest_layout(with_shelf(history, 400, [100, 100, 100, 100, 150])) == [3, 3, 1, 1, 3]
+}
+
+test "the shelf isn't spent on a file that only needs gathering" {
+  reads = [(0, Size(0)), (0, 1), (6, 0), (6, 1), (12, 2)]
+  history = history_of([0, 1, 1], [100, 0, 0], reads)
+  expect suggest_layout(with_shelf(history, 100, [5000, 100, 100])) == [0, 0, 3]
+}
+
+test "an empty file is shelved like any other, but not if there's no shelf" {
+  history = history_of([0, 3], [0, 0, 0], one_by_one([0]))
+  expect suggest_layout(with_shelf(history, 1, [0, 0])) == [3, 3]
+  expect suggest_layout(with_shelf(history, 0, [0, 0])) == [0, 3]
+}
+
+test "a full history of different files is all shelved, within the limit on work" {
+  files = List.filled_by(20_000, file => Size(file))
+  history = history_of(files.map(file => Size(file % 3)), [0, 0, 0], one_by_one(files))
+  sizes = files.map(file => ByteCount(1 + file % 7))
+  expect suggest_layout(with_shelf(history, 1_000_000, sizes)).all(disk => disk == 3)
+}
+
+// Every small file would save a wake-up on the empty shelf, but none is worth the large one's
+// place.
+test "offers that a better one has spoiled don't use up the limit on work" {
+  files = List.filled_by(20_000, visit => Size(if visit < 10_000 { 0 } else { visit - 9999 }))
+  history = history_of(List.filled(10_001, 0), [0, 0, 0], one_by_one(files))
+  sizes = List.filled_by(10_001, file => ByteCount(if file == 0 { 1000 } else { 1 }))
+  shelved = with_shelf(history, 1000, sizes)
+  var search = start_search(shelved), ranking = search.rank_files()
+  expect search.fill_shelf(edit ranking) and search.work < max_work / 10
+  expect files_on(search.timeline.layout, 3) == [0]
 }
