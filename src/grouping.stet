@@ -48,7 +48,7 @@ pub fn suggest_layout(history: History) -> List<Size> {
     search.work = 0
     var ranking = search.rank_files()
     while search.fill_shelf(edit ranking) {
-      while search.move_runs() {}
+      while search.take_back_moves() or search.move_runs() {}
     }
   }
 

@@ -329,3 +329,10 @@ test "offers that a better one has spoiled don't use up the limit on work" {
   expect search.fill_shelf(edit ranking) and search.work < max_work / 10
   expect files_on(search.timeline.layout, 3) == [0]
 }
+
+test "files aren't sent to a frame's disk by a plan that shelves its photo" {
+  visits = under_a_frame([[1, 2], [1, 2], [1, 2]] + List.filled(100, List<Size>()))
+  history = history_of([0, 1, 1], [1000, 0, 0], visits)
+  expect suggest_layout(with_shelf(history, 0, [100, 400, 400])) == [0, 0, 0]
+  expect suggest_layout(with_shelf(history, 100, [100, 400, 400])) == [3, 1, 1]
+}

@@ -53,6 +53,30 @@ fn Search.fill_shelf(edit self, edit ranking: Ranking) -> Bool {
   has_improved
 }
 
+// Shelving can leave an earlier move with nothing to save, as when its file went to join a frame's
+// photos. This tries the moved files back where they were, all together and then run by run. It
+// returns true if any went back.
+fn Search.take_back_moves(edit self) -> Bool {
+  all_files = List.filled_by(@history.layout.size, file => Size(file))
+  var has_improved = false
+  for group in [all_files] + @timeline.runs().map(run => run.files) {
+    if @work > max_work { break }
+    @work += work_per_group + group.size
+    moved = Set.of(group).keys().filter(file => {
+      (home, disk) = (@history.layout[file], @timeline.layout[file])
+      home != disk and home != @history.on_shelf() and disk != @history.on_shelf()
+    })
+
+    for (home, _), files in moved.group_by(
+      file => (@history.layout[file], @timeline.layout[file])
+    ) {
+      if @improve(files, [home]) { has_improved = true }
+    }
+  }
+
+  has_improved
+}
+
 // Finds every offer that saves energy, and takes the best first. Returns true if there was any.
 fn Search.take_offers(edit self, edit ranking: Ranking) -> Bool {
   began = @work
