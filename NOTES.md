@@ -60,6 +60,9 @@
 - A copy to or from the shelf is priced by the sleeping disk's speed and watts alone.
 - A newcomer takes its place on the shelf when its copy is finished. If a replaced file has grown
   into that place meanwhile, the copy is dropped and the move waits.
+- A newcomer that has found no room is tried again within 30 s of a download or an upload that used
+  its disk, after held uploads were passed on then, and at any wake-up or new plan. Room that comes at
+  another time waits for one of those, so that a trickle of deletions can't keep the disk running.
 - A shelf of 0 bytes takes no newcomer, not even an empty file.
 - An upload that replaces a shelved file stays shelved if it lands on the awake disk and, as it
   finishes, fits in the old version's place. Otherwise the place is freed, as it is by a deletion.

@@ -48,17 +48,29 @@ fn do_chores() {
   // trying again and again would never let that sleep.
   var failed = Set<Text>(), wakeups = 0
   var has_backlog = List<Text>()  // the disks that were getting more than one batch of held files
+  var plan = 0, were_given_files = List<Text>()
   while tasks.sleep(1s) is :woke {
-    if replace(edit wakeups, count_wakeups(database.state())) != wakeups { failed = Set() }
+    has_woken = replace(edit wakeups, count_wakeups(database.state())) != wakeups
+    is_new_plan = replace(edit plan, database.state().latest_plan) != plan
+    if has_woken { failed = Set() }
     sweeping.abandon_unfinished()
     to_tidy = disks_to_tidy(database.state(), Clock.now(), has_backlog)
     for disk in to_tidy { sweeping.sweep(disk, edit failed) }
 
-    planned = planning.moves_to_try(database.state(), Clock.now(), failed)
+    // A newcomer that has found no room isn't tried at just any time. Room can come from a trickle
+    // of deletions, and those mustn't keep its disk running.
+    to_shelve_from = if has_woken or is_new_plan {
+      database.state().disks.all().keys()
+    } else {
+      to_tidy + were_given_files
+    }
+
+    planned = planning.moves_to_try(database.state(), Clock.now(), to_shelve_from, failed)
     for source in make_moves(planned, edit failed) { sweeping.sweep(source, edit failed) }
 
     batch = holding.next_batch(database.state(), to_tidy, Clock.now(), failed)
     _ = make_moves(batch, edit failed)
+    were_given_files = if batch.is_empty() { [] } else { to_tidy }
     has_backlog = if batch.size == holding.max_batch { to_tidy } else { [] }
   }
 }

@@ -249,3 +249,72 @@ test "passing held files on doesn't hold up planning" with Watcher = Notebook() 
     expect owner.post("/plans", "").status() == 200
   })
 }
+
+const shelf_disks = `
+  {
+    "awake": { "name": "ssd", "capacity": 200, "keep_percent": 0, "shelf_percent": 50 },
+    "sleeping": [{ "name": "left", "capacity": 9000, "idle_seconds": 60 }]
+  }
+  `
+
+// Stores these files of 10 bytes on left, beside "film", and downloads each by itself.
+fn read_from_left(owner: TestClient, names: [Text]) {
+  for name in names { expect home.upload(owner, name, 10).status() == 201 }
+  expect home.upload(owner, "film", 500).text_at("disk") == "left"
+  home.rest()
+  for name in names {
+    expect owner.get("/files/{name}").status() == 200
+    home.rest()
+  }
+}
+
+test "making room for newcomers bit by bit doesn't keep their disk running" {
+  home.with_disks(shelf_disks, () => {
+    owner = home.log_in_owner()
+    read_from_left(owner, ["list"])
+    expect owner.post("/plans", "").int_at("plan.files") == 1
+    read_from_left(owner, List.filled_by(8, i => "photo{i}"))
+    expect owner.post("/plans", "").int_at("plan.files") == 8
+    expect home.upload(owner, "list", 100).json_at("shelved") == "true"
+
+    expect owner.get("/files/film").status() == 200
+    for i in 1..=8 {
+      wait(20s)
+      expect home.upload(owner, "list", 100 - 10 * i).json_at("shelved") == "true"
+    }
+
+    expect home.power_of(owner, "left") == "asleep"
+    expect owner.get("/moves").int_at("moves.size") == 7
+
+    expect owner.get("/files/film").status() == 200
+    wait(3s)
+    expect owner.get("/moves").int_at("moves.size") == 0
+  })
+}
+
+test "a new plan shelves a file at once if its disk is still running" {
+  home.with_disks(shelf_disks, () => {
+    owner = home.log_in_owner()
+    read_from_left(owner, ["list"])
+    expect owner.get("/files/film").status() == 200
+    wait(45s)
+    expect owner.post("/plans", "").int_at("plan.files") == 1
+    wait(3s)
+    expect owner.get("/info/list").json_at("shelved") == "true"
+    expect home.used_on(owner, "left") == 500
+  })
+}
+
+test "a newcomer takes the room that held uploads leave, however long that took"
+    with Watcher = Notebook() {
+  watching.with_disks(shelf_disks, () => {
+    owner = home.log_in_owner()
+    read_from_left(owner, ["list"])
+    expect owner.post("/plans", "").int_at("plan.files") == 1
+    expect home.upload(owner, "held", 200).text_at("disk") == "ssd"
+    Watcher.set_delay(:sync, 40s)
+    expect owner.get("/files/film").status() == 200
+    wait(200s)
+    expect owner.get("/info/list").json_at("shelved") == "true"
+  })
+}
