@@ -1,24 +1,26 @@
 // The shelf, as the family and the owner see it.
 import json
+import tasks
 import server/scenarios {
   Reply, TestClient, checkpoint, consistently, kill, start, wait, write_file,
 }
 import ./home
+import ./watching { Notebook, Watcher }
 
 with scenarios
 
-pub const usual_shares = `"keep_percent":0,"shelf_percent":30`
+const usual_shares = `"keep_percent":0,"shelf_percent":30`
 
 // A lone download from a sleeping disk costs 200 + 4 * 5 = 220 joules.
-pub fn disks_with(shares: Str, sleepers: [Str] = ["a"]) -> Text {
+fn disks_with(shares: Str, sleepers: [Str] = ["a"]) -> Text {
   sleeping = sleepers.map(name => "\{\"name\":\"{name}\",\"capacity\":5000,\"idle_seconds\":4}")
   "\{\"awake\":\{\"name\":\"ssd\",\"capacity\":1000,{shares}},\"sleeping\":[{sleeping.join(",")}]}"
 }
 
-pub fn with_shelf(scene: fn()) { home.with_disks(disks_with(usual_shares), scene) }
+fn with_shelf(scene: fn()) { home.with_disks(disks_with(usual_shares), scene) }
 
 // Leaves "film" and these files on a, which is asleep.
-pub fn store_on_a(files: [(Text, Size)]) -> TestClient {
+fn store_on_a(files: [(Text, Size)]) -> TestClient {
   owner = home.log_in_owner()
   for (name, size) in files { expect home.upload(owner, name, size).status() == 201 }
   expect home.upload(owner, "film", 2000).text_at("disk") == "a"
@@ -27,26 +29,26 @@ pub fn store_on_a(files: [(Text, Size)]) -> TestClient {
   owner
 }
 
-pub fn visit(owner: TestClient, names: [Str], times: Int = 1) {
+fn visit(owner: TestClient, names: [Str], times: Int = 1) {
   for _ in 0..times {
     for name in names { expect owner.get("/files/{name}").status() == 200 }
     wait(6s)
   }
 }
 
-pub fn plan(owner: TestClient) -> Reply { owner.post("/plans", "") }
+fn plan(owner: TestClient) -> Reply { owner.post("/plans", "") }
 
 fn wakeups_in(made: Reply) -> (Int, Int) {
   (made.int_at("plan.before.wakeups"), made.int_at("plan.after.wakeups"))
 }
 
-pub fn moves_of(owner: TestClient) -> List<Text> {
+fn moves_of(owner: TestClient) -> List<Text> {
   moves = json.parse(owner.get("/moves").body).at("moves").items().map(item => item.tree())
   moves.map(move => "{move.at("name").text()}: {move.at("from").text()} > {move.at("to").text()}")
 }
 
 // Returns the file's disk, or "shelf".
-pub fn place_of(owner: TestClient, name: Str) -> Text {
+fn place_of(owner: TestClient, name: Str) -> Text {
   info = owner.get("/info/{name}")
   if info.json_at("shelved") == "false" { return info.text_at("disk") }
   expect info.json_at("shelved") == "true" and info.text_at("disk") == "ssd"
@@ -54,12 +56,12 @@ pub fn place_of(owner: TestClient, name: Str) -> Text {
 }
 
 // Returns what's used, and the capacity.
-pub fn shelf_of(owner: TestClient) -> (Int, Int) {
+fn shelf_of(owner: TestClient) -> (Int, Int) {
   shelf = home.report_on(owner, "ssd").at("shelf")
   (shelf.at("used").int(), shelf.at("capacity").int())
 }
 
-pub fn wakeups_of_a(owner: TestClient) -> Int { home.wakeups_of(owner, "a", "total") }
+fn wakeups_of_a(owner: TestClient) -> Int { home.wakeups_of(owner, "a", "total") }
 
 fn restart_with(shares: Str) {
   kill()
@@ -75,7 +77,7 @@ fn look_at_list(size: Size = 100) -> TestClient {
 }
 
 // Leaves these files on the shelf, and "film" on a.
-pub fn shelve(files: [(Text, Size)]) -> TestClient {
+fn shelve(files: [(Text, Size)]) -> TestClient {
   owner = store_on_a(files)
   for (name, _) in files { visit(owner, [name], 3) }
   expect plan(owner).int_at("plan.files") == files.size
@@ -230,7 +232,7 @@ test "a held upload isn't shelved, but may come back once it's been passed on" {
 }
 
 // Leaves "old" on the shelf, which it fills, and a plan to swap it for "new".
-pub fn plan_swap() -> TestClient {
+fn plan_swap() -> TestClient {
   owner = store_on_a([("old", 300), ("new", 200)])
   visit(owner, ["old"], 2)
   expect plan(owner).int_at("plan.files") == 1
@@ -278,5 +280,126 @@ test "a shelved file stays if the plan to take it off is withdrawn" {
     restart_with(`"keep_percent":0,"shelf_percent":31`)
     visit(owner, ["film"])
     expect moves_of(owner) == [] and place_of(owner, "old") == "shelf"
+  })
+}
+
+// Returns the shelved files' names, once it has checked their sizes against the owner's report.
+fn check_shelf(owner: TestClient) -> List<Text> {
+  files = json.parse(owner.get("/files").body).at("files").items().map(item => item.tree())
+  shelved = files.filter(file => file.at("shelved").bool())
+  (used, capacity) = shelf_of(owner)
+  expect shelved.sum(file => file.at("size").int()) == used and used <= capacity
+  expect shelved.all(file => file.at("disk").text() == "ssd")
+  shelved.map(file => file.at("name").text())
+}
+
+test "whatever fails during a swap, both files are kept and the shelf isn't overfilled" {
+  set_time_limit(5m)
+  with_shelf(() => {
+    owner = plan_swap()
+    simulate(() => {
+      _ = owner.get("/files/film")
+      wait(2500ms)
+    })
+
+    scenarios.power_loss()
+    start([])
+    expect shelf_of(owner).0 is 300 | 0 | 200
+    visit(owner, ["film"])
+    expect check_shelf(owner) == ["new"] and place_of(owner, "old") == "a"
+    expect home.used_on(owner, "ssd") == 200 and home.used_on(owner, "a") == 2300
+    for (name, size) in [("old", 300), ("new", 200)] {
+      expect owner.get("/files/{name}").body == home.contents(name, size)
+    }
+  })
+}
+
+test "two uploads, a move and a plan that race for the shelf's last room never overfill it"
+    with Watcher = Notebook() {
+  set_time_limit(5m)
+  watching.with_disks(disks_with(usual_shares), () => {
+    owner = shelve([("x", 100), ("y", 100)])
+    expect home.upload(owner, "new", 100).status() == 201
+    visit(owner, ["film"])
+    visit(owner, ["new"], 2)
+    expect plan(owner).int_at("plan.files") == 1
+
+    // The uploads end before the newcomer's copy begins, during it, or after it.
+    Watcher.set_delay(:sync, 1s)
+    head_start = each(0s, 500ms, 3s)
+    simulate(only: [], () => {
+      _ = owner.get("/files/film")
+      wait(head_start)
+      _ = tasks.all(
+        () => tasks.map(["x", "y"], name => home.upload(owner, name, 200).status()),
+        () => plan(owner),
+      )
+    })
+
+    wait(10s)
+    _ = check_shelf(owner)
+    for (name, size) in [("x", 200), ("y", 200), ("new", 100)] {
+      expect owner.get("/files/{name}").body == home.contents(name, size)
+    }
+  })
+}
+
+type Name = old | new | third
+type Fifties = Int where 1 <= it <= 7
+type Percent = Int where 0 <= it <= 50
+
+type Step = put(Name, Fifties) | look(Name) | film | delete(Name) | replan | crash | resize(Percent)
+
+test "after any steps, a file has only left the shelf for a reason, and no move has woken a disk" (
+  steps: [Step; 12],
+) with Watcher = Notebook() {
+  set_time_limit(5m)
+  watching.with_disks(disks_with(usual_shares), () => {
+    owner = plan_swap()
+    var sizes = Map.of_pairs([("old", 300), ("new", 200)])
+    for step in steps {
+      (shelved, wakeups) = (check_shelf(owner), wakeups_of_a(owner))
+      var may_leave = shelved.filter(name => moves_of(owner).has("{name}: ssd > a"))
+      var may_wake = false
+      match step {
+        :put(name, fifties) => {
+          may_wake = home.upload(owner, name.name, 50 * fifties).text_at("disk") == "a"
+          sizes[name.name] = 50 * fifties
+          may_leave.push(name.name)
+        }
+        :look(name) => if sizes.has(name.name) {
+          may_wake = place_of(owner, name.name) == "a"
+          visit(owner, [name.name], 3)
+        }
+        :film => {
+          may_wake = true
+          visit(owner, ["film"])
+        }
+        :delete(name) => if sizes.swap_remove(name.name) is not none {
+          expect owner.delete("/files/{name.name}").status() == 204
+          may_leave.push(name.name)
+        }
+        :replan => expect plan(owner).status() == 200
+        :crash => {
+          kill()
+          start([])
+        }
+        :resize(percent) => {
+          if percent * 10 < shelf_of(owner).0 { may_leave = copy shelved }
+          restart_with("\"keep_percent\":0,\"shelf_percent\":{percent}")
+        }
+      }
+
+      // This lets the chores finish, so that the checks see one state.
+      wait(6s)
+      still_shelved = check_shelf(owner)
+      expect shelved.all(name => still_shelved.has(name) or may_leave.has(name))
+      expect may_wake or wakeups_of_a(owner) == wakeups
+      expect watching.spin_ups("a", 4s) == wakeups_of_a(owner)
+    }
+
+    for name, size in sizes {
+      expect owner.get("/files/{name}").body == home.contents(name, size)
+    }
   })
 }
