@@ -165,7 +165,17 @@ fn add_downloads(
 
 // These are the first that a plan takes off the shelf.
 fn add_unread_shelved(edit history: History, edit numbers: Map<Text, Size>, state: State) {
+  proved require has_disks_of(history, state) and has_files_of(history, state)
+  proved require are_numbers_in(numbers, history)
+  claim has_disks_of(history, state) and has_files_of(history, state)
+  claim history.reads == old history.reads
+  claim every file, name in old history.file_names { history.file_names.get(file) == name }
+
   for blob in state.blobs.all_by(it => it.shelved).values() {
+    invariant has_disks_of(history, state) and has_files_of(history, state)
+    invariant are_numbers_in(numbers, history)
+    invariant every file, name in old history.file_names { history.file_names.get(file) == name }
+
     _ = add_file(edit history, edit numbers, state, blob.file_name())
   }
 }
