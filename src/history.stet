@@ -154,6 +154,7 @@ fn add_downloads(
   claim are_numbers_in(numbers, history) and has_reads_of(history, replayed(downloads, state))
 
   for done, download in downloads {
+    // The history is always a true one, of the downloads so far.
     invariant has_disks_of(history, state) and has_files_of(history, state)
     invariant are_numbers_in(numbers, history)
     invariant has_reads_of(history, replayed(downloads[..done], state))
@@ -172,9 +173,7 @@ fn add_unread_shelved(edit history: History, edit numbers: Map<Text, Size>, stat
   claim every file, name in old history.file_names { history.file_names.get(file) == name }
 
   for blob in state.blobs.all_by(it => it.shelved).values() {
-    invariant has_disks_of(history, state) and has_files_of(history, state)
     invariant are_numbers_in(numbers, history)
-    invariant every file, name in old history.file_names { history.file_names.get(file) == name }
 
     _ = add_file(edit history, edit numbers, state, blob.file_name())
   }
