@@ -84,7 +84,7 @@ fn Search.take_offers(edit self, edit ranking: Ranking) -> Bool {
 
   // Each offer that's taken can spoil the rest, so they're priced again. Once that has been as much
   // work as finding them, it's quicker to start afresh.
-  enough = @work + (@work - began)
+  enough = min(@work + (@work - began), max_work)
   var has_improved = false
   for offer in offers.sorted_by(offer => (-offer.saving, -ranking.place_of[offer.files[0]])) {
     if @take_offer(offer, edit ranking) { has_improved = true }
