@@ -134,9 +134,10 @@ fn list_plans(_: Staff<Text>, request: Request) -> PlansView {
 data NewPlanView { plan: PlanView? }
 NewPlanView is Json { writes_null = true }
 
-fn plan_now(_: Staff<Text>) -> NewPlanView {
-  number = planning.make_plan(history.gather(database.state()))
-    else return NewPlanView { plan: none }
+fn plan_now(_: Staff<Text>, request: Request) -> NewPlanView {
+  // The history has every shelved file, so gathering it may take longer than a request's turn.
+  recorded = database.read(request, state => history.gather(state))
+  number = planning.make_plan(recorded) else return NewPlanView { plan: none }
   state = database.state()
   NewPlanView { plan: view_plan(state, number, error.found(state.plans.get(number))) }
 }
