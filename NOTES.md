@@ -10,7 +10,8 @@
 5. No disk holds more than its capacity, counting unfinished uploads and both copies of a moving file.
 6. Nobody outside the family gets a file, and nobody but me or the owner replaces or deletes mine.
 7. A copy of the wrong length is never sent as my file.
-8. The shelf never holds more than its size, whatever is uploaded, planned or moved at the same time.
+8. The shelf never holds more than its size, whatever is uploaded, planned or moved at the same
+   time.
 9. A shelved file stays on the awake disk until a plan moves it, it's replaced or deleted, or the
    shelf is made smaller.
 10. A plan that uses the shelf saves more than its copying takes, and its moves wake no disk.
@@ -61,8 +62,9 @@
 - A newcomer takes its place on the shelf when its copy is finished. If a replaced file has grown
   into that place meanwhile, the copy is dropped and the move waits.
 - A newcomer that has found no room is tried again within 30 s of a download or an upload that used
-  its disk, after held uploads were passed on then, and at any wake-up or new plan. Room that comes at
-  another time waits for one of those, so that a trickle of deletions can't keep the disk running.
+  its disk, after held uploads were passed on then, and at any wake-up or new plan. Room that comes
+  at another time waits for one of those, so that a trickle of deletions can't keep the disk
+  running.
 - A shelf of 0 bytes takes no newcomer, not even an empty file.
 - An upload that replaces a shelved file stays shelved if it lands on the awake disk and, as it
   finishes, fits in the old version's place. Otherwise the place is freed, as it is by a deletion.
@@ -76,8 +78,8 @@
   moves that are still waiting, and so does a change to the disks' setup or the shelf's size.
   Replacing or deleting a file drops its move. The latest 100 plans are kept.
 - A plan isn't withdrawn for being out of date. If one file of a pair is deleted, the other's move
-  waits until the next plan, and may be made for nothing before that. The same goes for a file that's
-  to leave the shelf, if its newcomer is deleted.
+  waits until the next plan, and may be made for nothing before that. The same goes for a file
+  that's to leave the shelf, if its newcomer is deleted.
 - `POST /plans` gets 409 if a replayed or shelved file is changed or moved during the search, if the
   room that its moves need is taken, or while a planned move is being copied. The hourly plan is
   skipped then.

@@ -67,9 +67,8 @@ fn Search.take_back_moves(edit self) -> Bool {
       home != disk and home != @history.on_shelf() and disk != @history.on_shelf()
     })
 
-    for (home, _), files in moved.group_by(
-      file => (@history.layout[file], @timeline.layout[file])
-    ) {
+    by_route = moved.group_by(file => (@history.layout[file], @timeline.layout[file]))
+    for (home, _), files in by_route {
       if @improve(files, [home]) { has_improved = true }
     }
   }
