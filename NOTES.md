@@ -1,5 +1,10 @@
 # Notes
 
+## Open questions
+- May a member rename their file onto someone else's? The ticket on renaming says that a file with
+  the new name is replaced, but rule 6 says that only its uploader or the owner replaces it. Rule 6
+  is kept, so that rename gets 403.
+
 ## What must always hold
 1. Listing or describing files never wakes a sleeping disk.
 2. Moving files and tidying up never wake a disk. Only a download or an upload that needs it does.
@@ -15,6 +20,9 @@
 9. A shelved file stays on the awake disk until a plan moves it, it's replaced or deleted, or the
    shelf is made smaller.
 10. A plan that uses the shelf saves more than its copying takes, and its moves wake no disk.
+11. A rename wakes no disk, keeps none running, and needs no free space on any.
+12. Even after a crash, or if it was being moved, a renamed file has just one of its two names, and
+    the same bytes.
 
 ## Other rules
 - The spec's "waking disk" is the one that's always awake.
@@ -28,6 +36,14 @@
 - An upload can't be resumed. One whose Content-Range isn't the whole file gets 400. A body is stored
   as it's sent, whatever its Content-Encoding.
 - Replacing a file takes room for both versions. The new one belongs to whoever uploaded it.
+- A rename's refusals, in order, are 400 for a missing field or a new name that isn't valid, 404,
+  and 403. Renaming a file to the name that it has changes nothing, but needs the same permission.
+- A renamed file keeps its bytes, hash, uploader, date and disk, and is shelved just if it was. One
+  that it replaces is treated as deleted, so its sweep restarts its disk's idle time like any other.
+- A renamed held upload keeps its turn to be passed on, and a copy of it that has begun goes on. A
+  copy that has begun for a plan is thrown away, since the rename drops its move.
+- A download that has begun finishes, whatever is renamed. An upload that has begun is saved under
+  the name that it was sent to.
 - Passing held uploads on to a sleeping disk isn't a rearrangement. It makes room for new uploads,
   and doesn't have to show a saving.
 - Sweeping a sleeping disk, or passing held uploads on to it, only begins within 30 s of a download
@@ -52,6 +68,7 @@
   it's shown as asleep and no chore begins on it.
 - The recorded requests are the latest 20,000 downloads. They follow a file's name, and a replay
   takes each as an instant. It leaves out those of files that are now deleted or are held uploads.
+  A rename takes them to the new name, where they join any that were there, and isn't one itself.
 - A plan doesn't wait for the owner's approval. Each move is made when both of its disks next run.
 - Plans move files between sleeping disks, and on and off the shelf, but only into space that's
   already free. So two full disks can't swap files. Only the shelf's own limit counts the files that
@@ -76,13 +93,14 @@
   start again.
 - A plan's savings are for all of its moves, as of when it was made. Planning again withdraws the
   moves that are still waiting, and so does a change to the disks' setup or the shelf's size.
-  Replacing or deleting a file drops its move. The latest 100 plans are kept.
+  Replacing, renaming or deleting a file drops its move, which the next plan may propose again. The
+  latest 100 plans are kept.
 - A plan isn't withdrawn for being out of date. If one file of a pair is deleted, the other's move
   waits until the next plan, and may be made for nothing before that. The same goes for a file
-  that's to leave the shelf, if its newcomer is deleted.
-- `POST /plans` gets 409 if a replayed or shelved file is changed or moved during the search, if the
-  room that its moves need is taken, or while a planned move is being copied. The hourly plan is
-  skipped then.
+  that's to leave the shelf, if its newcomer is deleted or renamed.
+- `POST /plans` gets 409 if a replayed or shelved file is changed, renamed or moved during the
+  search, if the room that its moves need is taken, or while a planned move is being copied. The
+  hourly plan is skipped then.
 - A move or a removal that fails is logged, and is tried again after the next wake-up or restart.
 - The server won't start if disks.json drops a disk that has files, or makes one smaller than what
   it holds. A disk's deleted files count until they're swept.
