@@ -30,7 +30,8 @@
 - Members have no quotas. One can fill the disks, or hold space and keep a disk running with a very
   slow upload.
 - A file's name is up to 1,024 bytes, in parts separated by `/`. No part is empty, `.` or `..`, and
-  it has no backslash or ASCII control character.
+  it has no backslash or ASCII control character. Nor may a `;` set off a `.` or `..`, as in `..;a`,
+  since no URL could reach that file.
 - An upload that doesn't fit on the awake disk goes to the emptiest running disk with room, or else
   wakes the emptiest one with room. If there's none, it gets 507. A file is never split.
 - An upload can't be resumed. One whose Content-Range isn't the whole file gets 400. A body is stored

@@ -56,6 +56,10 @@ pub fn upload(client: TestClient, name: Str, size: Size) -> Reply {
   client.put("/files/{name}", contents(name, size), :text)
 }
 
+pub fn rename(client: TestClient, from: Str, to: Str) -> Reply {
+  client.post("/rename", json.object().put("from", from).put("to", to).finish())
+}
+
 // The first lines of an upload, for a scene that writes the rest by hand.
 pub fn head_of_upload(client: TestClient, name: Str) -> Text {
   headers = client.headers.map(((header, value)) => "{header}: {value}\r\n").join("")

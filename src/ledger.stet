@@ -64,6 +64,20 @@ pub fn delete(edit state: State, tx: Tx, name: Str) {
   state.moves.remove(name)
 }
 
+// Gives a file another name, in place of any file that has it. Its blob stays where it is.
+pub fn rename(edit state: State, tx: Tx, from: Str, to: Str) {
+  file = error.found(state.files.get(from))
+  check_may_change(state, from, tx.user_id, tx.role)
+  if from == to { return }
+  if state.files.has(to) { delete(edit state, tx, to) }
+  blob = state.blob_of(file)
+  if blob.status != :holds(from) { panic("a file's blob holds no other file") }
+  state.blobs.put(file.blob, Blob { ..blob, status: :holds(to) })
+  state.files.remove(from)
+  state.files.insert(to, file)
+  state.moves.remove(from)
+}
+
 // Returns the blob that a move copies, or none if the move is no longer wanted. Its file may have
 // changed, and a file only leaves a sleeping disk or the shelf while the latest plan says so.
 pub fn source_of(state: State, move: Move) -> Blob? {

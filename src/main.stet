@@ -17,6 +17,7 @@ import ./drives
 import ./pins { PinnedBlobs, Pins }
 import ./planning
 import ./power
+import ./renaming
 import ./reports
 import ./setup
 import ./state { database, owner_role }
@@ -88,6 +89,7 @@ fn add_routes(edit router: http.Router<Text>) {
   catalog.add_routes(edit router)
   uploads.add_routes(edit router)
   downloads.add_routes(edit router)
+  renaming.add_routes(edit router)
   reports.add_routes(edit router)
   chores.add_work(edit router)
   planning.add_work(edit router)

@@ -42,7 +42,7 @@ pub fn Blob.bytes_on_shelf(self) -> Int {
   if @is_shelved { @size } else { 0 }
 }
 
-// A blob only goes forward through these, though it may skip `holds`.
+// A blob only goes forward through these, though it may skip `holds`. A rename changes its `file`.
 pub type Status = writing | holds(file: Text) | unwanted
 
 // Each of these finds a disk's blobs that have one status. A shelved one is only in `shelved`.
@@ -199,6 +199,23 @@ pub State is saved_state.Stored {
     kept_keeps_blob = tx.keeps_rule("a blob is kept while its file needs it", keeps_blob)
     proved require kept_keeps_blob
 
+    renamed_whole = blobs.all_changes(before.blobs, (id, was, now) => {
+      (old_blob, blob) = (was else return true, now else return true)
+      (:holds(from), :holds(to)) = (old_blob.status, blob.status) else return true
+      if from == to { return true }
+      file = before.files.get(from) else return false
+      file.blob == id
+        and files.get(to) == some(file)
+        and not files.has(from)
+        and blob.is_shelved == old_blob.is_shelved
+    })
+
+    kept_renamed_whole = tx.keeps_rule(
+      "a renamed file has just its new name, and keeps its record and its place",
+      renamed_whole,
+    )
+    proved require kept_renamed_whole
+
     by_uploader = files.all_changes(before.files, (_, was, now) => {
       old_file = was else return true
       is_just_moved = now is some(file) and file == File { ..old_file, blob: file.blob }
@@ -232,7 +249,8 @@ pub State is saved_state.Stored {
       old_file = was else return true
       file = now else return true
       is_upload = file.uploader == tx.user_id and file.uploaded_at == tx.now
-      if is_upload or file.blob == old_file.blob { return true }
+      is_renamed_onto = before.blobs.get(file.blob)?.status is some(:holds(from)) and from != name
+      if is_upload or is_renamed_onto or file.blob == old_file.blob { return true }
       source = before.blobs.get(old_file.blob) else return false
       target = blobs.get(file.blob) else return false
       was_held = before.disks.get(source.disk)?.drive is none and not source.is_shelved
@@ -282,6 +300,10 @@ fn is_next_step(was: Blob?, now: Blob?) -> Bool {
     (some(blob), none) => blob.status is :unwanted
     (some(first), some(second)) => second
         == Blob { ..first, status: second.status, is_shelved: second.is_shelved }
-      and (first.status == second.status or first.status is :writing or second.status is :unwanted)
+      and match first.status {
+        :writing => true
+        :holds(_) => second.status is not :writing
+        :unwanted => second.status is :unwanted
+      }
   }
 }

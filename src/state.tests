@@ -181,3 +181,39 @@ test "a file's blob stays shelved, unless the shelf is made too small" {
 
   expect if capacity < 20 { broken == "" } else { broken.contains("stays shelved") }
 }
+
+test "a renamed file has just its new name, and keeps its record and its place" {
+  shelved = samples.home_with_shelf([("a", 20), ("other", 5)])
+  to = each("b", "other")
+  slip = each("", "hash", "shelf", "old name")
+  broken = broken_rule_in(shelved, "ann", state => {
+    ledger.rename(edit state, saved_state.fake_tx("ann", noon), "a", to)
+    match slip {
+      "hash" => expect state.files.update(to, file => { file.sha256 = "other" })
+      "shelf" => {
+        expect state.blobs.update("a@shelf", blob => { blob.is_shelved = false })
+        state.shelf.used -= 20
+      }
+      "old name" => state.files.put("a", shelved.files.get("a") else panic("it was shelved"))
+      else => {}
+    }
+  })
+
+  expect match slip {
+    "" => broken == ""
+    "old name" => broken.contains("is kept")
+    else => broken.contains("renamed file")
+  }
+}
+
+test "only its uploader or the owner renames a file, or renames another onto it" {
+  var before = home_with_file_on("ssd")
+  ledger.publish(edit before, saved_state.fake_tx("bo", noon), "b", "new", "hash")
+  (from, to) = each(("a", "c"), ("b", "a"))
+  expect broken_rule_in(before, "bo", state => {
+    // The ledger is told that Ann asks, and that both files are hers.
+    expect state.files.update("b", file => { file.uploader = "ann" })
+    ledger.rename(edit state, saved_state.fake_tx("ann", noon), from, to)
+    expect state.files.update(if from == "b" { to } else { "b" }, file => { file.uploader = "bo" })
+  }).contains("uploader")
+}

@@ -24,10 +24,12 @@ pub fn add_routes(edit router: http.Router<Text>) {
 const max_name_bytes = 1024
 
 // A name is only a key in the catalog, and never a path on a disk. But a client may use it as one.
-fn is_file_name(name: Str) -> Bool {
+pub fn is_file_name(name: Str) -> Bool {
   name.size <= max_name_bytes
     and name.bytes.all(byte => byte >= ' ' and byte != 0x7f and byte != '\\')
-    and name.split('/').all(part => part != "" and part != "." and part != "..")
+    and name.split('/').all(part => part != "")
+    // The library refuses a URL with `.` or `..` as a part, and it also ends a part at a `;`.
+    and name.split_in(ascii_set("/;")).all(part => part != "." and part != "..")
 }
 
 // Space is reserved before the body is read, so its size has to be known.

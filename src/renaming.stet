@@ -1,0 +1,22 @@
+// Renaming a file. It's one change to the saved state, and touches none of the file's bytes.
+import error
+import json { Json }
+import server/http { Request, Response, SignedIn }
+import server/verbs { Verbs }
+import ./catalog
+import ./ledger
+import ./state { database }
+import ./uploads
+
+pub fn add_routes(edit router: http.Router<Text>) { router.write("POST /rename", rename) }
+
+data Names is Json { from: Text, to: Text }
+
+fn rename(caller: SignedIn<Text>, request: Request, names: Names) -> Response {
+  error.check(uploads.is_file_name(names.to), "that isn't a valid file name", code: "bad_name")
+  database.write(request, caller, (state, tx) => {
+    ledger.rename(edit state, tx, names.from, names.to)
+    file = state.files.get(names.to) else panic("it was just renamed")
+    http.json_of(200, catalog.view(state, tx.members, names.to, file))
+  })
+}

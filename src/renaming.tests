@@ -1,0 +1,185 @@
+import server/scenarios { TestClient, anonymous, checkpoint, kill, start, wait, write_file }
+import ./home
+
+with scenarios
+
+// A lone download from a costs 200 + 4 * 5 = 220 joules.
+const disks = `
+  {
+    "awake": { "name": "ssd", "capacity": 1000, "keep_percent": 0, "shelf_percent": 30 },
+    "sleeping": [{ "name": "a", "capacity": 5000, "idle_seconds": 4 }]
+  }
+  `
+
+// Leaves Ann's "film" and "list" on a, which is asleep. Returns the owner and Ann.
+fn set_up() -> (TestClient, TestClient) {
+  (owner, ann) = (home.log_in_owner(), home.add_member("ann"))
+  for (name, size) in [("list", 100), ("film", 2000)] {
+    expect home.upload(ann, name, size).status() == 201
+  }
+
+  wait(8s)
+  expect home.used_on(owner, "a") == 2100 and home.power_of(owner, "a") == "asleep"
+  (owner, ann)
+}
+
+fn visit(client: TestClient, names: [Str]) {
+  for name in names {
+    expect client.get("/files/{name}").status() == 200
+    wait(6s)
+  }
+}
+
+fn names_of_files(client: TestClient) -> List<Text> {
+  json.parse(client.get("/files").body).at("files").items().map(file => file.at("name").text())
+}
+
+fn restart_with(new_disks: Str) {
+  kill()
+  write_file("disks.json", new_disks)
+  start([])
+}
+
+test "a file is renamed while its disk sleeps, and that outlasts a kill" {
+  home.with_disks(disks, () => {
+    (owner, ann) = set_up()
+    (info, asleep) = (ann.get("/info/film").body, owner.get("/disks").body)
+    renamed = home.rename(ann, "film", "films/holiday")
+    expect renamed.status() == 200 and renamed.body == info.replace(`"film"`, `"films/holiday"`)
+    expect renamed.int_at("size") == 2000 and renamed.text_at("disk") == "a"
+    expect ann.get("/info/films/holiday").body == renamed.body
+    wait(2s)
+    expect owner.get("/disks").body == asleep
+
+    kill()
+    start([])
+    expect names_of_files(ann) == ["films/holiday", "list"]
+    expect ann.get("/files/film").status() == 404
+    expect ann.get("/files/films/holiday").body == home.contents("film", 2000)
+    expect home.upload(home.add_member("bo"), "film", 5).status() == 201
+  })
+}
+
+test "a refusal changes nothing, and neither does the name that a file has" {
+  home.with_disks(disks, () => {
+    (owner, ann) = set_up()
+    bo = home.add_member("bo")
+    listing = ann.get("/files").body
+    expect home.rename(anonymous(), "film", "movie").status() == 401
+    for to in ["movie", "film"] { expect home.rename(bo, "film", to).status() == 403 }
+    for from in ["nothing", "a//b", ""] { expect home.rename(bo, from, "list").status() == 404 }
+    expect home.rename(ann, "nothing", "movie").status() == 404
+    expect home.rename(ann, "nothing", "nothing").status() == 404
+    for to in ["a//b", "n".repeat(1025), ""] {
+      for (client, from) in [(ann, "film"), (bo, "film"), (ann, "nothing")] {
+        expect home.rename(client, from, to).status() == 400
+      }
+    }
+
+    for body in [`{"from":"film"}`, `{"to":"movie"}`, `{"from":"film","to":null}`] {
+      expect ann.post("/rename", body).status() == 400
+    }
+
+    same = home.rename(ann, "film", "film")
+    expect same.status() == 200 and same.body == ann.get("/info/film").body
+    expect ann.get("/files").body == listing
+    expect home.rename(owner, "film", "movie").text_at("uploader") == "ann"
+  })
+}
+
+test "a draft replaces a file, whose space is freed when its disk next runs" {
+  home.with_disks(disks, () => {
+    (owner, ann) = set_up()
+    expect home.upload(ann, "draft", 40).text_at("disk") == "ssd"
+    renamed = home.rename(ann, "draft", "list")
+    expect renamed.text_at("disk") == "ssd" and renamed.json_at("shelved") == "false"
+    expect ann.get("/files/list").body == home.contents("draft", 40)
+    expect ann.get("/files/draft").status() == 404
+    wait(2s)
+    expect home.power_of(owner, "a") == "asleep" and home.used_on(owner, "a") == 2100
+
+    visit(ann, ["film"])
+    expect home.disk_of(ann, "list") == "a" and home.used_on(owner, "a") == 2040
+  })
+}
+
+test "only the owner renames a file onto someone else's" {
+  home.with_disks(disks, () => {
+    (owner, ann) = set_up()
+    bo = home.add_member("bo")
+    expect home.upload(bo, "draft", 40).status() == 201
+    listing = ann.get("/files").body
+    expect home.rename(bo, "draft", "list").status() == 403
+    expect home.rename(ann, "draft", "list").status() == 403
+    expect ann.get("/files").body == listing
+    expect home.rename(owner, "draft", "list").text_at("uploader") == "bo"
+  })
+}
+
+test "a held upload keeps its turn to be passed on" {
+  home.with_disks(disks, () => {
+    (_, ann) = set_up()
+    restart_with(disks.replace(`"keep_percent": 0`, `"keep_percent": 10`))
+    for name in ["h1", "h2"] { expect home.upload(ann, name, 100).text_at("disk") == "ssd" }
+    expect home.rename(ann, "h1", "z").status() == 200
+    visit(ann, ["film"])
+    expect home.disk_of(ann, "z") == "a" and home.disk_of(ann, "h2") == "ssd"
+  })
+}
+
+test "a rename needs no free space" {
+  home.with_disks(disks, () => {
+    (owner, ann) = set_up()
+    restart_with(disks.replace("1000", "0").replace("5000", "2100"))
+    asleep = owner.get("/disks").body
+    expect home.rename(ann, "film", "movie").status() == 200
+    wait(2s)
+    expect owner.get("/disks").body == asleep
+  })
+}
+
+test "renames don't keep a disk running" {
+  home.with_disks(disks, () => {
+    (owner, ann) = set_up()
+    expect ann.get("/files/film").status() == 200
+    began = checkpoint().at
+    joules = home.report_on(owner, "a").at("joules").json()
+    for second in 0..8 {
+      wait(Duration.from_ms(began + second * 1000 + 500 - checkpoint().at))
+      (from, to) = if second % 2 == 0 { ("film", "movie") } else { ("movie", "film") }
+      expect home.rename(ann, from, to).status() == 200
+      expect home.power_of(owner, "a") == if second < 4 { "running" } else { "asleep" }
+    }
+
+    expect home.report_on(owner, "a").at("joules").json() == joules
+  })
+}
+
+fn path_of(name: Str) -> Text {
+  "/files/{name.split('/').map(part => part.percent_encode()).join("/")}"
+}
+
+test "a file can be fetched by any name that it can be given" {
+  home.with_disks(disks, () => {
+    (_, ann) = set_up()
+    var from: Text = "list"
+    for to in ["é 1?#.jpg", "a%2Fb", "%2e%2e/;/...", `"a"`, "\u{85}\u{202e}", "é".repeat(512)] {
+      expect home.rename(ann, from, to).text_at("name") == to
+      expect ann.get(path_of(to)).body == home.contents("list", 100)
+      from = to
+    }
+  })
+}
+
+test "a rename takes just the names that an upload does, since no URL reaches the others" {
+  home.with_disks(disks, () => {
+    (_, ann) = set_up()
+    expect home.rename(ann, "list", "%2e%2e/..;/...").status() == 400
+    pieces = ["", ".", "..", ";", "/", "x"]
+    for to in pieces.flat_map(a => pieces.flat_map(b => pieces.map(c => "{a}{b}{c}"))) {
+      was_uploaded = ann.put(path_of(to), "", :text).status() < 300
+      expect home.rename(ann, "list", to).status() == if was_uploaded { 200 } else { 400 }
+      if was_uploaded { expect home.rename(ann, to, "list").status() == 200 }
+    }
+  })
+}
