@@ -73,21 +73,24 @@ fn download(caller: SignedIn<Text>, edit out: http.Stream, request: Request, pat
   if found.blob.size == 0 { return out.send(head) }
 
   disk = found.blob.disk
-  record_download(caller, path.text, disk)
+  record_download(caller, path.text, found.pin.blob, disk)
   drives.while_busy(disk, :download, () => {
     out.send_file(request, volumes.open_whole(disk, found.pin.blob, found.blob.size), head)
   })
 }
 
 // The family gets its files even when nothing can be saved, as when the awake disk has failed.
-fn record_download(caller: SignedIn<Text>, name: Str, disk: Str) {
+fn record_download(caller: SignedIn<Text>, name: Str, blob: Str, disk: Str) {
   // A download is still counted when the store is short of room.
   claim before history.record { saved_state.Tx.allow_when_full called }
 
   database.change(caller, (state, tx) => {
     tx.allow_when_full()
     drives.wake(edit state, disk, :download, tx.now)
-    history.record(edit state, name, tx.now)
+
+    // The file may have been renamed since it was pinned.
+    status = state.blobs.get(blob)?.status
+    history.record(edit state, if status is some(:holds(current)) { current } else { name }, tx.now)
   }) catch e {
     if e.status < 500 or tasks.is_canceled() { fail e }
     Log.line("a download from {disk} isn't counted: {e}")

@@ -12,6 +12,16 @@ pub fn record(edit state: State, name: Str, now: Moment) {
   state.downloads_recorded += 1
 }
 
+// Gives a renamed file's downloads its new name.
+pub fn rename(edit state: State, from: Str, to: Str) {
+  if from == to { return }
+  for (number, download) in state.downloads.all().to_list() {
+    if download.name == from {
+      state.downloads.put(number, Download { ..download, name: to })
+    }
+  }
+}
+
 // The files on sleeping disks that were downloaded, all the shelved files, and their downloads. The
 // other downloads cost nothing, whatever is moved. `disk_names` and `free_space` end with the awake
 // disk's, which stands for the shelf.

@@ -28,3 +28,13 @@ test "a replay has every shelved file, and its downloads" {
   expect history.reads.map(request => request.file) == [0]
   expect history.free_space[2] == 25 and history.shelf.room() == 15
 }
+
+test "a renamed file's downloads keep their times and order, and join those of its new name" {
+  var state = State {}
+  for i, name in ["a", "b", "ab", "a"] { record(edit state, name, noon + 1s * i) }
+  rename(edit state, "a", "b")
+  downloads = state.downloads.all().values()
+  expect downloads.map(download => download.name) == ["b", "b", "ab", "b"]
+  expect downloads.map(download => download.at - noon) == [0s, 1s, 2s, 3s]
+  expect state.downloads_recorded == 4
+}

@@ -66,3 +66,22 @@ test "a shelved file only moves while a plan says so, and then frees its place" 
   finish_move(edit state, move, "copy", "hash")
   expect state.files.get("a")?.blob == "copy" and shelved_in(state) == [] and state.shelf.used == 0
 }
+
+test "a rename drops the waiting moves of both of its files, and no others" {
+  var state = home_with_shelf([])
+  for name in ["a", "b", "c"] { _ = samples.begin_shelving(edit state, name, 10) }
+  ann = saved_state.fake_tx("ann", noon)
+  rename(edit state, ann, "c", "c")
+  rename(edit state, ann, "a", "b")
+  expect state.moves.all().keys() == ["c"]
+}
+
+test "a file is shelved after a rename just if it was, whatever it replaces" {
+  (from, to, shelved, used) =
+    each(("a", "b", "b", 15), ("a", "held", "b held", 25), ("held", "a", "b", 10))
+
+  var state = home_with_shelf([("a", 15), ("b", 10)])
+  add_file(edit state, "held", "ssd", 5)
+  rename(edit state, saved_state.fake_tx("ann", noon), from, to)
+  expect shelved_in(state).join(" ") == shelved and state.shelf.used == used
+}

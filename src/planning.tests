@@ -1,3 +1,4 @@
+import server/saved_state
 import server/scenarios { TestClient, kill, start, wait, write_file }
 import ./home
 import ./samples { add_file, empty_home, noon }
@@ -154,4 +155,11 @@ test "an upload that's half sent doesn't hold up planning" with scenarios {
     made = owner.post("/plans", "")
     expect made.status() == 200 and made.json_at("plan") == "null"
   })
+}
+
+test "a proposal is refused if one of its files was renamed during the search" {
+  var state = home_with_a_pair()
+  finding = proposals.study(history.gather(state))
+  ledger.rename(edit state, saved_state.fake_tx("ann", noon), "l", each("new", "r"))
+  expect adopt(edit state, finding, noon) fails error.Error { status: 409, .. }
 }

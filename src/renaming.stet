@@ -4,6 +4,7 @@ import json { Json }
 import server/http { Request, Response, SignedIn }
 import server/verbs { Verbs }
 import ./catalog
+import ./history
 import ./ledger
 import ./state { database }
 import ./uploads
@@ -16,6 +17,7 @@ fn rename(caller: SignedIn<Text>, request: Request, names: Names) -> Response {
   error.check(uploads.is_file_name(names.to), "that isn't a valid file name", code: "bad_name")
   database.write(request, caller, (state, tx) => {
     ledger.rename(edit state, tx, names.from, names.to)
+    history.rename(edit state, names.from, names.to)
     file = state.files.get(names.to) else panic("it was just renamed")
     http.json_of(200, catalog.view(state, tx.members, names.to, file))
   })

@@ -1,3 +1,4 @@
+import tasks
 import server/scenarios { TestClient, anonymous, checkpoint, kill, start, wait, write_file }
 import ./home
 
@@ -181,5 +182,61 @@ test "a rename takes just the names that an upload does, since no URL reaches th
       expect home.rename(ann, "list", to).status() == if was_uploaded { 200 } else { 400 }
       if was_uploaded { expect home.rename(ann, to, "list").status() == 200 }
     }
+  })
+}
+
+// Leaves a plan to shelve "list".
+fn plan_for_list(owner: TestClient) {
+  visit(owner, ["film", "list", "list", "list"])
+  expect owner.post("/plans", "").status() == 200
+  expect owner.get("/moves").json_at("moves")
+    == `[{"name":"list","size":100,"from":"a","to":"ssd"}]`
+}
+
+fn used_on_shelf(owner: TestClient) -> Int {
+  home.report_on(owner, "ssd").at("shelf").at("used").int()
+}
+
+test "a file's move is dropped, but its downloads and its place on the shelf go with it" {
+  home.with_disks(disks, () => {
+    (owner, ann) = set_up()
+    plan_for_list(owner)
+    expect home.rename(ann, "list", "shopping").status() == 200
+    expect owner.get("/moves").json_at("moves") == "[]"
+    made = owner.post("/plans", "")
+    expect made.int_at("plan.downloads_replayed") == 4
+    expect made.json_at("plan.saved_joules") == "659.995"
+    expect owner.get("/moves").json_at("moves")
+      == `[{"name":"shopping","size":100,"from":"a","to":"ssd"}]`
+
+    visit(ann, ["film"])
+    expect ann.get("/info/shopping").json_at("shelved") == "true"
+    expect home.rename(ann, "shopping", "food").json_at("shelved") == "true"
+    expect used_on_shelf(owner) == 100
+    asleep = owner.get("/disks").body
+    expect ann.get("/files/food").body == home.contents("list", 100)
+    expect owner.get("/disks").body == asleep
+
+    replaced = home.rename(ann, "film", "food")
+    expect replaced.int_at("size") == 2000 and replaced.text_at("disk") == "a"
+    expect replaced.json_at("shelved") == "false" and used_on_shelf(owner) == 0
+  })
+}
+
+test "a download that races with a rename is recorded under the new name, or gets 404" {
+  home.with_disks(disks, () => {
+    (owner, ann) = set_up()
+    visit(ann, ["list"])
+    (renamed, statuses) = simulate(
+      only: [],
+      () => tasks.all(
+        () => home.rename(ann, "list", "shopping"),
+        () => tasks.map_index(3, _ => owner.get("/files/list").status()),
+      ),
+    )
+
+    expect renamed.status() == 200 and statuses.all(status => status is 200 | 404)
+    expect owner.post("/plans", "").int_at("plan.downloads_replayed")
+      == 1 + statuses.count(status => status == 200)
   })
 }
