@@ -79,11 +79,12 @@ pub fn rename(edit state: State, tx: Tx, from: Str, to: Str) {
 }
 
 // Returns the blob that a move copies, or none if the move is no longer wanted. Its file may have
-// changed, and a file only leaves a sleeping disk or the shelf while the latest plan says so.
+// changed, and a file only leaves a sleeping disk or the shelf while the latest plan says so. A
+// held upload is passed on under any name, or renames could keep a disk copying it again and again.
 pub fn source_of(state: State, move: Move) -> Blob? {
-  file = try state.files.get(move.name)
-  blob = state.blob_of(file)
-  is_wanted = file.blob == move.blob and (state.is_held(blob) or is_planned(state, move))
+  blob = try state.blobs.get(move.blob)
+  :holds(name) = blob.status else return none
+  is_wanted = state.is_held(blob) or (name == move.name and is_planned(state, move))
   if is_wanted { blob } else { none }
 }
 
@@ -99,8 +100,8 @@ pub fn is_copying_for_plan(state: State) -> Bool {
 }
 
 // Switches a file to its copy `id`, whose bytes are safely on their disk and have this hash. A
-// change that was made to the file during the copy wins, and so does an upload that took its place
-// on the shelf.
+// change that left the move unwanted during the copy wins, and so does an upload that took its
+// place on the shelf.
 pub fn finish_move(edit state: State, move: Move, id: Str, sha256: Str) {
   source = source_of(state, move) else return abandon(edit state, id)
   target = state.blobs.get(id) else panic("a blob isn't removed while it's pinned")
@@ -109,14 +110,16 @@ pub fn finish_move(edit state: State, move: Move, id: Str, sha256: Str) {
   }
 
   if waits_for_shelf(state, move, source.size) { return abandon(edit state, id) }
-  file = state.files.get(move.name) else panic("a move that's wanted has its file")
+  name = source.file_name()
+  file = state.files.get(name) else panic("a move that's wanted has its file")
+  if file.blob != move.blob { panic("a file is held by just one blob") }
   if sha256 != file.sha256 { fail error.other("blob {file.blob} is damaged") }
   is_for_plan = is_planned(state, move)
   if is_for_plan {
     _ = state.plans.update(state.latest_plan, plan => { plan.files_moved += 1 })
   }
 
-  put_file(edit state, move.name, File { ..file, blob: id }, may_shelve: is_for_plan)
+  put_file(edit state, name, File { ..file, blob: id }, may_shelve: is_for_plan)
 }
 
 // With `may_shelve`, the file is shelved if its blob is on the awake disk and fits.

@@ -1,6 +1,7 @@
 import tasks
 import server/scenarios { TestClient, anonymous, checkpoint, kill, start, wait, write_file }
 import ./home
+import ./watching { Notebook, Watcher }
 
 with scenarios
 
@@ -238,5 +239,49 @@ test "a download that races with a rename is recorded under the new name, or get
     expect renamed.status() == 200 and statuses.all(status => status is 200 | 404)
     expect owner.post("/plans", "").int_at("plan.downloads_replayed")
       == 1 + statuses.count(status => status == 200)
+  })
+}
+
+test "held uploads that are renamed while they're passed on take one copy each, and no longer"
+    with Watcher = Notebook() {
+  watching.with_disks(disks, () => {
+    (owner, ann) = set_up()
+    for name in ["first0", "second0"] { expect home.upload(ann, name, 100).status() == 201 }
+    Watcher.set_delay(:sync, 2s)
+    expect ann.get("/files/film").status() == 200
+    is_renamed = each(false, true)
+    for second in 0..16 {
+      wait(1s)
+      if not is_renamed { continue }
+      for name in ["first", "second"] {
+        expect home.rename(ann, "{name}{second}", "{name}{second + 1}").status() == 200
+      }
+    }
+
+    expect home.power_of(owner, "a") == "asleep"
+    expect home.used_on(owner, "a") == 2300 and home.used_on(owner, "ssd") == 0
+    for name in ["first", "second"] {
+      got = ann.get("/files/{name}{if is_renamed { 16 } else { 0 }}")
+      expect got.body == home.contents("{name}0", 100)
+    }
+  })
+}
+
+test "a copy for a plan is thrown away if its file is renamed, even back again"
+    with Watcher = Notebook() {
+  watching.with_disks(disks, () => {
+    (owner, ann) = set_up()
+    plan_for_list(owner)
+    Watcher.set_delay(:sync, 2s)
+    expect ann.get("/files/film").status() == 200
+    while home.used_on(owner, "ssd") == 0 { wait(100ms) }
+    expect home.rename(ann, "list", "shopping").text_at("disk") == "a"
+    name = each("shopping", "list")
+    expect home.rename(ann, "shopping", name).status() == 200
+
+    wait(12s)
+    expect home.power_of(owner, "a") == "asleep" and home.used_on(owner, "ssd") == 0
+    expect names_of_files(ann) == ["film", name] and home.disk_of(ann, name) == "a"
+    expect ann.get("/files/{name}").body == home.contents("list", 100)
   })
 }
