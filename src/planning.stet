@@ -14,12 +14,15 @@ const max_plans = 100
 pub fn add_work(edit router: http.Router<Text>) { router.background(plan_hourly) }
 
 fn plan_hourly() {
-  var last_planned = History {}
+  var last_planned = History {}, moves_planned = 0
   while tasks.sleep(1h) is :woke {
     recorded = history.gather(database.state())
-    if recorded == last_planned { continue }
+
+    // A file that's renamed and then back loses its move, though the history is the same.
+    if recorded == last_planned and database.state().moves.size() == moves_planned { continue }
     _ = make_plan(recorded) catch error.Error { status: 409, .. } { continue }
     last_planned = recorded
+    moves_planned = database.state().moves.size()
   }
 }
 

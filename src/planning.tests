@@ -63,6 +63,21 @@ test "the server plans by itself, once for each new history" with scenarios {
   })
 }
 
+test "the server plans again when a file that's renamed and back has lost its move" with scenarios {
+  home.with_server(() => {
+    owner = set_up()
+    wait(1h)
+    for (from, to) in [("l", "x"), ("x", "l")] {
+      expect home.rename(owner, from, to).status() == 200
+    }
+
+    expect owner.get("/moves").int_at("moves.size") == 0
+    wait(3h)
+    expect owner.get("/plans").int_at("plans.size") == 2
+    expect owner.get("/moves").int_at("moves.size") == 1
+  })
+}
+
 test "a move is dropped when its file, its reason or the disks change" with scenarios {
   home.with_server(() => {
     owner = set_up()
