@@ -46,7 +46,14 @@ type OldFile = Int where 0 <= it < 8
 type Gap = Int where 0 <= it < 60
 
 // None of these needs a sleeping disk.
-type Errand = add | replace(OldFile) | delete(OldFile) | read_held | list | plan
+type Errand =
+  | add
+  | replace(OldFile)
+  | delete(OldFile)
+  | rename(OldFile, OldFile)
+  | read_held
+  | list
+  | plan
 
 test "whatever else goes on, a disk is left alone soon after the last request that needed it" (
   errands: [(Gap, Errand); 8],
@@ -61,6 +68,10 @@ test "whatever else goes on, a disk is left alone soon after the last request th
         :add => expect home.upload(owner, "new{i}", 5).text_at("disk") == "ssd"
         :replace(file) => expect home.upload(owner, "old{file}", 5).text_at("disk") == "ssd"
         :delete(file) => expect owner.delete("/files/old{file}").status() is 204 | 404
+        :rename(from, to) => {
+          expected = owner.get("/info/old{from}").status()
+          expect home.rename(owner, "old{from}", "old{to}").status() == expected
+        }
         :read_held => {
           expect home.upload(owner, "new{i}", 5).status() == 201
           expect owner.get("/files/new{i}").status() == 200

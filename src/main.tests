@@ -137,7 +137,15 @@ table size_of(size: FileSize) -> Size {
   :huge  => 700
 }
 
-type Step = put(Name, FileSize) | get(Name, Name) | delete(Name) | plan | pause | rest | crash
+type Step =
+  | put(Name, FileSize)
+  | get(Name, Name)
+  | delete(Name)
+  | rename(Name, Name)
+  | plan
+  | pause
+  | rest
+  | crash
 
 const sleepers: List<Text> = ["left", "right"]
 
@@ -179,7 +187,7 @@ test "after any steps, the files match a plain map, and only transfers have woke
   set_time_limit(5m)
   watching.with_disks(home.small_disks, () => {
     owner = home.log_in_owner()
-    var sizes = Map<Text, Size>()
+    var bodies = Map<Text, Text>()
     for step in (if starts_empty { List<Step>() } else { chores_in_waiting }) + steps {
       wakeups = count_wakeups(owner)
       asleep = sleepers
@@ -193,21 +201,23 @@ test "after any steps, the files match a plain map, and only transfers have woke
               ((disk, capacity)) => home.used_on(owner, disk) + size_of(size) > capacity
             )
           } else {
-            expect status == if sizes.has(name.name) { 200 } else { 201 }
-            sizes[name.name] = size_of(size)
+            expect status == if bodies.has(name.name) { 200 } else { 201 }
+            bodies[name.name] = home.contents(name.name, size_of(size))
           }
         }
         :get(first, second) => for name in [first.name, second.name] {
           got = owner.get("/files/{name}")
-          expect if sizes.get(name) is some(size) {
-            got.body == home.contents(name, size)
-          } else {
-            got.status() == 404
-          }
+          expect if bodies.get(name) is some(body) { got.body == body } else { got.status() == 404 }
         }
         :delete(name) => {
-          expected = if sizes.swap_remove(name.name) is none { 404 } else { 204 }
+          expected = if bodies.swap_remove(name.name) is none { 404 } else { 204 }
           expect owner.delete("/files/{name.name}").status() == expected
+        }
+        :rename(from, to) => {
+          moved = bodies.swap_remove(from.name)
+          expect home.rename(owner, from.name, to.name).status()
+            == if moved is none { 404 } else { 200 }
+          if moved is some(body) { bodies[to.name] = body }
         }
         :plan => {
           // It's only refused if a move gets in the way of the search.
@@ -238,9 +248,8 @@ test "after any steps, the files match a plain map, and only transfers have woke
       }
     }
 
-    for name, size in sizes {
-      expect owner.get("/files/{name}").body == home.contents(name, size)
-    }
+    expect owner.get("/files").int_at("files.size") == bodies.size
+    for name, body in bodies { expect owner.get("/files/{name}").body == body }
   })
 }
 

@@ -285,3 +285,73 @@ test "a copy for a plan is thrown away if its file is renamed, even back again"
     expect ann.get("/files/{name}").body == home.contents("list", 100)
   })
 }
+
+test "whatever fails during a rename and a move, the file has one of its names, and its bytes" {
+  set_time_limit(5m)
+  home.with_disks(disks, () => {
+    (owner, ann) = set_up()
+    plan_for_list(owner)
+    expect home.upload(ann, "held", 100).text_at("disk") == "ssd"
+    from = each("held", "list")
+    reply = simulate(() => {
+      _ = ann.get("/files/film")
+
+      // The chores begin within a second, and the rename is sent once a copy has its space.
+      for _ in 0..50 {
+        if scenarios.stored_rows("blobs").any(row => row.value.contains("writing")) { break }
+        wait(20ms)
+      }
+
+      home.rename(ann, from, "new")
+    })
+
+    wait(2s)
+    names = names_of_files(ann)
+    is_renamed = names.has("new")
+    expect names.size == 3 and names.has(from) != is_renamed
+    expect is_renamed or reply.end is not :status(200)
+    scenarios.power_loss()
+    start([])
+    expect names_of_files(ann) == names
+    expect ann.get("/files/{if is_renamed { "new" } else { from }}").body
+      == home.contents(from, 100)
+    visit(ann, ["film"])
+    expect home.used_on(owner, "a") + home.used_on(owner, "ssd") == 2200
+  })
+}
+
+test "of two renames of one file, just one is made" {
+  home.with_disks(disks, () => {
+    (owner, ann) = set_up()
+    statuses = simulate(
+      only: [],
+      () => tasks.all(
+        () => home.rename(ann, "film", "x").status(),
+        () => home.rename(owner, "film", "y").status(),
+      ),
+    )
+
+    expect statuses is (200, 404) | (404, 200)
+    expect names_of_files(ann) == ["list", if statuses.0 == 200 { "x" } else { "y" }]
+  })
+}
+
+test "a download that has begun finishes, whether its file is renamed or replaced by one"
+    with Watcher = Notebook() {
+  watching.with_disks(disks.replace("5000", "1000000"), () => {
+    (_, ann) = set_up()
+    expect home.upload(ann, "long", 900_000).text_at("disk") == "a"
+    Watcher.set_delay(:read, 500ms)
+    (from, to) = each(("long", "new"), ("list", "long"))
+    ((got, ended), renamed_at) = tasks.all(
+      () => (ann.with_timeout(5m).get("/files/long"), checkpoint().at),
+      () => {
+        wait(1s)
+        expect home.rename(ann, from, to).status() == 200
+        checkpoint().at
+      },
+    )
+
+    expect got.body == home.contents("long", 900_000) and renamed_at < ended
+  })
+}

@@ -348,7 +348,15 @@ type Name = old | new | third
 type Fifties = Int where 1 <= it <= 7
 type Percent = Int where 0 <= it <= 50
 
-type Step = put(Name, Fifties) | look(Name) | film | delete(Name) | replan | crash | resize(Percent)
+type Step =
+  | put(Name, Fifties)
+  | look(Name)
+  | film
+  | delete(Name)
+  | rename(Name, Name)
+  | replan
+  | crash
+  | resize(Percent)
 
 test "after any steps, a file has only left the shelf for a reason, and no move has woken a disk" (
   steps: [Step; 12],
@@ -356,7 +364,8 @@ test "after any steps, a file has only left the shelf for a reason, and no move 
   set_time_limit(5m)
   watching.with_disks(disks_with(usual_shares), () => {
     owner = plan_swap()
-    var sizes = Map.of_pairs([("old", 300), ("new", 200)])
+    var bodies =
+      Map.of([("old", 300), ("new", 200)], ((name, size)) => (name, home.contents(name, size)))
     for step in steps {
       (shelved, wakeups) = (check_shelf(owner), wakeups_of_a(owner))
       var may_leave = shelved.filter(name => moves_of(owner).has("{name}: ssd > a"))
@@ -364,10 +373,10 @@ test "after any steps, a file has only left the shelf for a reason, and no move 
       match step {
         :put(name, fifties) => {
           may_wake = home.upload(owner, name.name, 50 * fifties).text_at("disk") == "a"
-          sizes[name.name] = 50 * fifties
+          bodies[name.name] = home.contents(name.name, 50 * fifties)
           may_leave.push(name.name)
         }
-        :look(name) => if sizes.has(name.name) {
+        :look(name) => if bodies.has(name.name) {
           may_wake = place_of(owner, name.name) == "a"
           visit(owner, [name.name], 3)
         }
@@ -375,9 +384,17 @@ test "after any steps, a file has only left the shelf for a reason, and no move 
           may_wake = true
           visit(owner, ["film"])
         }
-        :delete(name) => if sizes.swap_remove(name.name) is not none {
+        :delete(name) => if bodies.swap_remove(name.name) is not none {
           expect owner.delete("/files/{name.name}").status() == 204
           may_leave.push(name.name)
+        }
+        :rename(from, to) => if bodies.swap_remove(from.name) is some(body) {
+          place = place_of(owner, from.name)
+          expect home.rename(owner, from.name, to.name).status() == 200
+          expect place_of(owner, to.name) == place
+          bodies[to.name] = body
+          if from != to { may_leave.push(from.name) }
+          if place != "shelf" { may_leave.push(to.name) }
         }
         :replan => expect plan(owner).status() == 200
         :crash => {
@@ -398,8 +415,6 @@ test "after any steps, a file has only left the shelf for a reason, and no move 
       expect watching.spin_ups("a", 4s) == wakeups_of_a(owner)
     }
 
-    for name, size in sizes {
-      expect owner.get("/files/{name}").body == home.contents(name, size)
-    }
+    for name, body in bodies { expect owner.get("/files/{name}").body == body }
   })
 }
