@@ -14,6 +14,13 @@ pub fn record(edit state: State, name: Str, now: Moment) {
 
 // Gives a renamed file's downloads its new name.
 pub fn rename(edit state: State, from: Str, to: Str) {
+  claim every number: Int {
+    state.downloads.row(number) == match (old state).downloads.row(number) {
+      some(was) => some(Download { at: was.at, name: if was.name == from { to } else { was.name } })
+      none => none
+    }
+  }
+
   if from == to { return }
   for (number, download) in state.downloads.all().to_list() {
     if download.name == from {

@@ -64,8 +64,33 @@ pub fn delete(edit state: State, tx: Tx, name: Str) {
   state.moves.remove(name)
 }
 
+spec fn may_change(state: State, tx: Tx, name: Str) -> Bool {
+  file = state.files.row(name) else return true
+  file.uploader == tx.user_id or tx.role >= owner_role
+}
+
 // Gives a file another name, in place of any file that has it. Its blob stays where it is.
 pub fn rename(edit state: State, tx: Tx, from: Str, to: Str) {
+  // It's refused just if there's no such file, or one of the two is someone else's.
+  claim succeeds
+    == ((old state).files.row(from) is not none
+      and may_change(old state, tx, from)
+      and may_change(old state, tx, to))
+  claim if fails or from == to { identical(state, old state) }
+  claim if succeeds { state.files.row(to) == (old state).files.row(from) }
+  claim if succeeds and from != to {
+    state.files.row(from) is none and state.moves.row(from) is none and state.moves.row(to) is none
+  }
+
+  claim every name: Text {
+    if name != from and name != to {
+      state.files.row(name) == (old state).files.row(name)
+        and state.moves.row(name) == (old state).moves.row(name)
+    }
+  }
+
+  claim identical(state.disks, old state.disks)
+
   file = error.found(state.files.get(from))
   check_may_change(state, from, tx.user_id, tx.role)
   if from == to { return }
@@ -76,6 +101,7 @@ pub fn rename(edit state: State, tx: Tx, from: Str, to: Str) {
   state.files.remove(from)
   state.files.insert(to, file)
   state.moves.remove(from)
+  state.moves.remove(to)
 }
 
 // Returns the blob that a move copies, or none if the move is no longer wanted. Its file may have
@@ -83,12 +109,14 @@ pub fn rename(edit state: State, tx: Tx, from: Str, to: Str) {
 // held upload is passed on under any name, or renames could keep a disk copying it again and again.
 pub fn source_of(state: State, move: Move) -> Blob? {
   blob = try state.blobs.get(move.blob)
-  :holds(name) = blob.status else return none
-  is_wanted = state.is_held(blob) or (name == move.name and is_planned(state, move))
+  is_wanted = blob.status is :holds(_) and (state.is_held(blob) or is_planned(state, move))
   if is_wanted { blob } else { none }
 }
 
-pub fn is_planned(state: State, move: Move) -> Bool { state.moves.get(move.name) == some(move) }
+pub fn is_planned(state: State, move: Move) -> Bool {
+  state.moves.get(move.name) == some(move)
+    and state.blobs.get(move.blob)?.status == some(:holds(move.name))
+}
 
 // A move to the awake disk is always one to the shelf.
 pub fn waits_for_shelf(state: State, move: Move, size: ByteCount) -> Bool {

@@ -2,10 +2,12 @@
 import error
 import json { Json }
 import server/http { Request, Response, SignedIn }
+import server/saved_state
 import server/verbs { Verbs }
 import ./catalog
 import ./history
 import ./ledger
+import ./power
 import ./state { database }
 import ./uploads
 
@@ -14,8 +16,15 @@ pub fn add_routes(edit router: http.Router<Text>) { router.write("POST /rename",
 data Names is Json { from: Text, to: Text }
 
 fn rename(caller: SignedIn<Text>, request: Request, names: Names) -> Response {
+  // A rename neither touches a disk nor uses its drive, and may use the store's reserve.
+  claim never uses files except [saved_state.Store]
+  claim never uses power.Drive.wake
+  claim never uses power.Drive.keep_running
+  claim before ledger.rename { saved_state.Tx.allow_when_full called }
+
   error.check(uploads.is_file_name(names.to), "that isn't a valid file name", code: "bad_name")
   database.write(request, caller, (state, tx) => {
+    tx.allow_when_full()
     ledger.rename(edit state, tx, names.from, names.to)
     history.rename(edit state, names.from, names.to)
     file = state.files.get(names.to) else panic("it was just renamed")
