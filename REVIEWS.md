@@ -1,5 +1,71 @@
 # Reviews
 
+## 2027-01-09, a second look
+
+Three bugs were found, all on the built server. The disks have 4 idle seconds.
+
+### Bugs, worst first
+1. **An upload with no Content-Length can empty a file, and gets 200.**
+   - Input: `f` holds `precious`, and `new` holds 9 bytes. With README.md's `api`, run
+     `api -X PUT localhost:8080/files/f < new`, which sends no length and no body. Or send the 9
+     bytes with no length, by `api -T new -H 'Content-Length:' localhost:8080/files/f`, or in an
+     HTTP/1.0 request that ends them by closing its side.
+   - Right answer: 411, with `f` unchanged. README.md says that a PUT "needs a Content-Length", and
+     a chunked one does get 411.
+   - What it did: each got 200 with `"size":0`. `f` is then empty, and its old bytes can't be had.
+2. **If a linked disk is away for one wake-up, it ends up over its capacity, and a saved file can
+   become unreadable.**
+   - Input: ssd has 100 bytes and `keep_percent` 0. Disk a has 1,000, and is linked to a folder in
+     `MORE_DATA`. Upload `x` (600) and `y` (200), and let a sleep. Upload `held` (50), and delete
+     `x`. Move the linked folder aside, as when a drive is unplugged, download `y` (503), and wait
+     3 s. Put the folder back, download `y`, and upload `z` (700).
+   - Right answer: `x` counts until its bytes are really deleted, so a never holds over 1,000
+     (SPEC.md, and rule 5). `held` stays readable (rule 4).
+   - What it did: `x`'s space was freed, but its bytes stayed. a's folder then had 1,550 bytes,
+     while `GET /disks` showed 950 used. A restart and another wake-up didn't mend that.
+   - With an empty folder left in its place, as at a mount point, `held` was also passed on into
+     that folder and taken off ssd. Once the real folder was back, `held` got 503.
+3. **An upload that needs the space of a few thousand deleted files gets 500.**
+   - Input: ssd has 1,000 bytes, and a has 10,000,000. Upload 5,000 files of 2,000 bytes, let a
+     sleep, and delete them all. Then upload a file of 9,000,000 bytes.
+   - Right answer: 201, after one `cleanup` wake-up, as README.md describes. No file is left, so
+     there's room.
+   - What it did: it woke a, and after 0.6 s answered 500, "this needs more CPU time than a
+     request's limit of 250 ms: it may have been done". The file wasn't saved. In three runs, it
+     took 4 to 6 tries in a row to get 201.
+   - A 2,000-byte upload to a full disk failed too, in every run with 2,000 to 30,000 deleted files.
+     With 300 or 1,000 it worked. The number will depend on the machine.
+
+### What else was tried, with nothing wrong
+- The hourly plan, over a real hour. It gathered a pair and shelved a file, and neither it nor
+  listing touched a sleeping disk's folder.
+- Twelve changes of the server's clock, from 2 s back to 57 years back and 400 days ahead.
+- 19,990 downloads over 16 days of that clock, on 3, 8 and 40 disks. A plan took up to 0.5 s. Its
+  wake-ups before and after were exactly those of the same visits, made before and after its moves.
+- Eight servers for 8 minutes each against a model, with 237 restarts on a changed disks.json, 75 of
+  them with another awake disk. No file was lost or changed, and nothing was overfilled.
+- A 9 GiB file, 200 transfers at once, and passing on and sweeping 40,000 files in the background.
+- 21 sets of Range, conditional and other headers on a download. An upload that's cut short, or
+  whose member logs out, changes password or is removed meanwhile.
+
+### For the owner to decide
+Each of these was seen.
+
+1. **One dead disk can stop every upload that overflows.** With a's folder unreachable, 37 uploads
+   in a row went to a and got 500, though b had 4,000 bytes free. That follows the rule in NOTES.md,
+   since a was running or the emptiest. Should an upload try another disk?
+2. **A repeated upload can undo a newer one.** `DELETE` and `POST /rename` obey `Idempotency-Key`,
+   but `PUT` ignores it. After v1 with a key, then v2, a retry of v1 put v1 back. `PUT` and `DELETE`
+   also ignore `If-Unmodified-Since`, and went ahead with a date in 2001.
+3. **The owner's password can't be reset, and an old owner can't be removed.** A new
+   `OWNER_PASSWORD` is ignored. A new `OWNER_NAME` adds a second owner, who gets 403 for removing
+   the first. The first can still use the owner's routes.
+4. **A restart begins the hour before a plan again.** A server that was restarted after 30 minutes
+   had no plan at 61. One that's never up for an hour only plans when the owner asks.
+5. **A file that's known to be damaged is still sent with 200.** A held upload's copy was
+   overwritten at the same length. Passing it on logged "is damaged", with the copy's id but not the
+   file's name, and a download then gave the wrong bytes.
+
 ## 2027-01-09, after renaming was added
 
 No bug was found.
