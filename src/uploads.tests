@@ -99,3 +99,20 @@ test "whatever part of a file is sent, only the whole is stored" with scenarios 
     }
   })
 }
+
+test "an upload with no Content-Length doesn't empty the file" with scenarios {
+  home.with_server(() => {
+    ann = home.add_member("ann")
+    expect ann.put("/files/f", "precious", :text).status() == 201
+    for name in ["f", "g"] {
+      head = "{home.head_of_upload(ann, name)}\r\n"
+      for i, request in [head, "{head}new bytes", "{head.replace("1.1", "1.0")}new bytes"] {
+        expect write("{name}{i}", request, 2s)[0].status() == 411
+      }
+    }
+
+    expect ann.get("/files/f").body == "precious" and ann.get("/files").int_at("files.size") == 1
+    empty = "{home.head_of_upload(ann, "f")}content-length: 0\r\n\r\n"
+    expect write("empty", empty, 2s)[0].status() == 200 and ann.get("/files/f").body == ""
+  })
+}
