@@ -116,3 +116,45 @@ test "an upload with no Content-Length doesn't empty the file" with scenarios {
     expect write("empty", empty, 2s)[0].status() == 200 and ann.get("/files/f").body == ""
   })
 }
+
+test "however an upload is framed, it saves the length that it declares, or changes nothing"
+    with scenarios {
+  home.with_server(() => {
+    owner = home.log_in_owner()
+    expect owner.put("/files/f", "precious", :text).status() == 201
+    head = home.head_of_upload(owner, "f").replace("1.1", each("1.1", "1.0"))
+    for i, (framing, body, declared) in framings() {
+      before = owner.get("/files").body
+      status = write("{i}", "{head}{framing}\r\n{body}", 2s).last()?.end
+      if declared is some(length) {
+        expect status == :status(200) and owner.get("/files/f").body == body[..length]
+        expect owner.put("/files/f", "precious", :text).status() == 200
+      } else {
+        // The library itself refuses a length that it can't read, and chunks in HTTP/1.0.
+        is_malformed = framing.contains("content-length")
+          or (framing.contains("chunked") and head.contains("1.0"))
+        expect status == :status(if is_malformed { 400 } else { 411 })
+        expect owner.get("/files").body == before
+      }
+    }
+  })
+}
+
+// Each has its headers, the bytes that follow them, and the length that it declares.
+fn framings() -> List<(Text, Text, Size?)> {
+  var all = List<(Text, Text, Size?)>()
+  for other in ["", "connection: close\r\n", "content-type: text/plain\r\n"] {
+    for body in ["", "abc"] {
+      all.push((other, body, none))
+      all.push(("{other}content-length: {body.size}\r\n", body, body.size))
+      for odd in ["", "-1", "three"] { all.push(("{other}content-length: {odd}\r\n", body, none)) }
+    }
+
+    for chunks in ["0\r\n\r\n", "3\r\nabc\r\n0\r\n\r\n"] {
+      all.push(("{other}transfer-encoding: chunked\r\n", chunks, none))
+      all.push(("{other}transfer-encoding: chunked\r\ncontent-length: 0\r\n", chunks, none))
+    }
+  }
+
+  all
+}
