@@ -23,6 +23,7 @@
 11. A rename wakes no disk, keeps none running, and needs no free space on any.
 12. Even after a crash, or if it was being moved, a renamed file has just one of its two names, and
     the same bytes.
+13. An upload with no declared length never replaces a file.
 
 ## Other rules
 - The spec's "waking disk" is the one that's always awake.

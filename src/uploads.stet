@@ -32,9 +32,9 @@ pub fn is_file_name(name: Str) -> Bool {
     and name.split_in(ascii_set("/;")).all(part => part != "." and part != "..")
 }
 
-// Space is reserved before the body is read, so its size has to be known.
+// Space is reserved before the body is read, so its size has to be known. A request with no length
+// has no body as HTTP sees it, but whoever sent it didn't ask for an empty file.
 fn declared_size(request: Request) -> ByteCount {
-  if not request.has_body() { return 0 }
   length = request.header("content-length")?.to_int()
     else fail error.new(411, "an upload needs a Content-Length", code: "length_required")
   ByteCount.of(length) else fail no_room()
