@@ -355,3 +355,27 @@ test "a download that has begun finishes, whether its file is renamed or replace
     expect got.body == home.contents("long", 900_000) and renamed_at < ended
   })
 }
+
+test "a rename spares the file that its If-Match or If-None-Match protects" {
+  home.with_disks(disks, () => {
+    (ann, bo) = (home.add_member("ann"), home.add_member("bo"))
+    for (name, text) in [("f", "one"), ("g", "two")] {
+      expect ann.put("/files/{name}", text, :text).status() == 201
+    }
+
+    (tag_of_f, tag_of_g) = (ann.get("/files/f").header("etag"), ann.get("/files/g").header("etag"))
+    listing = ann.get("/files").body
+    careful = ann.with_header("if-none-match", "*")
+    expect home.rename(careful, "f", "g").status() == 412
+    expect home.rename(ann.with_header("if-match", tag_of_f), "f", "g").status() == 412
+    expect home.rename(ann.with_header("if-match", "*"), "f", "h").status() == 412
+    expect home.rename(careful, "nothing", "g").status() == 404
+    expect home.rename(bo.with_header("if-none-match", "*"), "f", "g").status() == 403
+    expect ann.get("/files").body == listing
+    expect ann.get("/files/f").body == "one" and ann.get("/files/g").body == "two"
+
+    expect home.rename(careful, "f", "h").status() == 200
+    expect home.rename(ann.with_header("if-match", tag_of_g), "h", "g").status() == 200
+    expect ann.get("/files/g").body == "one" and names_of_files(ann) == ["g"]
+  })
+}
