@@ -20,7 +20,7 @@ import ./power
 import ./renaming
 import ./reports
 import ./setup
-import ./state { database, owner_role }
+import ./state { State, database, owner_role }
 import ./uploads
 import ./volumes
 import ./ledger
@@ -76,6 +76,19 @@ spec fn was_written(blob: Str, sha256: Str) -> Bool {
 
 // A blob's space is only freed once its bytes are deleted. Only a sweep does either.
 claim before ledger.release(_, blob) inside sweeping.sweep { volumes.remove(_, blob) returned _ }
+
+// A file is only replaced or deleted by a change that has found If-Match and If-None-Match met.
+claim before ledger.publish(_, _, name, _, _) inside saved_state.Database<State>.change {
+  uploads.check_version(_, _, name) returned _
+}
+
+claim before ledger.rename(_, _, _, name) inside saved_state.Database<State>.write {
+  uploads.check_version(_, _, name) returned _
+}
+
+claim before ledger.delete(_, _, name) inside saved_state.Database<State>.write {
+  uploads.check_version(_, _, name) returned _
+}
 
 fn add_routes(edit router: http.Router<Text>) {
   // Every other route is for the family.

@@ -379,3 +379,47 @@ test "a rename spares the file that its If-Match or If-None-Match protects" {
     expect ann.get("/files/g").body == "one" and names_of_files(ann) == ["g"]
   })
 }
+
+test "a rename's conditions are met just when those of an upload to its new name are" {
+  home.with_disks(disks, () => {
+    ann = home.add_member("ann")
+    to = each("taken", "free", "f")
+    for name in ["f", "taken"] { expect home.upload(ann, name, 5).status() == 201 }
+    (own, other) = (ann.get("/files/f").header("etag"), ann.get("/files/taken").header("etag"))
+    tags: List<Text> = ["", "*", own, other, "W/{other}", "{own}, {other}", "unquoted"]
+    for if_match in tags {
+      for if_none_match in tags {
+        var client = copy ann
+        if if_match != "" { client = client.with_header("if-match", if_match) }
+        if if_none_match != "" { client = client.with_header("if-none-match", if_none_match) }
+
+        // The upload has the bytes that were there, so both requests meet the same versions.
+        is_met = home.upload(client, to, 5).status() != 412
+        _ = ann.delete("/files/free")
+        listing = ann.get("/files").body
+        expect home.rename(client, "f", to).status() == if is_met { 200 } else { 412 }
+        expect is_met or ann.get("/files").body == listing
+
+        _ = ann.delete("/files/free")
+        for name in ["f", "taken"] { expect home.upload(ann, name, 5).status() < 300 }
+      }
+    }
+  })
+}
+
+test "of a rename and an upload that both want a free name, just one gets it" {
+  home.with_disks(disks, () => {
+    (_, ann) = set_up()
+    careful = ann.with_header("if-none-match", "*")
+    statuses = simulate(
+      only: [],
+      () => tasks.all(
+        () => home.rename(careful, "list", "new").status(),
+        () => home.upload(careful, "new", 5).status(),
+      ),
+    )
+
+    expect statuses is (200, 412) | (412, 201)
+    expect ann.get("/info/new").int_at("size") == if statuses.0 == 200 { 100 } else { 5 }
+  })
+}
