@@ -1,9 +1,7 @@
 # Notes
 
 ## Open questions
-- May a member rename their file onto someone else's? The ticket on renaming says that a file with
-  the new name is replaced, but rule 6 says that only its uploader or the owner replaces it. Rule 6
-  is kept, so that rename gets 403.
+None.
 
 ## What must always hold
 1. Listing or describing files never wakes a sleeping disk.
@@ -14,6 +12,7 @@
 4. A file that I was told is saved can be read, with the same bytes, during a move and after a crash.
 5. No disk holds more than its capacity, counting unfinished uploads and both copies of a moving file.
 6. Nobody outside the family gets a file, and nobody but me or the owner replaces or deletes mine.
+   So a member's rename onto someone else's file gets 403.
 7. A copy of the wrong length is never sent as my file.
 8. The shelf never holds more than its size, whatever is uploaded, planned or moved at the same
    time.
@@ -23,7 +22,8 @@
 11. A rename wakes no disk, keeps none running, and needs no free space on any.
 12. Even after a crash, or if it was being moved, a renamed file has just one of its two names, and
     the same bytes.
-13. An upload with no declared length never replaces a file.
+13. An upload with no declared length never replaces a file, and nor does a request whose If-Match
+    or If-None-Match isn't met.
 
 ## Other rules
 - The spec's "waking disk" is the one that's always awake.
@@ -39,7 +39,8 @@
   as it's sent, whatever its Content-Encoding.
 - Replacing a file takes room for both versions. The new one belongs to whoever uploaded it.
 - A rename's refusals, in order, are 400 for a missing field or a new name that isn't valid, 404,
-  and 403. Renaming a file to the name that it has changes nothing, but needs the same permission.
+  403 and 412. Renaming a file to the name that it has changes nothing, but needs the same
+  permission, and meets the same conditions.
 - A renamed file keeps its bytes, hash, uploader, date and disk, and is shelved just if it was. One
   that it replaces is treated as deleted, so its sweep restarts its disk's idle time like any other.
 - A renamed held upload keeps its turn to be passed on, and a copy of it that has begun goes on. A

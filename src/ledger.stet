@@ -69,6 +69,13 @@ spec fn may_change(state: State, tx: Tx, name: Str) -> Bool {
   file.uploader == tx.user_id or tx.role >= owner_role
 }
 
+// Returns the file that's to be renamed.
+pub fn check_may_rename(state: State, tx: Tx, from: Str, to: Str) -> File {
+  file = error.found(state.files.get(from))
+  for name in [from, to] { check_may_change(state, name, tx.user_id, tx.role) }
+  file
+}
+
 // Gives a file another name, in place of any file that has it. Its blob stays where it is.
 pub fn rename(edit state: State, tx: Tx, from: Str, to: Str) {
   // It's refused just if there's no such file, or one of the two is someone else's.
@@ -91,8 +98,7 @@ pub fn rename(edit state: State, tx: Tx, from: Str, to: Str) {
 
   claim identical(state.disks, old state.disks)
 
-  file = error.found(state.files.get(from))
-  check_may_change(state, from, tx.user_id, tx.role)
+  file = check_may_rename(state, tx, from, to)
   if from == to { return }
   if state.files.has(to) { delete(edit state, tx, to) }
   blob = state.blob_of(file)

@@ -78,7 +78,7 @@ spec fn was_written(blob: Str, sha256: Str) -> Bool {
 claim before ledger.release(_, blob) inside sweeping.sweep { volumes.remove(_, blob) returned _ }
 
 // A file is only replaced or deleted by a change that has found If-Match and If-None-Match met.
-claim before ledger.publish(_, _, name, _, _) inside saved_state.Database<State>.change {
+claim before ledger.publish(_, _, name, _, _) inside uploads.finish {
   uploads.check_version(_, _, name) returned _
 }
 

@@ -25,6 +25,10 @@ fn rename(caller: SignedIn<Text>, request: Request, names: Names) -> Response {
   error.check(uploads.is_file_name(names.to), "that isn't a valid file name", code: "bad_name")
   database.write(request, caller, (state, tx) => {
     tx.allow_when_full()
+
+    // A 404 or a 403 comes before a 412.
+    _ = ledger.check_may_rename(state, tx, names.from, names.to)
+    uploads.check_version(request, state, names.to)
     ledger.rename(edit state, tx, names.from, names.to)
     history.rename(edit state, names.from, names.to)
     file = state.files.get(names.to) else panic("it was just renamed")

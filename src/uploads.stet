@@ -2,6 +2,7 @@
 import error
 import system
 import server/http { Request, Response, SignedIn }
+import server/saved_state { Tx }
 import server/verbs { Verbs }
 import ./catalog
 import ./drives
@@ -51,7 +52,7 @@ fn no_room() -> error.Error {
 }
 
 // With If-Match or If-None-Match, a client makes sure that it doesn't undo someone else's upload.
-fn check_version(request: Request, state: State, name: Str) {
+pub fn check_version(request: Request, state: State, name: Str) {
   current = state.files.get(name).map(file => http.Version { tag: file.sha256 })
   if request.check_preconditions(current) is :precondition_failed {
     fail error.new(412, "the file isn't the version that you expected", code: "changed")
@@ -101,13 +102,24 @@ fn upload(caller: SignedIn<Text>, edit out: http.Stream, request: Request, path:
     volumes.write(disk, pin.blob, size, () => out.next_chunk(request))
   })
 
-  out.send(database.change(caller, (state, tx) => {
-    check_version(request, state, name)
-    status: u16 = if state.files.has(name) { 200 } else { 201 }
-    ledger.publish(edit state, tx, name, pin.blob, sha256)
-    file = state.files.get(name) else panic("it was just published")
-    http.json_of(status, catalog.view(state, tx.members, name, file))
-  }))
+  out.send(
+    database.change(caller, (state, tx) => finish(edit state, tx, request, name, pin.blob, sha256))
+  )
+}
+
+fn finish(
+  edit state: State,
+  tx: Tx,
+  request: Request,
+  name: Str,
+  blob: Str,
+  sha256: Str,
+) -> Response {
+  check_version(request, state, name)
+  status: u16 = if state.files.has(name) { 200 } else { 201 }
+  ledger.publish(edit state, tx, name, blob, sha256)
+  file = state.files.get(name) else panic("it was just published")
+  http.json_of(status, catalog.view(state, tx.members, name, file))
 }
 
 // The bytes are deleted later, when their disk is running anyway.
