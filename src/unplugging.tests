@@ -1,0 +1,101 @@
+// Disks whose folders are taken away, and put back.
+import file_details
+import io
+import server/scenarios { TestClient, checkpoint, kill, main_host, start, wait }
+import ./home
+
+with scenarios
+
+const one_sleeper = `
+  {
+    "awake": { "name": "ssd", "capacity": 100, "keep_percent": 0 },
+    "sleeping": [{ "name": "a", "capacity": 1000, "idle_seconds": 4 }]
+  }
+  `
+
+// What's left where an unplugged disk's folder was.
+type Gap = nothing | empty_folder | broken_link
+
+fn unplug(disk: Str, gap: Gap) {
+  main_host().run_function(() => {
+    io.make_folders("data/unplugged")
+    io.rename("data/disks/{disk}", "data/unplugged/{disk}")
+    match gap {
+      :nothing => {}
+      :empty_folder => io.make_folders("data/disks/{disk}")
+      :broken_link => file_details.make_symlink("../nowhere", "data/disks/{disk}")
+    }
+  })
+}
+
+// Nothing may have been written in the disk's place meanwhile.
+fn plug_in(disk: Str) {
+  main_host().run_function(() => {
+    expect not io.exists("data/nowhere")
+    io.remove("data/disks/{disk}")
+    io.rename("data/unplugged/{disk}", "data/disks/{disk}")
+  })
+}
+
+// The bytes that are really on a disk, whether or not it's plugged in.
+fn bytes_on(disk: Str) -> Int {
+  main_host().edit_disk(fake => {
+    fake.files.map((path, bytes) => if path.contains("/{disk}/") { bytes.size } else { 0 }).sum()
+  })
+}
+
+fn let_sleep(owner: TestClient) {
+  wait(8s)
+  expect not owner.get("/disks").contains("running")
+}
+
+test "an unplugged disk keeps its deleted files' space, and is given nothing until it's back" {
+  home.with_disks(one_sleeper, () => {
+    owner = home.log_in_owner()
+    for (name, size) in [("x", 600), ("y", 200)] {
+      expect home.upload(owner, name, size).text_at("disk") == "a"
+    }
+
+    let_sleep(owner)
+    expect home.upload(owner, "held", 50).text_at("disk") == "ssd"
+    expect owner.delete("/files/x").status() == 204
+    unplug("a", each(Gap.all))
+    for is_restarted in [false, true] {
+      if is_restarted {
+        kill()
+        start([])
+      }
+
+      (since, wakeups) = (checkpoint(), home.wakeups_of(owner, "a", "download"))
+      expect owner.get("/files/y").status() == 503
+      let_sleep(owner)
+      expect home.used_on(owner, "a") == 800 and home.disk_of(owner, "held") == "ssd"
+      expect owner.get("/files/held").body == home.contents("held", 50)
+      expect home.wakeups_of(owner, "a", "download") == wakeups + 1
+      expect since.log_lines().count(line => line.contains("disk \"a\" is away")) == 1
+
+      expect home.upload(owner, "w", 150).status() == 503
+      expect owner.get("/info/w").status() == 404 and home.used_on(owner, "a") == 800
+      let_sleep(owner)
+    }
+
+    plug_in("a")
+    expect owner.get("/files/y").body == home.contents("y", 200)
+    let_sleep(owner)
+    expect home.disk_of(owner, "held") == "a" and home.used_on(owner, "a") == 250
+    expect home.upload(owner, "z", 700).status() == 201
+    expect home.used_on(owner, "a") == 950 and bytes_on("a") == 950
+  })
+}
+
+test "a disk that has lost its only copy isn't away" {
+  home.with_disks(one_sleeper, () => {
+    owner = home.log_in_owner()
+    expect home.upload(owner, "y", 200).text_at("disk") == "a"
+    let_sleep(owner)
+    scenarios.remove_file("data/disks/a/{scenarios.stored_rows("blobs")[0].key}")
+    expect owner.get("/files/y").status() == 503
+    expect owner.delete("/files/y").status() == 204
+    expect home.upload(owner, "z", 1000).text_at("disk") == "a"
+  })
+}
