@@ -3,6 +3,7 @@ import file_details
 import io
 import server/scenarios { TestClient, checkpoint, kill, main_host, start, wait }
 import ./home
+import ./watching { Notebook, Watcher }
 
 with scenarios
 
@@ -97,5 +98,106 @@ test "a disk that has lost its only copy isn't away" {
     expect owner.get("/files/y").status() == 503
     expect owner.delete("/files/y").status() == 204
     expect home.upload(owner, "z", 1000).text_at("disk") == "a"
+  })
+}
+
+type Name = a | b | c | d | e
+
+table FileSize | bytes: Size {
+  held         | 45
+  large        | 300
+  huge         | 700
+}
+
+table DiskName | capacity: Int {
+  ssd          | 100
+  left         | 1000
+  right        | 1000
+}
+
+// A `pull` unplugs its disk, or plugs it in again.
+type Step =
+  | put(Name, FileSize)
+  | get(Name, Name)
+  | delete(Name)
+  | pull(DiskName, Gap)
+  | pause
+  | rest
+  | crash
+
+// Writes to every disk, and leaves a planned move, a blob to sweep and a held file to pass on.
+fn leave_chores_waiting(owner: TestClient) -> Map<Text, Text> {
+  files: List<(Text, Size)> = [("a", 300), ("b", 300), ("c", 300), ("d", 45), ("e", 45)]
+  for (name, size) in files {
+    expect home.upload(owner, name, size).status() == 201
+    home.rest()
+    if name == "c" {
+      for wanted in ["a", "b"] { expect owner.get("/files/{wanted}").status() == 200 }
+      home.rest()
+      expect owner.post("/plans", "").int_at("plan.files") == 1
+      expect owner.delete("/files/c").status() == 204
+    }
+  }
+
+  Map.of(files.filter(file => file.0 != "c"), ((name, size)) => (name, home.contents(name, size)))
+}
+
+fn space_on(owner: TestClient, disk: Str) -> (Int, Int) {
+  (bytes_on(disk), home.used_on(owner, disk))
+}
+
+test "whichever disks are unplugged and when, no file is lost, and none is overfilled or woken" (
+  steps: [Step; 14],
+) with Watcher = Notebook() {
+  set_time_limit(5m)
+  watching.with_disks(home.small_disks, () => {
+    owner = home.log_in_owner()
+    var bodies = leave_chores_waiting(owner)
+    var away = Map<Text, (Int, Int)>()  // the space on each, as it was unplugged
+    for step in steps {
+      match step {
+        :put(name, size) => {
+          reply = home.upload(owner, name.name, size.bytes)
+          if reply.status() < 300 {
+            expect not away.has(reply.text_at("disk"))
+            bodies[name.name] = home.contents(name.name, size.bytes)
+          }
+        }
+        :get(first, second) => for name in [first.name, second.name] {
+          body = bodies.get(name) else continue
+          is_away = away.has(home.disk_of(owner, name))
+          got = owner.get("/files/{name}")
+          expect if is_away { got.status() == 503 } else { got.body == body }
+        }
+        :delete(name) => if bodies.swap_remove(name.name) is not none {
+          expect owner.delete("/files/{name.name}").status() == 204
+        }
+        :pull(disk, gap) => if away.swap_remove(disk.name) is none {
+          unplug(disk.name, gap)
+          wait(200ms)  // A chore may have been under way.
+          away[disk.name] = space_on(owner, disk.name)
+        } else {
+          plug_in(disk.name)
+        }
+        :pause => wait(1500ms)
+        :rest => home.rest()
+        :crash => {
+          kill()
+          start([])
+        }
+      }
+
+      for disk, space in away { expect space_on(owner, disk) == space }
+      for disk in DiskName.all {
+        expect bytes_on(disk.name) <= home.used_on(owner, disk.name) <= disk.capacity
+      }
+
+      for disk in ["left", "right"] {
+        expect watching.spin_ups(disk, 60s) == home.wakeups_of(owner, disk, "total")
+      }
+    }
+
+    for disk in away.keys() { plug_in(disk) }
+    for name, body in bodies { expect owner.get("/files/{name}").body == body }
   })
 }
