@@ -24,6 +24,8 @@ None.
     the same bytes.
 13. An upload with no declared length never replaces a file, and nor does a request whose If-Match
     or If-None-Match isn't met.
+14. Unplugging a disk between transfers never loses a saved file, and never leaves a disk holding
+    more than its capacity. Looking for a disk never touches a sleeping one.
 
 ## Other rules
 - The spec's "waking disk" is the one that's always awake.
@@ -104,6 +106,15 @@ None.
 - `POST /plans` gets 409 if a replayed or shelved file is changed, renamed or moved during the
   search, if the room that its moves need is taken, or while a planned move is being copied. The
   hourly plan is skipped then.
+- A folder that can't be looked at, or can't be given its marker, counts as away, though a download
+  from it is still tried. So does a link that leads nowhere, even for a disk that's never been used.
+- Each download or upload looks for its disk afresh, so it may find one that's back before it has
+  slept. The chores then go on too. They look for the awake disk each second while it's away.
+- The log says once that a disk is away, again after a restart, and once that it's back.
+- Held uploads go to another running disk in place of one that's away. A plan may still propose
+  moves for one that's away, and they wait.
+- An upload whose disk is unplugged while it's being written gets 500. Its space is freed by a sweep
+  once the disk is back.
 - A move or a removal that fails is logged, and is tried again after the next wake-up or restart.
 - The server won't start if disks.json drops a disk that has files, or makes one smaller than what
   it holds. A disk's deleted files count until they're swept.

@@ -8,4 +8,4 @@ limits src/main.stet
   may edit ($DATA or data) including $MORE_DATA
   only src/main, src/setup, src/volumes may use files except files.read
   only src/uploads, src/downloads may use src/drives.wake, src/drives.while_busy
-  only src/uploads, src/downloads, src/moving, src/sweeping may use src/volumes.stet except src/volumes.read_root
+  only src/uploads, src/downloads, src/moving, src/sweeping, src/presence may use src/volumes.stet except src/volumes.read_root

@@ -7,6 +7,7 @@ import ./holding
 import ./moving
 import ./planning
 import ./power
+import ./presence { Away }
 import ./state { Move, State, database }
 import ./sweeping
 import ./volumes
@@ -37,9 +38,15 @@ spec fn was_found_running(disk: Str) -> Bool {
 }
 
 fn do_chores() {
-  // A chore never wakes a disk, and only opens, writes or deletes a blob on one that's running.
+  // A chore never wakes a disk, and only looks for one or uses its blobs while it's running.
   claim never uses power.Drive.wake
-  claim never uses files except [volumes.copy_blob, volumes.remove, saved_state.Store]
+  claim never uses files except [
+    volumes.copy_blob,
+    volumes.remove,
+    presence.is_there,
+    saved_state.Store,
+  ]
+  claim before presence.is_there(disk) { was_found_running(disk) }
   claim before volumes.open(disk, _) { was_found_running(disk) }
   claim before volumes.write(disk, _, _, _) { was_found_running(disk) }
   claim before volumes.remove(disk, _) { was_found_running(disk) }
@@ -54,6 +61,11 @@ fn do_chores() {
     is_new_plan = replace(edit plan, database.state().latest_plan) != plan
     if has_woken { failed = Set() }
     sweeping.abandon_unfinished()
+
+    // The awake disk has no wake-up at which to be found again.
+    awake = database.state().awake_disk()
+    if Away.has(awake) and drives.may_go_on([awake]) { _ = presence.is_there(awake) }
+
     to_tidy = disks_to_tidy(database.state(), Clock.now(), has_backlog)
     for disk in to_tidy { sweeping.sweep(disk, edit failed) }
 
@@ -68,7 +80,13 @@ fn do_chores() {
     planned = planning.moves_to_try(database.state(), Clock.now(), to_shelve_from, failed)
     for source in make_moves(planned, edit failed) { sweeping.sweep(source, edit failed) }
 
-    batch = holding.next_batch(database.state(), to_tidy, Clock.now(), failed)
+    targets = if Away.has(awake) {
+      List<Text>()
+    } else {
+      to_tidy.filter(disk => not Away.has(disk))
+    }
+
+    batch = holding.next_batch(database.state(), targets, Clock.now(), failed)
     _ = make_moves(batch, edit failed)
     were_given_files = if batch.is_empty() { [] } else { to_tidy }
     has_backlog = if batch.size == holding.max_batch { to_tidy } else { [] }

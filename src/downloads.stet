@@ -8,6 +8,7 @@ import server/verbs { Verbs }
 import ./drives
 import ./history
 import ./pins { Pin, Pins }
+import ./presence
 import ./state { Blob, File, State, database }
 import ./volumes
 
@@ -75,6 +76,8 @@ fn download(caller: SignedIn<Text>, edit out: http.Stream, request: Request, pat
   disk = found.blob.disk
   record_download(caller, path.text, found.pin.blob, disk)
   drives.while_busy(disk, :download, () => {
+    // This tells the log and the chores whether the disk is away. If it is, the copy is missing.
+    _ = presence.is_there(disk)
     out.send_file(request, volumes.open_whole(disk, found.pin.blob, found.blob.size), head)
   })
 }

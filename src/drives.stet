@@ -63,7 +63,7 @@ pub fn note_chore(disks: [Text]) -> Bool {
 // How often a drive's use is noted during a long transfer.
 fn heartbeat_of(drive: Drive) -> Duration { min(drive.model.idle_time() / 4, 5s) }
 
-fn was_just_used(state: State, disks: [Text], now: Moment) -> Bool {
+pub fn was_just_used(state: State, disks: [Text], now: Moment) -> Bool {
   claim if result {
     every name in disks { state.disks.row(name)?.is_running(now) == true }
   }

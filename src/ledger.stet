@@ -16,7 +16,7 @@ pub fn reserve(
 ) {
   disk = state.disk(disk_name)
   if size > free_space(disk) { panic("the caller has found room on this disk") }
-  state.disks.put(disk_name, Disk { ..disk, used: disk.used + size })
+  state.disks.put(disk_name, Disk { ..disk, used: disk.used + size, is_marked: true })
   state.blobs.insert(id, Blob {
     disk: disk_name,
     size,
@@ -38,7 +38,7 @@ pub fn release(edit state: State, id: Str) {
   blob = state.blobs.get(id) else return
   if blob.status is not :unwanted { panic("only an unwanted blob is deleted") }
   disk = state.disk(blob.disk)
-  state.disks.put(blob.disk, Disk { ..disk, used: disk.used - blob.size })
+  state.disks.put(blob.disk, Disk { ..disk, used: disk.used - blob.size, is_marked: true })
   state.blobs.remove(id)
 }
 

@@ -17,6 +17,7 @@ import ./drives
 import ./pins { PinnedBlobs, Pins }
 import ./planning
 import ./power
+import ./presence { Away, AwayDisks }
 import ./renaming
 import ./reports
 import ./setup
@@ -77,6 +78,13 @@ spec fn was_written(blob: Str, sha256: Str) -> Bool {
 // A blob's space is only freed once its bytes are deleted. Only a sweep does either.
 claim before ledger.release(_, blob) inside sweeping.sweep { volumes.remove(_, blob) returned _ }
 
+// Space is only reserved or freed on a disk that was found to be there.
+claim before ledger.reserve(_, _, disk, _, _) inside uploads.upload, moving.try_move {
+  presence.is_there(disk) returned true
+}
+
+claim before volumes.remove(disk, _) inside sweeping.sweep { presence.is_there(disk) returned true }
+
 // A file is only replaced or deleted by a change that has found If-Match and If-None-Match met.
 claim before ledger.publish(_, _, name, _, _) inside uploads.finish {
   uploads.check_version(_, _, name) returned _
@@ -125,7 +133,8 @@ pub fn main() {
   http_config.validate(host)
   with saved_state.Store = database.open(),
       settings.Given = settings.give(root),
-      Pins = PinnedBlobs() {
+      Pins = PinnedBlobs(),
+      Away = AwayDisks() {
     database.change(rules.no_caller(), (state, tx) => disks.apply(edit state, tx.now))
     members.add_admin_from_env("OWNER_NAME", "OWNER_PASSWORD", database, owner_role)
     cores.each(config.core_count(port), _ => {

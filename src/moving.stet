@@ -5,6 +5,7 @@ import server/rules
 import ./drives
 import ./ledger
 import ./pins { Pins }
+import ./presence
 import ./state { Move, State, database }
 import ./volumes
 
@@ -28,6 +29,8 @@ pub fn try_move(move: Move) -> Text? {
 
   // Most calls end here, without a turn at the store.
   if not can_begin(database.state(), move, Clock.now()) { return none }
+  from = (try ledger.source_of(database.state(), move)).disk
+  if not presence.are_ready([from, move.to]) { return none }
 
   source_pin = Pins.add(move.blob)
   target_pin = pins.pin_new_blob()

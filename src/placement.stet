@@ -1,9 +1,14 @@
 // Which disk an upload goes to.
 import ./ledger
+import ./power { Cause }
 import ./state { ByteCount, State }
 
 // With `needs_sweep`, the upload fits only once the disk's unwanted blobs are deleted.
 pub data Choice { disk: Text, needs_sweep: Bool }
+
+pub fn Choice.cause(self) -> Cause {
+  if @needs_sweep { :cleanup } else { :upload }
+}
 
 // Prefers the awake disk, then one that's running, and only then one that has to be woken. Of
 // those it takes the emptiest, which has the most room for the held uploads that will follow.

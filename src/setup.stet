@@ -96,12 +96,12 @@ fn describe_disks(state: State) -> List<(Text, ByteCount, Model?)> {
 }
 
 fn put_disk(edit state: State, name: Str, capacity: ByteCount, drive: Drive?) {
-  used = state.disks.get(name)?.used else 0
-  if used > capacity {
-    fail settings.invalid("DISKS", "disk {name} already holds {used} bytes")
+  saved = state.disks.get(name) else Disk { capacity }
+  if saved.used > capacity {
+    fail settings.invalid("DISKS", "disk {name} already holds {saved.used} bytes")
   }
 
-  state.disks.put(name, Disk { capacity, used, drive })
+  state.disks.put(name, Disk { ..saved, capacity, drive })
 }
 
 // Files that no longer fit become held uploads, the largest first. Those on a disk that's no longer

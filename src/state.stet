@@ -9,9 +9,15 @@ import ./replay { Cost }
 pub type ByteCount = Int where 0 <= it <= 1_000_000_000_000_000
 
 // `used` is the size of all of the disk's blobs, whatever their status. The disk that's always
-// awake has no `drive`.
-pub data Disk { capacity: ByteCount, used: ByteCount = 0, drive: Drive? = none }
-  where used <= capacity
+// awake has no `drive`. `is_marked` says that space has been reserved or freed on it since its
+// folder got its marker. A disk that was filled before there were markers may have blobs without
+// it.
+pub data Disk {
+  capacity: ByteCount,
+  used: ByteCount = 0,
+  drive: Drive? = none,
+  is_marked: Bool = false,
+} where used <= capacity
 
 pub fn Disk.is_running(self, now: Moment) -> Bool { @drive?.is_running(now) else true }
 
@@ -117,6 +123,13 @@ pub fn State.awake_disk(self) -> Text {
   disks = @disks.all().to_list()
   (name, _) = disks.first_where(((_, disk)) => disk.drive is none) else panic("one disk is awake")
   name
+}
+
+pub fn State.count_blobs_on(self, disk: Str) -> Int {
+  @blobs.count_by(it => it.writing, disk)
+    + @blobs.count_by(it => it.holding, disk)
+    + @blobs.count_by(it => it.shelved, disk)
+    + @blobs.count_by(it => it.unwanted, disk)
 }
 
 pub fn State.blob_of(self, file: File) -> Blob {

@@ -3,6 +3,7 @@ import server/rules
 import ./drives
 import ./ledger
 import ./pins { Pins }
+import ./presence { Away }
 import ./state { database }
 import ./volumes
 
@@ -18,19 +19,19 @@ pub fn abandon_unfinished() {
 
 const blobs_per_batch = 200
 
-// Deletes the disk's unwanted blobs if it's running, except for those that someone is still reading
-// and those in `failed`, to which it adds any that can't be deleted.
+// Deletes the disk's unwanted blobs if it's running and there, except for those that someone is
+// still reading and those in `failed`, to which it adds any that can't be deleted.
 pub fn sweep(disk: Str, edit failed: Set<Text>) {
   claim before volumes.remove(_, id) { Pins.has(id) returned false }
 
-  if not database.state().disk(disk).is_running(Clock.now()) { return }
+  if Away.has(disk) or not database.state().disk(disk).is_running(Clock.now()) { return }
 
   // The order matters: no new reader can pin a blob that was already unwanted.
   unwanted = database.state().blobs.all_with_key(it => it.unwanted, disk).keys()
   for candidates in unwanted.filter(id => not failed.has(id)).chunks(blobs_per_batch) {
     batch = without_pinned(candidates)
     if batch.is_empty() { continue }
-    if not drives.note_chore([disk]) { return }
+    if not drives.note_chore([disk]) or not presence.are_ready([disk]) { return }
     removed = drives.while_running([disk], () => remove_bytes(disk, batch, edit failed))
     database.change(rules.no_caller(), (state, tx) => {
       tx.allow_when_full()

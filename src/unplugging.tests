@@ -1,8 +1,12 @@
 // Disks whose folders are taken away, and put back.
 import file_details
 import io
+import server/rules
+import server/saved_state
 import server/scenarios { TestClient, checkpoint, kill, main_host, start, wait }
 import ./home
+import ./main
+import ./state { database }
 import ./watching { Notebook, Watcher }
 
 with scenarios
@@ -73,7 +77,7 @@ test "an unplugged disk keeps its deleted files' space, and is given nothing unt
       expect home.used_on(owner, "a") == 800 and home.disk_of(owner, "held") == "ssd"
       expect owner.get("/files/held").body == home.contents("held", 50)
       expect home.wakeups_of(owner, "a", "download") == wakeups + 1
-      expect since.log_lines().count(line => line.contains("disk \"a\" is away")) == 1
+      expect since.log_lines().count(line => line.contains("disk a is away")) == 1
 
       expect home.upload(owner, "w", 150).status() == 503
       expect owner.get("/info/w").status() == 404 and home.used_on(owner, "a") == 800
@@ -199,5 +203,164 @@ test "whichever disks are unplugged and when, no file is lost, and none is overf
 
     for disk in away.keys() { plug_in(disk) }
     for name, body in bodies { expect owner.get("/files/{name}").body == body }
+  })
+}
+
+fn marker_of(disk: Str) -> Text { "data/disks/{disk}/.disk-{disk}" }
+
+test "a disk whose files have all been swept is still missed" {
+  home.with_disks(one_sleeper, () => {
+    owner = home.log_in_owner()
+    expect home.upload(owner, "x", 600).text_at("disk") == "a"
+    expect owner.delete("/files/x").status() == 204
+    let_sleep(owner)
+    kill()
+    start([])
+    unplug("a", each(Gap.all))
+    expect home.used_on(owner, "a") == 0 and home.upload(owner, "w", 150).status() == 503
+    plug_in("a")
+    expect home.upload(owner, "w", 150).text_at("disk") == "a"
+  })
+}
+
+test "a new drive takes a dead one's place once it's given the marker" {
+  home.with_disks(one_sleeper, () => {
+    owner = home.log_in_owner()
+    expect home.upload(owner, "lost", 600).text_at("disk") == "a"
+    unplug("a", :empty_folder)
+    scenarios.write_file("data/disks/a/lost+found/stray", "")
+    expect home.upload(owner, "new", 400).status() == 503
+
+    scenarios.write_file(marker_of("a"), "")
+    expect home.upload(owner, "new", 400).text_at("disk") == "a"
+    expect owner.get("/files/lost").status() == 503 and owner.delete("/files/lost").status() == 204
+    expect home.upload(owner, "newer", 600).text_at("disk") == "a"
+  })
+}
+
+test "a folder with no marker is still the disk's if it has all of its copies, but not for a few" {
+  home.with_disks(one_sleeper, () => {
+    owner = home.log_in_owner()
+    for name in ["x", "y"] { expect home.upload(owner, name, 200).text_at("disk") == "a" }
+    scenarios.remove_file(marker_of("a"))
+    has_all = each(true, false)
+    if not has_all {
+      scenarios.remove_file("data/disks/a/{scenarios.stored_rows("blobs")[0].key}")
+    }
+
+    expect home.upload(owner, "w", 150).status() == if has_all { 201 } else { 503 }
+    expect (scenarios.read_file(marker_of("a")) is not none) == has_all
+  })
+}
+
+test "held uploads wait for the awake disk too, and then go on" {
+  home.with_disks(one_sleeper, () => {
+    owner = home.log_in_owner()
+    expect home.upload(owner, "y", 200).text_at("disk") == "a"
+    let_sleep(owner)
+    for name in ["held", "gone"] { expect home.upload(owner, name, 40).text_at("disk") == "ssd" }
+    unplug("ssd", each(Gap.all))
+    since = checkpoint()
+    expect owner.delete("/files/gone").status() == 204 and owner.get("/files/y").status() == 200
+    let_sleep(owner)
+    expect home.used_on(owner, "ssd") == 80 and home.used_on(owner, "a") == 200
+    expect since.log_lines().count(line => line.contains("disk ssd is away")) == 1
+
+    plug_in("ssd")
+    expect owner.get("/files/y").status() == 200
+    let_sleep(owner)
+    expect home.used_on(owner, "ssd") == 0 and home.used_on(owner, "a") == 240
+  })
+}
+
+test "a planned move waits for either of its disks, and lets both sleep meanwhile" {
+  home.with_server(() => {
+    owner = home.log_in_owner()
+    _ = leave_chores_waiting(owner)
+    disk = each("left", "right")
+    unplug(disk, each(Gap.all))
+    for name in ["a", "b"] { _ = owner.get("/files/{name}") }
+    wait(65s)
+    expect not owner.get("/disks").contains("running")
+    expect owner.get("/moves").int_at("moves.size") == 1
+
+    // The other disk has taken the held file that there was no room to keep.
+    expect home.disk_of(owner, "d") == if disk == "left" { "right" } else { "left" }
+
+    plug_in(disk)
+    for name in ["a", "b"] { expect owner.get("/files/{name}").status() == 200 }
+    wait(3s)
+    expect home.disk_of(owner, "a") == home.disk_of(owner, "b")
+  })
+}
+
+test "a sweep frees nothing more once its disk is unplugged" with Watcher = Notebook() {
+  watching.with_disks(one_sleeper, () => {
+    owner = home.log_in_owner()
+    for i in 0..8 {
+      expect home.upload(owner, "f{i}", 101).text_at("disk") == "a"
+    }
+
+    let_sleep(owner)
+    for i in 1..8 { expect owner.delete("/files/f{i}").status() == 204 }
+    Watcher.set_delay(:remove, 900ms)
+    expect owner.get("/files/f0").status() == 200
+    wait(3s)
+    unplug("a", each(Gap.all))
+    wait(20s)
+    expect 101 < bytes_on("a") <= home.used_on(owner, "a") < 808
+  })
+}
+
+// With FORGET, it first leaves the records as they were before there were markers.
+fn forgetful_main() -> u8 {
+  if Env.get("FORGET") is not none {
+    forget_markers() catch e { panic("couldn't change the records: {e}") }
+  }
+
+  main.main()
+}
+
+fn forget_markers() {
+  with saved_state.Store = database.open() {
+    database.change(
+      rules.no_caller(),
+      (state, _) => for name in state.disks.all().keys() {
+        _ = state.disks.update(name, disk => { disk.is_marked = false })
+      },
+    )
+  }
+}
+
+test "a disk that was filled before there were markers is missed, and then found by its files" {
+  home.with_program(forgetful_main, one_sleeper, () => {
+    owner = home.log_in_owner()
+    expect home.upload(owner, "lost", 200).text_at("disk") == "a"
+    scenarios.remove_file("data/disks/a/{scenarios.stored_rows("blobs")[0].key}")
+    for name in ["x", "y"] { expect home.upload(owner, name, 200).text_at("disk") == "a" }
+    let_sleep(owner)
+    expect owner.delete("/files/x").status() == 204
+    kill()
+    scenarios.remove_file(marker_of("a"))
+    unplug("a", each(Gap.all))
+    start(["FORGET=1"])
+    expect owner.get("/files/y").status() == 503 and home.upload(owner, "w", 150).status() == 503
+    let_sleep(owner)
+    expect home.used_on(owner, "a") == 600
+
+    plug_in("a")
+    expect owner.get("/files/y").body == home.contents("y", 200)
+    let_sleep(owner)
+    expect home.used_on(owner, "a") == 400 and scenarios.read_file(marker_of("a")) == ""
+  })
+}
+
+test "a disk that can't be given its marker can still be read" {
+  home.with_disks(one_sleeper, () => {
+    owner = home.log_in_owner()
+    expect home.upload(owner, "y", 200).text_at("disk") == "a"
+    scenarios.remove_file(marker_of("a"))
+    scenarios.set_disk_fault(each(:full, :error))
+    expect owner.get("/files/y").body == home.contents("y", 200)
   })
 }

@@ -8,7 +8,8 @@ import ./catalog
 import ./drives
 import ./ledger
 import ./pins
-import ./placement
+import ./placement { Choice }
+import ./presence
 import ./state { ByteCount, State, database }
 import ./sweeping
 import ./volumes
@@ -59,36 +60,60 @@ pub fn check_version(request: Request, state: State, name: Str) {
   }
 }
 
-// Returns the disk that the blob is to be written to, which is running.
+// Returns the disk that the blob is to be written to, which is running and there, or none if it's
+// away.
 fn reserve_space(
   caller: SignedIn<Text>,
   request: Request,
   name: Str,
   blob: Str,
   size: ByteCount,
-) -> Text {
+) -> Text? {
   // If this is a retry, the first try may still have its space.
   sweeping.abandon_unfinished()
-  var swept = List<Text>(), failed = Set<Text>()
+  var found = look_ahead(size), swept = List<Text>(), failed = Set<Text>()
+  var woken: Choice? = none
   loop {
-    choice = database.change(caller, (state, tx) => {
+    invariant every disk in found { presence.is_there(disk) returned true }
+
+    (choice, is_reserved) = database.change(caller, (state, tx) => {
       ledger.check_may_change(state, name, tx.user_id, tx.role)
       check_version(request, state, name)
       chosen = placement.choose(state, size, tx.now, swept) else fail no_room()
-      drives.wake(
-        edit state,
-        chosen.disk,
-        if chosen.needs_sweep { :cleanup } else { :upload },
-        tx.now,
-      )
-      if not chosen.needs_sweep { ledger.reserve(edit state, blob, chosen.disk, size, tx.now) }
-      chosen
+
+      // Waking a disk, looking for it and writing to it count as one use.
+      if woken != chosen or not drives.was_just_used(state, [chosen.disk], tx.now) {
+        drives.wake(edit state, chosen.disk, chosen.cause(), tx.now)
+      }
+
+      is_ready = found.has(chosen.disk) and not chosen.needs_sweep
+      if is_ready { ledger.reserve(edit state, blob, chosen.disk, size, tx.now) }
+      (chosen, is_ready)
     })
 
-    if not choice.needs_sweep { return choice.disk }
-    sweeping.sweep(choice.disk, edit failed)
-    swept.push(choice.disk)
+    disk = choice.disk
+    if is_reserved { return disk }
+    woken = choice
+    if not drives.while_busy(disk, choice.cause(), () => presence.is_there(disk)) { return none }
+    found.push(disk)
+    if choice.needs_sweep {
+      sweeping.sweep(disk, edit failed)
+      swept.push(disk)
+    }
   }
+}
+
+// Returns the disk that an upload is likely to take, if it's in use anyway and is there. That
+// spares most uploads a change just to wake their disk, which has to come before looking for it.
+fn look_ahead(size: ByteCount) -> List<Text> {
+  claim if succeeds {
+    every disk in result { presence.is_there(disk) returned true }
+  }
+
+  (state, now) = (database.state(), Clock.now())
+  disk = placement.choose(state, size, now, [])?.disk else return []
+  if not drives.was_just_used(state, [disk], now) { return [] }
+  if drives.while_running([disk], () => presence.is_there(disk)) { [disk] } else { [] }
 }
 
 fn upload(caller: SignedIn<Text>, edit out: http.Stream, request: Request, path: http.Rest) {
@@ -97,7 +122,12 @@ fn upload(caller: SignedIn<Text>, edit out: http.Stream, request: Request, path:
   size = declared_size(request)
   error.check(is_whole_file(request, size), "an upload has to be the whole file", code: "partial")
   pin = pins.pin_new_blob()
-  disk = reserve_space(caller, request, name, pin.blob, size)
+  disk = reserve_space(caller, request, name, pin.blob, size) else {
+    // As a failure, this would be sent as 500, since the wake-up was saved.
+    away = error.unavailable("the disks with room for this file are away", code: "away")
+    return out.send(http.coded_errors(request, away))
+  }
+
   sha256 = drives.while_busy(disk, :upload, () => {
     volumes.write(disk, pin.blob, size, () => out.next_chunk(request))
   })

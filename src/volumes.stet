@@ -1,5 +1,5 @@
-// The bytes on the disks. Each disk is a folder, DATA/disks/NAME, with a file for each blob. No
-// other module touches those folders.
+// The bytes on the disks. Each disk is a folder, DATA/disks/NAME, with a file for each blob and an
+// empty one as its marker. No other module touches those folders.
 import codec
 import error
 import io
@@ -19,6 +19,23 @@ pub fn read_root() -> Root {
 fn folder_of(disk: Str) -> Path { "{settings.Given<Root>.get().folder}/{disk}" }
 
 fn path_of(disk: Str, blob: Str) -> Path { "{folder_of(disk)}/{blob}" }
+
+fn marker_of(disk: Str) -> Path { path_of(disk, ".disk-{disk}") }
+
+pub fn has_marker(disk: Str) -> Bool { io.exists(marker_of(disk)) }
+
+// The folder is made here and not at the start, when the disk may be asleep.
+pub fn mark(disk: Str) {
+  io.make_folders(folder_of(disk))
+  io.open_to_write(marker_of(disk)).sync()
+}
+
+// A disk may be unplugged at any time, even just after it was looked for.
+fn check_marker(disk: Str) {
+  if not has_marker(disk) { fail error.other("disk {disk} has gone away") }
+}
+
+pub fn list(disk: Str) -> List<Text> { io.list_names(folder_of(disk)) }
 
 pub fn open(disk: Str, blob: Str) -> io.File { io.open(path_of(disk, blob)) }
 
@@ -46,9 +63,12 @@ pub fn write<E>(disk: Str, blob: Str, size: ByteCount, source: fn() -> List<u8>?
 
   claim if succeeds { io.sync_parent returned _ }
   claim before io.sync_parent(synced) { io.create_new(synced) returned _ }
+  claim before io.create_new { has_marker(disk) returned true }
+  claim if succeeds {
+    after io.sync_parent returned _ { has_marker(disk) returned true }
+  }
 
-  // The folder is made here and not at the start, when the disk may be asleep.
-  io.make_folders(folder_of(disk))
+  check_marker(disk)
   path = path_of(disk, blob)
   file = io.create_new(path, replacing: none)
   var hash = sha256.Sha256.new(), remaining: Int = size, unsynced = 0
@@ -67,6 +87,7 @@ pub fn write<E>(disk: Str, blob: Str, size: ByteCount, source: fn() -> List<u8>?
   if remaining > 0 { fail error.other("blob {blob} is shorter than expected") }
   file.sync()
   io.sync_parent(path)
+  check_marker(disk)
   codec.hex(hash.digest())
 }
 
@@ -74,7 +95,13 @@ pub fn write<E>(disk: Str, blob: Str, size: ByteCount, source: fn() -> List<u8>?
 pub fn remove(disk: Str, blob: Str) {
   claim if succeeds { io.remove(_, true) returned _ }
 
+  // Removing a file also succeeds if its whole disk is missing.
+  claim if succeeds {
+    after io.remove returned _ { has_marker(disk) returned true }
+  }
+
   io.remove(path_of(disk, blob))
+  check_marker(disk)
 }
 
 const chunk_bytes = 1 << 20

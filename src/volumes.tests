@@ -5,6 +5,7 @@ with Fs, Disk, FileInfo, FileControl = FakeDisk.new()
 fn write_chunks(size: ByteCount, chunks: [Text]) -> Text {
   var waiting = chunks.reversed()
   with settings.Given = settings.give(Root { folder: "disks" }) {
+    mark("left")
     write("left", "blob", size, () => waiting.pop().map(chunk => copy chunk.bytes))
   }
 }
