@@ -364,3 +364,33 @@ test "a disk that can't be given its marker can still be read" {
     expect owner.get("/files/y").body == home.contents("y", 200)
   })
 }
+
+test "uploads go round a disk that's away, and keep no space on it" {
+  disks = `
+    {
+      "awake": { "name": "ssd", "capacity": 100, "keep_percent": 0 },
+      "sleeping": [
+        { "name": "a", "capacity": 5000, "idle_seconds": 4 },
+        { "name": "b", "capacity": 4000, "idle_seconds": 4 }
+      ]
+    }
+    `
+  home.with_disks(disks, () => {
+    owner = home.log_in_owner()
+    expect home.upload(owner, "y", 200).text_at("disk") == "a"
+    let_sleep(owner)
+    unplug("a", each(Gap.all))
+    for i in 0..10 {
+      saved = home.upload(owner, "f{i}", 300)
+      expect saved.status() == 201 and saved.text_at("disk") == "b"
+    }
+
+    expect home.upload(owner, "large", 2000).status() == 503
+    expect home.upload(owner, "huge", 6000).status() == 507
+    expect home.used_on(owner, "a") == 200 and home.wakeups_of(owner, "a", "upload") == 2
+
+    plug_in("a")
+    let_sleep(owner)
+    expect home.upload(owner, "large", 2000).text_at("disk") == "a"
+  })
+}
