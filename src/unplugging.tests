@@ -1,6 +1,8 @@
 // Disks whose folders are taken away, and put back.
 import file_details
 import io
+import json
+import tasks
 import server/rules
 import server/saved_state
 import server/scenarios { TestClient, checkpoint, kill, main_host, start, wait }
@@ -150,7 +152,21 @@ fn space_on(owner: TestClient, disk: Str) -> (Int, Int) {
   (bytes_on(disk), home.used_on(owner, disk))
 }
 
-test "whichever disks are unplugged and when, no file is lost, and none is overfilled or woken" (
+// This goes by the listed files, so it counts the space of deleted ones.
+fn disks_with_room(owner: TestClient, size: Size) -> List<Text> {
+  files = json.parse(owner.get("/files").body)
+    .at("files")
+    .items()
+    .map(file => { (file.at("disk").text(), file.at("size").int()) })
+
+  DiskName.all
+    .filter(
+      disk => size + files.filter(file => file.0 == disk.name).sum(file => file.1) <= disk.capacity
+    )
+    .map(disk => copy disk.name)
+}
+
+test "whichever disks are unplugged, no file is lost, no room is missed, and no disk is overfilled" (
   steps: [Step; 14],
 ) with Watcher = Notebook() {
   set_time_limit(5m)
@@ -161,10 +177,18 @@ test "whichever disks are unplugged and when, no file is lost, and none is overf
     for step in steps {
       match step {
         :put(name, size) => {
+          had_room = disks_with_room(owner, size.bytes)
           reply = home.upload(owner, name.name, size.bytes)
           if reply.status() < 300 {
             expect not away.has(reply.text_at("disk"))
             bodies[name.name] = home.contents(name.name, size.bytes)
+          } else {
+            // A move that was under way may have taken the room, but none changes a disk that's
+            // away.
+            wait(200ms)
+            with_room = disks_with_room(owner, size.bytes).filter(disk => had_room.has(disk))
+            expect with_room.all(disk => away.has(disk))
+            expect reply.status() == if with_room.is_empty() { 507 } else { 503 }
           }
         }
         :get(first, second) => for name in [first.name, second.name] {
@@ -392,5 +416,27 @@ test "uploads go round a disk that's away, and keep no space on it" {
     plug_in("a")
     let_sleep(owner)
     expect home.upload(owner, "large", 2000).text_at("disk") == "a"
+  })
+}
+
+test "whichever disks are away, uploads at the same time fill just those that are there" {
+  home.with_server(() => {
+    owner = home.log_in_owner()
+    home.spread_two_files(owner)
+    expect home.upload(owner, "held", 10).text_at("disk") == "ssd"
+    away = ["ssd", "left", "right"].filter(_ => each(false, true))
+    for disk in away { unplug(disk, :empty_folder) }
+    statuses = simulate(only: [], () => {
+      tasks.map_index(3, i => home.upload(owner, "f{i}", 600).status())
+    })
+
+    there = ["left", "right"].count(disk => not away.has(disk))
+    refusal = if there == 2 { 507 } else { 503 }
+    expect statuses.sorted() == List.filled_by(3, i => if i < there { 201 } else { refusal })
+    expect home.upload(owner, "small", 10).status() == if away.size < 3 { 201 } else { 503 }
+    for disk in away {
+      expect home.used_on(owner, disk) == if disk == "ssd" { 10 } else { 200 }
+      plug_in(disk)
+    }
   })
 }
