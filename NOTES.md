@@ -37,6 +37,8 @@ None.
   since no URL could reach that file.
 - An upload that doesn't fit on the awake disk goes to the emptiest running disk with room, or else
   wakes the emptiest one with room. If there's none, it gets 507. A file is never split.
+- An upload that finds its disk away chooses again among the others, so it may wake several. Each
+  upload that would choose a disk that's away wakes it to look, or keeps it running.
 - An upload can't be resumed. One whose Content-Range isn't the whole file gets 400. A body is stored
   as it's sent, whatever its Content-Encoding.
 - Replacing a file takes room for both versions. The new one belongs to whoever uploaded it.

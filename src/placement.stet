@@ -12,11 +12,17 @@ pub fn Choice.cause(self) -> Cause {
 
 // Prefers the awake disk, then one that's running, and only then one that has to be woken. Of
 // those it takes the emptiest, which has the most room for the held uploads that will follow.
-// Sweeping the disks in `swept` has been tried.
-pub fn choose(state: State, size: ByteCount, now: Moment, swept: [Text]) -> Choice? {
+// Sweeping the disks in `swept` has been tried, and those in `away` are left out.
+pub fn choose(
+  state: State,
+  size: ByteCount,
+  now: Moment,
+  swept: [Text],
+  away: [Text] = [],
+) -> Choice? {
   with_room = state.disks.all().to_list().filter(((name, disk)) => {
     unwanted = if swept.has(name) { 0 } else { state.blobs.sum_by(it => it.unwanted, name) }
-    size <= ledger.free_space(disk) + unwanted
+    not away.has(name) and size <= ledger.free_space(disk) + unwanted
   })
 
   (name, disk) = try with_room.max_by(((_, disk)) => {

@@ -16,6 +16,14 @@ test "an upload takes the awake disk, then a running one, then the emptiest" {
   expect choose(state, 1001, noon, []) is none
 }
 
+test "an upload chooses among the disks that aren't away in the same order" {
+  var state = empty_home()
+  add_file(edit state, "a", "right", 500)
+  expect choose(state, 1, noon, [], away: ["ssd"]) == on("left")
+  expect choose(state, 1, noon, [], away: ["ssd", "left"]) == on("right")
+  expect choose(state, 501, noon, [], away: ["left"]) is none
+}
+
 test "a deleted file's space counts until a sweep has failed to free it" {
   var state = empty_home()
   add_file(edit state, "a", "ssd", 100)

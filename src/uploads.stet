@@ -60,8 +60,8 @@ pub fn check_version(request: Request, state: State, name: Str) {
   }
 }
 
-// Returns the disk that the blob is to be written to, which is running and there, or none if it's
-// away.
+// Returns the disk that the blob is to be written to, which is running and there, or none if only
+// disks that are away have room.
 fn reserve_space(
   caller: SignedIn<Text>,
   request: Request,
@@ -71,7 +71,8 @@ fn reserve_space(
 ) -> Text? {
   // If this is a retry, the first try may still have its space.
   sweeping.abandon_unfinished()
-  var found = look_ahead(size), swept = List<Text>(), failed = Set<Text>()
+  var found = look_ahead(size), away = List<Text>()
+  var swept = List<Text>(), failed = Set<Text>()
   var woken: Choice? = none
   loop {
     invariant every disk in found { presence.is_there(disk) returned true }
@@ -79,7 +80,7 @@ fn reserve_space(
     (choice, is_reserved) = database.change(caller, (state, tx) => {
       ledger.check_may_change(state, name, tx.user_id, tx.role)
       check_version(request, state, name)
-      chosen = placement.choose(state, size, tx.now, swept) else fail no_room()
+      chosen = try placement.choose(state, size, tx.now, swept, away)
 
       // Waking a disk, looking for it and writing to it count as one use.
       if woken != chosen or not drives.was_just_used(state, [chosen.disk], tx.now) {
@@ -88,13 +89,20 @@ fn reserve_space(
 
       is_ready = found.has(chosen.disk) and not chosen.needs_sweep
       if is_ready { ledger.reserve(edit state, blob, chosen.disk, size, tx.now) }
-      (chosen, is_ready)
-    })
+      some((chosen, is_ready))
+    }) else {
+      if away.is_empty() { fail no_room() }
+      return none
+    }
 
     disk = choice.disk
     if is_reserved { return disk }
     woken = choice
-    if not drives.while_busy(disk, choice.cause(), () => presence.is_there(disk)) { return none }
+    if not drives.while_busy(disk, choice.cause(), () => presence.is_there(disk)) {
+      away.push(disk)
+      continue
+    }
+
     found.push(disk)
     if choice.needs_sweep {
       sweeping.sweep(disk, edit failed)
