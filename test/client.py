@@ -35,6 +35,7 @@ def call(method, path, body=None, headers={}):
 
 def log_in():
     global token
+    token = ""
     login = json.dumps({"name": "olga", "password": "a long password"})
     token = call("POST", "/login", login, {"Content-Type": "application/json"})["token"]
 
