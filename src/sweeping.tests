@@ -1,5 +1,9 @@
-import server/scenarios { close, count_files_containing, kill, start, wait, write }
+import tasks
+import server/scenarios {
+  TestClient, close, count_files_containing, kill, move_clock, start, wait, write,
+}
 import ./home
+import ./watching { Notebook, Watcher }
 
 with scenarios
 
@@ -49,5 +53,72 @@ test "a sweep goes on past its first batch" {
     expect owner.get("/files/stays").status() == 200
     wait(5s)
     expect home.used_on(owner, "left") + home.used_on(owner, "ssd") == 300
+  })
+}
+
+const one_sleeper = `
+  {
+    "awake": { "name": "ssd", "capacity": 1, "keep_percent": 0 },
+    "sleeping": [{ "name": "a", "capacity": 900, "idle_seconds": 4 }]
+  }
+  `
+
+// Leaves a asleep, and full of more than two batches of deleted files. A held file waits for it.
+fn clear_out() -> TestClient {
+  owner = home.log_in_owner()
+  for i in 0..450 {
+    expect owner.put("/files/{i}", "..", :text).text_at("disk") == "a"
+  }
+
+  home.rest()
+  for i in 0..450 { expect owner.delete("/files/{i}").status() == 204 }
+  expect owner.put("/files/held", ".", :text).text_at("disk") == "ssd"
+  owner
+}
+
+test "uploads find the room of deleted files at the first try, whatever happens during the sweep"
+    with Watcher = Notebook() {
+  set_time_limit(5m)
+  watching.with_disks(one_sleeper, () => {
+    owner = clear_out()
+    sizes: List<Size> = each([900], [300, 300, 300], [2, 898])
+    jump = each(0s, 1h, -20s)
+    Watcher.set_delay(:sync, 10ms)
+    (statuses, _) = tasks.all(
+      () => tasks.map_index(sizes.size, i => home.upload(owner, "{i}", sizes[i]).status()),
+      () => {
+        wait(1s)
+        move_clock(jump)
+      },
+    )
+
+    expect statuses.all(status => status == 201) and home.used_on(owner, "a") == 900
+    expect home.wakeups_of(owner, "a", "cleanup") == if jump == 1h { 2 } else { 1 }
+  })
+}
+
+test "an upload only waits for the room that it needs, and the rest is swept afterward"
+    with Watcher = Notebook() {
+  set_time_limit(5m)
+  watching.with_disks(one_sleeper, () => {
+    owner = clear_out()
+    Watcher.set_delay(:sync, 10ms)
+    expect home.upload(owner, "small", 5).status() == 201 and home.used_on(owner, "a") > 6
+    wait(15s)
+    expect home.used_on(owner, "a") == 6 and home.wakeups_of(owner, "a", "cleanup") == 1
+  })
+}
+
+test "a deleted file that's still being read isn't room" {
+  home.with_disks(one_sleeper.replace("900", "900000"), () => {
+    owner = home.log_in_owner()
+    expect home.upload(owner, "film", 900_000).status() == 201
+    _ = write("slow", home.head_of_upload(owner, "film").replace("PUT", "GET") + "\r\n", 0s)
+    wait(1s)
+    expect owner.delete("/files/film").status() == 204
+    expect home.upload(owner, "new", 5).status() == 507
+    close("slow")
+    wait(100ms)
+    expect home.upload(owner, "new", 5).status() == 201
   })
 }

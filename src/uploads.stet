@@ -125,6 +125,9 @@ fn look_ahead(size: ByteCount) -> List<Text> {
 }
 
 fn upload(caller: SignedIn<Text>, edit out: http.Stream, request: Request, path: http.Rest) {
+  // A request's CPU time is limited, so it doesn't go through the deleted files itself.
+  claim never uses volumes.remove
+
   name = path.text
   error.check(is_file_name(name), "that isn't a valid file name", code: "bad_name")
   size = declared_size(request)
