@@ -26,6 +26,8 @@ None.
     or If-None-Match isn't met.
 14. Unplugging a disk between transfers never loses a saved file, and never leaves a disk holding
     more than its capacity. Looking for a disk never touches a sleeping one.
+15. If a disk that's there has room for an upload, counting deleted files that nobody is reading, the
+    upload finds it at the first try.
 
 ## Other rules
 - The spec's "waking disk" is the one that's always awake.
@@ -39,6 +41,8 @@ None.
   wakes the emptiest one with room. If there's none, it gets 507. A file is never split.
 - An upload that finds its disk away chooses again among the others, so it may wake several. Each
   upload that would choose a disk that's away wakes it to look, or keeps it running.
+- An upload that needs deleted files' space waits until enough of them are swept, and leaves the rest
+  to the chores. No move to that disk begins meanwhile, but another upload may take the room first.
 - An upload can't be resumed. One whose Content-Range isn't the whole file gets 400. A body is stored
   as it's sent, whatever its Content-Encoding.
 - Replacing a file takes room for both versions. The new one belongs to whoever uploaded it.
@@ -68,7 +72,8 @@ None.
   awake disk's isn't counted. Waking takes no time.
 - A drive runs throughout a transfer, but its idle time may begin up to 5 s before a long one ends.
 - A drive can still fall asleep during a transfer, if the clock jumps, the machine is suspended or a
-  call hangs. A download or an upload then counts another wake-up. A move or a sweep stops.
+  call hangs. A download or an upload then counts another wake-up. A move or a sweep stops, but
+  an upload that was waiting for the sweep wakes the drive again.
 - If the clock is set back by over a minute, to before a drive's last use, the drive counts as
   asleep. Once that or any other sleep is saved, which is checked each second, only a wake-up starts
   it. After a smaller step the drive goes on running, but until the clock is back at its last use,

@@ -15,6 +15,7 @@ import ./volumes
 pub fn add_work(edit router: http.Router<Text>) {
   router.background(do_chores)
   router.background(watch_for_sleep)
+  router.background(sweeping.serve_cleanups)
 }
 
 // This has a task of its own, so that a long chore doesn't hold it up.

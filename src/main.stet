@@ -6,6 +6,7 @@ import system
 import server/auth
 import server/config
 import server/http
+import server/mailbox
 import server/members
 import server/rules
 import server/saved_state
@@ -26,7 +27,7 @@ import ./uploads
 import ./volumes
 import ./ledger
 import ./moving
-import ./sweeping
+import ./sweeping { Needs }
 
 // Only a download or an upload wakes a disk. The background chores can't.
 claim never uses power.Drive.wake except [
@@ -52,7 +53,7 @@ claim before volumes.write(disk, _, _, _) inside uploads.upload, moving.try_move
   has_heartbeat(disk)
 }
 
-claim before volumes.remove(disk, _) inside sweeping.sweep { has_heartbeat(disk) }
+claim before volumes.remove(disk, _) inside sweeping.sweep_until { has_heartbeat(disk) }
 
 spec fn has_heartbeat(disk: Str) -> Bool {
   last drives.heartbeat_for(disks) returned _ and disks.has(disk)
@@ -76,14 +77,18 @@ spec fn was_written(blob: Str, sha256: Str) -> Bool {
 }
 
 // A blob's space is only freed once its bytes are deleted. Only a sweep does either.
-claim before ledger.release(_, blob) inside sweeping.sweep { volumes.remove(_, blob) returned _ }
+claim before ledger.release(_, blob) inside sweeping.sweep_until {
+  volumes.remove(_, blob) returned _
+}
 
 // Space is only reserved or freed on a disk that was found to be there.
 claim before ledger.reserve(_, _, disk, _, _) inside uploads.upload, moving.try_move {
   presence.is_there(disk) returned true
 }
 
-claim before volumes.remove(disk, _) inside sweeping.sweep { presence.is_there(disk) returned true }
+claim before volumes.remove(disk, _) inside sweeping.sweep_until {
+  presence.is_there(disk) returned true
+}
 
 // A file is only replaced or deleted by a change that has found If-Match and If-None-Match met.
 claim before ledger.publish(_, _, name, _, _) inside uploads.finish {
@@ -134,7 +139,8 @@ pub fn main() {
   with saved_state.Store = database.open(),
       settings.Given = settings.give(root),
       Pins = PinnedBlobs(),
-      Away = AwayDisks() {
+      Away = AwayDisks(),
+      Needs = mailbox.new() {
     database.change(rules.no_caller(), (state, tx) => disks.apply(edit state, tx.now))
     members.add_admin_from_env("OWNER_NAME", "OWNER_PASSWORD", database, owner_role)
     cores.each(config.core_count(port), _ => {

@@ -29,6 +29,7 @@ pub fn try_move(move: Move) -> Text? {
 
   // Most calls end here, without a turn at the store.
   if not can_begin(database.state(), move, Clock.now()) { return none }
+  if pins.is_room_pinned(move.to) { return none }
   from = (try ledger.source_of(database.state(), move)).disk
   if not presence.are_ready([from, move.to]) { return none }
 

@@ -1,10 +1,12 @@
 // Deleting the blobs that no file needs: old versions, and transfers that broke off.
+import error
+import server/mailbox
 import server/rules
 import ./drives
 import ./ledger
 import ./pins { Pins }
 import ./presence { Away }
-import ./state { database }
+import ./state { ByteCount, database }
 import ./volumes
 
 // A blob that's being written but has no pin has lost its writer. This touches no disk.
@@ -22,13 +24,17 @@ const blobs_per_batch = 200
 // Deletes the disk's unwanted blobs if it's running and there, except for those that someone is
 // still reading and those in `failed`, to which it adds any that can't be deleted.
 pub fn sweep(disk: Str, edit failed: Set<Text>) {
+  if Away.has(disk) or not database.state().disk(disk).is_running(Clock.now()) { return }
+  sweep_until(disk, edit failed, enough: none)
+}
+
+// The same, but it stops once the disk has `enough` free space.
+fn sweep_until(disk: Str, edit failed: Set<Text>, enough: ByteCount?) {
   claim before volumes.remove(_, id) { Pins.has(id) returned false }
 
-  if Away.has(disk) or not database.state().disk(disk).is_running(Clock.now()) { return }
-
   // The order matters: no new reader can pin a blob that was already unwanted.
-  unwanted = database.state().blobs.all_with_key(it => it.unwanted, disk).keys()
-  for candidates in unwanted.filter(id => not failed.has(id)).chunks(blobs_per_batch) {
+  for candidates in unwanted_on(disk, failed).chunks(blobs_per_batch) {
+    if enough is some(size) and size <= ledger.free_space(database.state().disk(disk)) { return }
     batch = without_pinned(candidates)
     if batch.is_empty() { continue }
     if not drives.note_chore([disk]) or not presence.are_ready([disk]) { return }
@@ -38,6 +44,37 @@ pub fn sweep(disk: Str, edit failed: Set<Text>) {
       for id in removed { ledger.release(edit state, id) }
     })
   }
+}
+
+fn unwanted_on(disk: Str, failed: Set<Text>) -> List<Text> {
+  unwanted = database.state().blobs.all_with_key(it => it.unwanted, disk).keys()
+  unwanted.filter(id => not failed.has(id))
+}
+
+// An upload has a background task sweep for it, since a request's CPU time is limited and the
+// number of deleted files isn't.
+pub locked port Needs = mailbox.Mailbox<Need, Outcome>
+
+pub data Need { disk: Text, size: ByteCount }
+
+pub type Outcome = stopped_early | finished | failed(error.Error)
+
+// Sweeps a disk that an upload has just woken, until it has `size` bytes free. Returns false if
+// that left nothing more to sweep.
+pub fn make_room(disk: Str, size: ByteCount) -> Bool {
+  match mailbox.call(Needs, Need { disk, size }) {
+    :stopped_early => true
+    :finished => false
+    :failed(e) => fail e
+  }
+}
+
+pub fn serve_cleanups() {
+  mailbox.serve_each(Needs, need => {
+    var failed = Set<Text>()
+    sweep_until(need.disk, edit failed, enough: need.size) catch e { return :failed(e) }
+    if unwanted_on(need.disk, failed).all(id => Pins.has(id)) { :finished } else { :stopped_early }
+  })
 }
 
 fn without_pinned(blobs: [Text]) -> List<Text> {

@@ -82,8 +82,9 @@ test "uploads find the room of deleted files at the first try, whatever happens 
   watching.with_disks(one_sleeper, () => {
     owner = clear_out()
     sizes: List<Size> = each([900], [300, 300, 300], [2, 898])
+    wakeups = home.wakeups_of(owner, "a", "total")
     jump = each(0s, 1h, -20s)
-    Watcher.set_delay(:sync, 10ms)
+    Watcher.set_delay(:remove, 5ms)
     (statuses, _) = tasks.all(
       () => tasks.map_index(sizes.size, i => home.upload(owner, "{i}", sizes[i]).status()),
       () => {
@@ -93,7 +94,54 @@ test "uploads find the room of deleted files at the first try, whatever happens 
     )
 
     expect statuses.all(status => status == 201) and home.used_on(owner, "a") == 900
-    expect home.wakeups_of(owner, "a", "cleanup") == if jump == 1h { 2 } else { 1 }
+
+    // The cause of a second wake-up depends on how far the sweep had got.
+    expect home.wakeups_of(owner, "a", "total") == wakeups + if jump == 1h { 2 } else { 1 }
+    expect jump == 1h or home.wakeups_of(owner, "a", "cleanup") == 1
+  })
+}
+
+test "a held file doesn't take the room that an upload has woken a disk for" {
+  set_time_limit(5m)
+  home.with_disks(one_sleeper, () => {
+    owner = home.log_in_owner()
+    expect home.upload(owner, "old", 400).text_at("disk") == "a"
+    home.rest()
+    size = each(500, 900)
+    expect owner.delete("/files/old").status() == 204
+    expect owner.put("/files/held", ".", :text).text_at("disk") == "ssd"
+
+    // The chores begin each second, and so at some point of the upload.
+    scenarios.set_disk_fault(:slow(each(100ms, 700ms)))
+    wait(250ms * each(0..4))
+    expect simulate(only: [], () => home.upload(owner, "new", size).status()) == 201
+  })
+}
+
+test "held files that are being passed on don't take the room that's being swept for an upload"
+    with Watcher = Notebook() {
+  watching.with_disks(one_sleeper.replace(`"capacity": 1,`, `"capacity": 20,`), () => {
+    owner = home.log_in_owner()
+    for i in 0..20 {
+      expect home.upload(owner, "old{i}", 40).text_at("disk") == "a"
+    }
+
+    home.rest()
+    for i in 0..20 {
+      expect owner.put("/files/{i}", ".", :text).text_at("disk") == "ssd"
+    }
+
+    Watcher.set_delay(:sync, 200ms)
+    Watcher.set_delay(:remove, 200ms)
+    expect owner.get("/files/old0").status() == 200
+    while home.used_on(owner, "a") == 800 { wait(50ms) }
+
+    // Up to five of them have gone by now, and the rest would during the sweep.
+    for i in 0..20 { expect owner.delete("/files/old{i}").status() == 204 }
+    expect home.used_on(owner, "a") <= 805
+    expect home.upload(owner, "new", 894).status() == 201
+    wait(10s)
+    expect home.used_on(owner, "a") == 900
   })
 }
 
@@ -102,7 +150,7 @@ test "an upload only waits for the room that it needs, and the rest is swept aft
   set_time_limit(5m)
   watching.with_disks(one_sleeper, () => {
     owner = clear_out()
-    Watcher.set_delay(:sync, 10ms)
+    Watcher.set_delay(:remove, 5ms)
     expect home.upload(owner, "small", 5).status() == 201 and home.used_on(owner, "a") > 6
     wait(15s)
     expect home.used_on(owner, "a") == 6 and home.wakeups_of(owner, "a", "cleanup") == 1

@@ -7,7 +7,7 @@ import server/verbs { Verbs }
 import ./catalog
 import ./drives
 import ./ledger
-import ./pins
+import ./pins { Pin }
 import ./placement { Choice }
 import ./presence
 import ./state { ByteCount, State, database }
@@ -71,9 +71,8 @@ fn reserve_space(
 ) -> Text? {
   // If this is a retry, the first try may still have its space.
   sweeping.abandon_unfinished()
-  var found = look_ahead(size), away = List<Text>()
-  var swept = List<Text>(), failed = Set<Text>()
-  var woken: Choice? = none
+  var found = look_ahead(size), away = List<Text>(), swept = List<Text>()
+  var woken: Choice? = none, room: Pin? = none
   loop {
     invariant every disk in found { presence.is_there(disk) returned true }
 
@@ -98,16 +97,14 @@ fn reserve_space(
     disk = choice.disk
     if is_reserved { return disk }
     woken = choice
+    room = pins.pin_room(disk)
     if not drives.while_busy(disk, choice.cause(), () => presence.is_there(disk)) {
       away.push(disk)
       continue
     }
 
     found.push(disk)
-    if choice.needs_sweep {
-      sweeping.sweep(disk, edit failed)
-      swept.push(disk)
-    }
+    if choice.needs_sweep and not sweeping.make_room(disk, size) { swept.push(disk) }
   }
 }
 

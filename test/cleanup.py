@@ -17,11 +17,11 @@ FILE_BYTES = 2000
 def for_each_file(count, method, body=None):
     def work(first):
         connection = connect()
-        for number in range(first, count, 64):
+        for number in range(first, count, 16):
             send(method, f"/files/{number}", body, connection=connection).read()
 
-    with concurrent.futures.ThreadPoolExecutor(64) as pool:
-        list(pool.map(work, range(64)))
+    with concurrent.futures.ThreadPoolExecutor(16) as pool:
+        list(pool.map(work, range(16)))
 
 
 def check_upload_after_clearing(count, size):
