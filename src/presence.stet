@@ -49,11 +49,19 @@ fn recognize(disk: Str) {
   }
 
   if volumes.has_marker(disk) { return }
-  if not has_its_blobs(state, disk, volumes.list(disk)) {
-    fail error.other("its folder has neither its marker nor its files")
+  if not has_first_old_blob(state, disk) and not has_its_blobs(state, disk, volumes.list(disk)) {
+    fail error.other("its folder has no .disk-{disk}, and doesn't have its files")
   }
 
   volumes.mark(disk)
+}
+
+// This usually settles it for a disk that was filled before there were markers. Listing a million
+// blobs would take more CPU time than a request has.
+fn has_first_old_blob(state: State, disk: Str) -> Bool {
+  if state.disk(disk).is_marked { return false }
+  first = state.blobs.all_with_key(it => it.holding, disk).limit(1).keys().first() else return false
+  volumes.has_blob(disk, first)
 }
 
 // One blob is enough for a disk that was filled before there were markers. Otherwise a few strays

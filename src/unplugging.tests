@@ -359,21 +359,24 @@ fn forget_markers() {
 test "a disk that was filled before there were markers is missed, and then found by its files" {
   home.with_program(forgetful_main, one_sleeper, () => {
     owner = home.log_in_owner()
-    expect home.upload(owner, "lost", 200).text_at("disk") == "a"
-    scenarios.remove_file("data/disks/a/{scenarios.stored_rows("blobs")[0].key}")
-    for name in ["x", "y"] { expect home.upload(owner, name, 200).text_at("disk") == "a" }
+    for name in ["y", "z"] { expect home.upload(owner, name, 200).text_at("disk") == "a" }
+    lost = scenarios.stored_rows("blobs")[each(0, 1)]
+    scenarios.remove_file("data/disks/a/{lost.key}")
+    kept = if lost.value.contains(`"y"`) { "z" } else { "y" }
+    expect home.upload(owner, "x", 200).text_at("disk") == "a"
     let_sleep(owner)
     expect owner.delete("/files/x").status() == 204
     kill()
     scenarios.remove_file(marker_of("a"))
     unplug("a", each(Gap.all))
     start(["FORGET=1"])
-    expect owner.get("/files/y").status() == 503 and home.upload(owner, "w", 150).status() == 503
+    expect owner.get("/files/{kept}").status() == 503
+    expect home.upload(owner, "w", 150).status() == 503
     let_sleep(owner)
     expect home.used_on(owner, "a") == 600
 
     plug_in("a")
-    expect owner.get("/files/y").body == home.contents("y", 200)
+    expect owner.get("/files/{kept}").body == home.contents(kept, 200)
     let_sleep(owner)
     expect home.used_on(owner, "a") == 400 and scenarios.read_file(marker_of("a")) == ""
   })

@@ -35,6 +35,8 @@ fn check_marker(disk: Str) {
   if not has_marker(disk) { fail error.other("disk {disk} has gone away") }
 }
 
+pub fn has_blob(disk: Str, blob: Str) -> Bool { io.exists(path_of(disk, blob)) }
+
 pub fn list(disk: Str) -> List<Text> { io.list_names(folder_of(disk)) }
 
 pub fn open(disk: Str, blob: Str) -> io.File { io.open(path_of(disk, blob)) }
