@@ -195,3 +195,16 @@ test "the watcher sees a write, a read and a removal" with scenarios, Watcher = 
     expect Watcher.touches_of("left").size > touches
   })
 }
+
+test "the watcher sees a look for a disk" with scenarios, Watcher = Notebook() {
+  with_disks(home.small_disks, () => {
+    owner = home.log_in_owner()
+    expect home.upload(owner, "l", 200).text_at("disk") == "left"
+    scenarios.remove_file("data/disks/left/{scenarios.stored_rows("blobs")[0].key}")
+
+    // One call looks for the marker, and one fails to open the copy.
+    touches = Watcher.touches_of("left").size
+    expect owner.get("/files/l").status() == 503
+    expect Watcher.touches_of("left").size == touches + 2
+  })
+}
