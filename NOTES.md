@@ -1,7 +1,9 @@
 # Notes
 
 ## Open questions
-None.
+- May an upload keep a disk that's away running? Rule 15 has each upload that would choose that disk
+  look for it, in case it's back, and a look is a use. I count that upload as needing the disk, so
+  rule 2 allows it, even when the file then goes to another.
 
 ## What must always hold
 1. Listing or describing files never wakes a sleeping disk.
@@ -26,8 +28,8 @@ None.
     or If-None-Match isn't met.
 14. Unplugging a disk between transfers never loses a saved file, and never leaves a disk holding
     more than its capacity. Looking for a disk never touches a sleeping one.
-15. If a disk that's there has room for an upload, counting deleted files that nobody is reading, the
-    upload finds it at the first try.
+15. If a disk that's there has room for an upload, counting deleted files that nobody is reading,
+    the upload finds it at the first try.
 
 ## Other rules
 - The spec's "waking disk" is the one that's always awake.
@@ -39,10 +41,9 @@ None.
   since no URL could reach that file.
 - An upload that doesn't fit on the awake disk goes to the emptiest running disk with room, or else
   wakes the emptiest one with room. If there's none, it gets 507. A file is never split.
-- An upload that finds its disk away chooses again among the others, so it may wake several. Each
-  upload that would choose a disk that's away wakes it to look, or keeps it running.
-- An upload that needs deleted files' space waits until enough of them are swept, and leaves the rest
-  to the chores. No move to that disk begins meanwhile, but another upload may take the room first.
+- An upload that finds its disk away chooses again among the others, so it may wake several.
+- An upload that needs deleted files' space waits until enough of them are swept, and leaves the
+  rest to the chores. No move to that disk begins meanwhile, but another upload may take the room.
 - An upload can't be resumed. One whose Content-Range isn't the whole file gets 400. A body is stored
   as it's sent, whatever its Content-Encoding.
 - Replacing a file takes room for both versions. The new one belongs to whoever uploaded it.
