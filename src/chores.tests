@@ -1,19 +1,21 @@
 import server/scenarios { TestClient, checkpoint, move_clock, wait }
+import ./disks { Awake, Disks, Sleeper, small_disks }
 import ./home
 import ./watching { Notebook, Watcher }
 
 with scenarios
 
+fn minute_sleeper(name: Str, capacity: Int) -> Sleeper {
+  Sleeper { name, capacity, idle_seconds: 60 }
+}
+
 // The awake disk has room for every small upload here, but keeps none once another disk runs.
-const eager_disks = `
-  {
-    "awake": { "name": "ssd", "capacity": 100, "keep_percent": 0 },
-    "sleeping": [
-      { "name": "left", "capacity": 9000, "idle_seconds": 60 },
-      { "name": "right", "capacity": 100, "idle_seconds": 60 }
-    ]
+fn eager_disks(ssd: Int = 100) -> Disks {
+  Disks {
+    awake: Awake { capacity: ssd, keep_percent: 0 },
+    sleeping: [minute_sleeper("left", 9000), minute_sleeper("right", 100)],
   }
-  `
+}
 
 // Returns with the files "old0" to "old7" on left, which has just been used.
 fn store_old_files() -> TestClient {
@@ -26,7 +28,7 @@ fn store_old_files() -> TestClient {
 }
 
 test "a steady trickle of uploads or deletions doesn't keep a disk running" {
-  home.with_disks(eager_disks, () => {
+  home.with_disks(eager_disks(), () => {
     owner = store_old_files()
     is_upload = each(true, false)
     for i in 0..8 {
@@ -59,7 +61,7 @@ test "whatever else goes on, a disk is left alone soon after the last request th
   errands: [(Gap, Errand); 8],
 ) with Watcher = Notebook() {
   set_time_limit(5m)
-  watching.with_disks(eager_disks, () => {
+  watching.with_disks(eager_disks(), () => {
     owner = store_old_files()
     var last_needed = checkpoint().at
     for i, (gap, errand) in errands {
@@ -91,8 +93,7 @@ test "whatever else goes on, a disk is left alone soon after the last request th
 
 test "a backlog of held files is all passed on, however long that takes" with Watcher = Notebook() {
   set_time_limit(5m)
-  roomy = eager_disks.replace(`100, "keep`, `1010, "keep`)
-  watching.with_disks(roomy, () => {
+  watching.with_disks(eager_disks(ssd: 1010), () => {
     owner = home.log_in_owner()
     for i in 0..1010 { expect owner.put("/files/{i}", "x", :text).status() == 201 }
     Watcher.set_delay(:sync, 40ms)  // So the first batch takes 40 s.
@@ -102,15 +103,13 @@ test "a backlog of held files is all passed on, however long that takes" with Wa
   })
 }
 
-const one_sleeper = `
-  {
-    "awake": { "name": "ssd", "capacity": 100 },
-    "sleeping": [{ "name": "left", "capacity": 2000 }]
-  }
-  `
+// Left has the default idle time, of ten minutes.
+fn ssd_and_left(left: Int) -> Disks {
+  Disks { awake: Awake { capacity: 100 }, sleeping: [Sleeper { name: "left", capacity: left }] }
+}
 
 test "a file's old version is swept after an upload, however long that took" {
-  home.with_disks(one_sleeper, () => {
+  home.with_disks(ssd_and_left(2000), () => {
     owner = home.log_in_owner()
     expect home.upload(owner, "film", 500).text_at("disk") == "left"
     slow = owner.with_slow_body(each(45s, 5s, 12m)).with_timeout(15m)
@@ -121,7 +120,7 @@ test "a file's old version is swept after an upload, however long that took" {
 }
 
 test "a file that's deleted during a long download is swept after it" with Watcher = Notebook() {
-  watching.with_disks(one_sleeper.replace("2000", "900000"), () => {
+  watching.with_disks(ssd_and_left(900_000), () => {
     owner = home.log_in_owner()
     expect home.upload(owner, "film", 900_000).text_at("disk") == "left"
     Watcher.set_delay(:read, 4s)
@@ -157,16 +156,14 @@ test "a planned move's old copy is swept, though its disk's last request was a w
   })
 }
 
-const three_disks = `
-  {
-    "awake": { "name": "ssd", "capacity": 100 },
-    "sleeping": [
-      { "name": "left", "capacity": 1000, "idle_seconds": 60 },
-      { "name": "right", "capacity": 1000, "idle_seconds": 60 },
-      { "name": "third", "capacity": 900, "idle_seconds": 60 }
-    ]
-  }
-  `
+const three_sleepers = Disks {
+  awake: Awake { capacity: 100 },
+  sleeping: [
+    minute_sleeper("left", 1000),
+    minute_sleeper("right", 1000),
+    minute_sleeper("third", 900),
+  ],
+}
 
 // Returns with "l", "r" and "t" each on a sleeping disk of its own.
 fn spread_three_files() -> TestClient {
@@ -206,7 +203,7 @@ fn begin_slow_sweep(owner: TestClient) {
 
 test "a disk that falls asleep during any long chore isn't started by an earlier date"
     with Watcher = Notebook() {
-  watching.with_disks(three_disks, () => {
+  watching.with_disks(three_sleepers, () => {
     owner = spread_three_files()
     match each(0..3) {
       0 => begin_slow_sweep(owner)
@@ -223,7 +220,7 @@ test "a disk that falls asleep during any long chore isn't started by an earlier
 
 test "planning again doesn't throw away a copy for taking the room that it was given"
     with Watcher = Notebook() {
-  watching.with_disks(home.small_disks, () => {
+  watching.with_disks(small_disks(), () => {
     owner = home.log_in_owner()
     home.spread_two_files(owner, 400)
     begin_slow_planned_move(owner)
@@ -237,7 +234,7 @@ test "planning again doesn't throw away a copy for taking the room that it was g
 test "whoever plans meanwhile, and whatever the room, a move takes one copy and the disks then sleep"
     with Watcher = Notebook() {
   set_time_limit(5m)
-  watching.with_disks(home.small_disks, () => {
+  watching.with_disks(small_disks(), () => {
     owner = home.log_in_owner()
     is_hourly = each(true, false)
     home.spread_two_files(owner, each(200, 334, 500))
@@ -253,7 +250,7 @@ test "whoever plans meanwhile, and whatever the room, a move takes one copy and 
 }
 
 test "passing held files on doesn't hold up planning" with Watcher = Notebook() {
-  watching.with_disks(three_disks, () => {
+  watching.with_disks(three_sleepers, () => {
     owner = spread_three_files()
     begin_slow_batch(owner)
     expect home.used_on(owner, "left") == 280 and home.disk_of(owner, "held") == "ssd"
@@ -261,12 +258,10 @@ test "passing held files on doesn't hold up planning" with Watcher = Notebook() 
   })
 }
 
-const shelf_disks = `
-  {
-    "awake": { "name": "ssd", "capacity": 200, "keep_percent": 0, "shelf_percent": 50 },
-    "sleeping": [{ "name": "left", "capacity": 9000, "idle_seconds": 60 }]
-  }
-  `
+const shelf_and_left = Disks {
+  awake: Awake { capacity: 200, keep_percent: 0, shelf_percent: 50 },
+  sleeping: [minute_sleeper("left", 9000)],
+}
 
 // Stores these files of 10 bytes on left, beside "film", and downloads each by itself.
 fn read_from_left(owner: TestClient, names: [Text]) {
@@ -280,7 +275,7 @@ fn read_from_left(owner: TestClient, names: [Text]) {
 }
 
 test "making room for newcomers bit by bit doesn't keep their disk running" {
-  home.with_disks(shelf_disks, () => {
+  home.with_disks(shelf_and_left, () => {
     owner = home.log_in_owner()
     read_from_left(owner, ["list"])
     expect owner.post("/plans", "").int_at("plan.files") == 1
@@ -304,7 +299,7 @@ test "making room for newcomers bit by bit doesn't keep their disk running" {
 }
 
 test "a new plan shelves a file at once if its disk is still running" {
-  home.with_disks(shelf_disks, () => {
+  home.with_disks(shelf_and_left, () => {
     owner = home.log_in_owner()
     read_from_left(owner, ["list"])
     expect owner.get("/files/film").status() == 200
@@ -318,7 +313,7 @@ test "a new plan shelves a file at once if its disk is still running" {
 
 test "a newcomer takes the room that held uploads leave, however long that took"
     with Watcher = Notebook() {
-  watching.with_disks(shelf_disks, () => {
+  watching.with_disks(shelf_and_left, () => {
     owner = home.log_in_owner()
     read_from_left(owner, ["list"])
     expect owner.post("/plans", "").int_at("plan.files") == 1

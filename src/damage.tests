@@ -1,6 +1,7 @@
 // Downloads of a file whose copy has been damaged on its disk.
 import tasks
 import server/scenarios { Reply, TestClient, checkpoint, wait }
+import ./disks { awake_only, small_disks }
 import ./home
 import ./watching { Notebook, Watcher }
 
@@ -17,11 +18,9 @@ fn set_length(disk: Str, blob: Str, length: Size) {
   scenarios.write_file("data/disks/{disk}/{blob}", home.contents("tax", length)[..length])
 }
 
-const roomy_awake_disk = `{ "awake": { "name": "ssd", "capacity": 2000 }, "sleeping": [] }`
-
 test "a copy that's been cut short or has grown is refused, until its file is replaced" {
   disk = each("left", "ssd")
-  home.with_disks(if disk == "ssd" { roomy_awake_disk } else { home.small_disks }, () => {
+  home.with_disks(if disk == "ssd" { awake_only(2000) } else { small_disks() }, () => {
     owner = home.log_in_owner()
     set_length(disk, store_tax(owner, disk, 500), each(300, 0, 600))
 
@@ -110,7 +109,7 @@ test "a move doesn't turn a copy of the wrong length into one that's sent as the
 
 test "a copy whose length changes while it's being sent doesn't arrive as a whole file"
     with Watcher = Notebook() {
-  watching.with_disks(roomy_awake_disk.replace("2000", "900000"), () => {
+  watching.with_disks(awake_only(900_000), () => {
     owner = home.log_in_owner()
     blob = store_tax(owner, "ssd", 900_000)
     length = each(500_000, 900_001)

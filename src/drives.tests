@@ -2,6 +2,7 @@ import tasks
 import server/scenarios {
   TestClient, checkpoint, consistently, kill, move_clock, set_disk_fault, start, wait, write_file,
 }
+import ./disks { Awake, Disks, drowsy, small_disks }
 import ./home { power_of, wakeups_of }
 import ./watching { Notebook, Watcher }
 
@@ -77,15 +78,10 @@ test "a disk stays running through a transfer that's longer than its idle time" 
 }
 
 // These fall asleep after 4 s, and take files that are read in several chunks.
-const drowsy_disks = `
-  {
-    "awake": { "name": "ssd", "capacity": 100 },
-    "sleeping": [
-      { "name": "left", "capacity": 9000000, "idle_seconds": 4 },
-      { "name": "right", "capacity": 9000000, "idle_seconds": 4 }
-    ]
-  }
-  `
+const drowsy_disks = Disks {
+  awake: Awake { capacity: 100 },
+  sleeping: [drowsy("left", 9_000_000), drowsy("right", 9_000_000)],
+}
 
 test "a disk stays running through a long download" with Watcher = Notebook() {
   watching.with_disks(drowsy_disks, () => {
@@ -221,7 +217,7 @@ test "a sweep stops if its disk falls asleep, and ends after the next wake-up"
 
 test "a disk that has slept isn't started by an earlier date or a longer idle time"
     with Watcher = Notebook() {
-  watching.with_disks(home.small_disks, () => {
+  watching.with_disks(small_disks(), () => {
     owner = home.log_in_owner()
     expect home.upload(owner, "l", 200).text_at("disk") == "left"
     match each(0..3) {
@@ -237,9 +233,7 @@ test "a disk that has slept isn't started by an earlier date or a longer idle ti
       else => {
         move_clock(65s)
         expect owner.delete("/files/l").status() == 204
-        kill()
-        write_file("disks.json", home.small_disks.replace("60", "600"))
-        start([])
+        home.restart_with(small_disks(idle_seconds: 600))
       }
     }
 

@@ -1,17 +1,15 @@
 // Planning while a photo frame keeps one disk running.
 import tasks
 import server/scenarios { Reply, TestClient, wait }
+import ./disks { Awake, Disks, drowsy }
 import ./home
 
 with scenarios
 
 // The awake disk holds nothing, and the others fall asleep between two visits.
 fn with_sleepers(names: [Str], scene: fn()) {
-  sleepers = names.map(name => "\{\"name\":\"{name}\",\"capacity\":1000,\"idle_seconds\":4}")
-  home.with_disks(
-    `{"awake":{"name":"ssd","capacity":0},"sleeping":[` + sleepers.join(",") + "]}",
-    scene,
-  )
+  sleeping = names.map(name => drowsy(name, 1000))
+  home.with_disks(Disks { awake: Awake { capacity: 0 }, sleeping }, scene)
 }
 
 // The disk has to be the emptiest. The files after the first then find it running.

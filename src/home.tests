@@ -1,30 +1,29 @@
 // What the scenes share. They run the real server on a simulated network, disk and clock.
 import json
-import server/scenarios { Reply, TestClient, anonymous, as_user, move_clock, wait }
+import server/scenarios {
+  Reply, TestClient, anonymous, as_user, kill, move_clock, start, wait, write_file,
+}
+import ./disks { Disks, small_disks }
 import ./main
 
-// A lone request to a sleeping disk costs 100 + 60 * 5 = 400 joules.
-pub const small_disks = `
-  {
-    "awake": { "name": "ssd", "capacity": 100 },
-    "sleeping": [
-      { "name": "left", "capacity": 1000, "idle_seconds": 60, "wake_joules": 100 },
-      { "name": "right", "capacity": 1000, "idle_seconds": 60, "wake_joules": 100 }
-    ]
-  }
-  `
+pub fn with_server(scene: fn()) { with_disks(small_disks(), scene) }
 
-pub fn with_server(scene: fn()) { with_disks(small_disks, scene) }
+pub fn with_disks(disks: Disks, scene: fn()) { with_program(main.main, disks, scene) }
 
-pub fn with_disks(disks: Str, scene: fn()) { with_program(main.main, disks, scene) }
-
-pub fn with_program(program: concurrent fn() -> u8, disks: Str, scene: fn()) {
+pub fn with_program(program: concurrent fn() -> u8, disks: Disks, scene: fn()) {
   scenarios.run(
     program,
     settings: ["OWNER_NAME=olga", "OWNER_PASSWORD=olga password"],
-    files: [("disks.json", disks)],
+    files: [("disks.json", json.encode(disks))],
     scene,
   )
+}
+
+// Kills the server, and starts it with another disks.json.
+pub fn restart_with(disks: Disks) {
+  kill()
+  write_file("disks.json", json.encode(disks))
+  start([])
 }
 
 pub fn log_in(name: Str) -> TestClient {

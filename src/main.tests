@@ -4,6 +4,7 @@ import server/access_test { Customer }
 import server/request_search
 import server/scenarios { TestClient, anonymous, kill, main_host, power_loss, start, wait }
 import server/two_worlds
+import ./disks { Awake, Disks, Sleeper, small_disks }
 import ./home
 import ./watching { Notebook, Watcher }
 
@@ -101,14 +102,12 @@ test "when two members upload the same new name, it's the first one's" {
   })
 }
 
-const large_disks = `
-  {
-    "awake": { "name": "ssd", "capacity": 1000000, "keep_percent": 0 },
-    "sleeping": [{ "name": "left", "capacity": 9000000 }]
-  }
-  `
-
 test "a slow download keeps its blob through a move, which still counts against the disk" {
+  large_disks = Disks {
+    awake: Awake { capacity: 1_000_000, keep_percent: 0 },
+    sleeping: [Sleeper { name: "left", capacity: 9_000_000 }],
+  }
+
   home.with_disks(large_disks, () => {
     owner = home.log_in_owner()
     expect home.upload(owner, "film", 900_000).text_at("disk") == "ssd"
@@ -185,7 +184,7 @@ test "after any steps, the files match a plain map, and only transfers have woke
   steps: [Step; 16],
 ) with Watcher = Notebook() {
   set_time_limit(5m)
-  watching.with_disks(home.small_disks, () => {
+  watching.with_disks(small_disks(), () => {
     owner = home.log_in_owner()
     var bodies = Map<Text, Text>()
     for step in (if starts_empty { List<Step>() } else { chores_in_waiting }) + steps {

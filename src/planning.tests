@@ -1,5 +1,6 @@
 import server/saved_state
 import server/scenarios { TestClient, kill, start, wait, write_file }
+import ./disks { small_disks }
 import ./home
 import ./samples { add_file, empty_home, noon }
 
@@ -89,16 +90,8 @@ test "a move is dropped when its file, its reason or the disks change" with scen
         expect owner.delete("/files/r").status() == 204
         expect owner.post("/plans", "").json_at("plan") == "null"
       }
-      3 => {
-        kill()
-        write_file("disks.json", home.small_disks.replace(`"ssd",`, `"ssd", "shelf_percent": 1,`))
-        start([])
-      }
-      else => {
-        kill()
-        write_file("disks.json", home.small_disks.replace("60", "90"))
-        start([])
-      }
+      3 => home.restart_with(small_disks(shelf_percent: 1))
+      else => home.restart_with(small_disks(idle_seconds: 90))
     }
 
     expect owner.get("/moves").int_at("moves.size") == 0

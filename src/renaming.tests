@@ -1,17 +1,10 @@
 import tasks
 import server/scenarios { TestClient, anonymous, checkpoint, kill, start, wait, write_file }
+import ./disks { shelf_and_a, ssd_and_a }
 import ./home
 import ./watching { Notebook, Watcher }
 
 with scenarios
-
-// A lone download from a costs 200 + 4 * 5 = 220 joules.
-const disks = `
-  {
-    "awake": { "name": "ssd", "capacity": 1000, "keep_percent": 0, "shelf_percent": 30 },
-    "sleeping": [{ "name": "a", "capacity": 5000, "idle_seconds": 4 }]
-  }
-  `
 
 // Leaves Ann's "film" and "list" on a, which is asleep. Returns the owner and Ann.
 fn set_up() -> (TestClient, TestClient) {
@@ -36,14 +29,8 @@ fn names_of_files(client: TestClient) -> List<Text> {
   json.parse(client.get("/files").body).at("files").items().map(file => file.at("name").text())
 }
 
-fn restart_with(new_disks: Str) {
-  kill()
-  write_file("disks.json", new_disks)
-  start([])
-}
-
 test "a file is renamed while its disk sleeps, and that outlasts a kill" {
-  home.with_disks(disks, () => {
+  home.with_disks(shelf_and_a(), () => {
     (owner, ann) = set_up()
     (info, asleep) = (ann.get("/info/film").body, owner.get("/disks").body)
     renamed = home.rename(ann, "film", "films/holiday")
@@ -63,7 +50,7 @@ test "a file is renamed while its disk sleeps, and that outlasts a kill" {
 }
 
 test "a refusal changes nothing, and neither does the name that a file has" {
-  home.with_disks(disks, () => {
+  home.with_disks(shelf_and_a(), () => {
     (owner, ann) = set_up()
     bo = home.add_member("bo")
     listing = ann.get("/files").body
@@ -90,7 +77,7 @@ test "a refusal changes nothing, and neither does the name that a file has" {
 }
 
 test "a draft replaces a file, whose space is freed when its disk next runs" {
-  home.with_disks(disks, () => {
+  home.with_disks(shelf_and_a(), () => {
     (owner, ann) = set_up()
     expect home.upload(ann, "draft", 40).text_at("disk") == "ssd"
     renamed = home.rename(ann, "draft", "list")
@@ -106,7 +93,7 @@ test "a draft replaces a file, whose space is freed when its disk next runs" {
 }
 
 test "only the owner renames a file onto someone else's" {
-  home.with_disks(disks, () => {
+  home.with_disks(shelf_and_a(), () => {
     (owner, ann) = set_up()
     bo = home.add_member("bo")
     expect home.upload(bo, "draft", 40).status() == 201
@@ -119,9 +106,9 @@ test "only the owner renames a file onto someone else's" {
 }
 
 test "a held upload keeps its turn to be passed on" {
-  home.with_disks(disks, () => {
+  home.with_disks(shelf_and_a(), () => {
     (_, ann) = set_up()
-    restart_with(disks.replace(`"keep_percent": 0`, `"keep_percent": 10`))
+    home.restart_with(shelf_and_a(keep_percent: 10))
     for name in ["h1", "h2"] { expect home.upload(ann, name, 100).text_at("disk") == "ssd" }
     expect home.rename(ann, "h1", "z").status() == 200
     visit(ann, ["film"])
@@ -130,9 +117,9 @@ test "a held upload keeps its turn to be passed on" {
 }
 
 test "a rename needs no free space" {
-  home.with_disks(disks, () => {
+  home.with_disks(shelf_and_a(), () => {
     (owner, ann) = set_up()
-    restart_with(disks.replace("1000", "0").replace("5000", "2100"))
+    home.restart_with(ssd_and_a(ssd: 0, a: 2100))
     asleep = owner.get("/disks").body
     expect home.rename(ann, "film", "movie").status() == 200
     wait(2s)
@@ -141,7 +128,7 @@ test "a rename needs no free space" {
 }
 
 test "renames don't keep a disk running" {
-  home.with_disks(disks, () => {
+  home.with_disks(shelf_and_a(), () => {
     (owner, ann) = set_up()
     expect ann.get("/files/film").status() == 200
     began = checkpoint().at
@@ -162,7 +149,7 @@ fn path_of(name: Str) -> Text {
 }
 
 test "a file can be fetched by any name that it can be given" {
-  home.with_disks(disks, () => {
+  home.with_disks(shelf_and_a(), () => {
     (_, ann) = set_up()
     var from: Text = "list"
     for to in ["é 1?#.jpg", "a%2Fb", "%2e%2e/;/...", `"a"`, "\u{85}\u{202e}", "é".repeat(512)] {
@@ -174,7 +161,7 @@ test "a file can be fetched by any name that it can be given" {
 }
 
 test "a rename takes just the names that an upload does, since no URL reaches the others" {
-  home.with_disks(disks, () => {
+  home.with_disks(shelf_and_a(), () => {
     (_, ann) = set_up()
     expect home.rename(ann, "list", "%2e%2e/..;/...").status() == 400
     pieces = ["", ".", "..", ";", "/", "x"]
@@ -199,7 +186,7 @@ fn used_on_shelf(owner: TestClient) -> Int {
 }
 
 test "a file's move is dropped, but its downloads and its place on the shelf go with it" {
-  home.with_disks(disks, () => {
+  home.with_disks(shelf_and_a(), () => {
     (owner, ann) = set_up()
     plan_for_list(owner)
     expect home.rename(ann, "list", "shopping").status() == 200
@@ -225,7 +212,7 @@ test "a file's move is dropped, but its downloads and its place on the shelf go 
 }
 
 test "a download that races with a rename is recorded under the new name, or gets 404" {
-  home.with_disks(disks, () => {
+  home.with_disks(shelf_and_a(), () => {
     (owner, ann) = set_up()
     visit(ann, ["list"])
     (renamed, statuses) = simulate(
@@ -244,7 +231,7 @@ test "a download that races with a rename is recorded under the new name, or get
 
 test "held uploads that are renamed while they're passed on take one copy each, and no longer"
     with Watcher = Notebook() {
-  watching.with_disks(disks, () => {
+  watching.with_disks(shelf_and_a(), () => {
     (owner, ann) = set_up()
     for name in ["first0", "second0"] { expect home.upload(ann, name, 100).status() == 201 }
     Watcher.set_delay(:sync, 2s)
@@ -269,7 +256,7 @@ test "held uploads that are renamed while they're passed on take one copy each, 
 
 test "a copy for a plan is thrown away if its file is renamed, even back again"
     with Watcher = Notebook() {
-  watching.with_disks(disks, () => {
+  watching.with_disks(shelf_and_a(), () => {
     (owner, ann) = set_up()
     plan_for_list(owner)
     Watcher.set_delay(:sync, 2s)
@@ -288,7 +275,7 @@ test "a copy for a plan is thrown away if its file is renamed, even back again"
 
 test "whatever fails during a rename and a move, the file has one of its names, and its bytes" {
   set_time_limit(5m)
-  home.with_disks(disks, () => {
+  home.with_disks(shelf_and_a(), () => {
     (owner, ann) = set_up()
     plan_for_list(owner)
     expect home.upload(ann, "held", 100).text_at("disk") == "ssd"
@@ -321,7 +308,7 @@ test "whatever fails during a rename and a move, the file has one of its names, 
 }
 
 test "of two renames of one file, just one is made" {
-  home.with_disks(disks, () => {
+  home.with_disks(shelf_and_a(), () => {
     (owner, ann) = set_up()
     statuses = simulate(
       only: [],
@@ -338,7 +325,7 @@ test "of two renames of one file, just one is made" {
 
 test "a download that has begun finishes, whether its file is renamed or replaced by one"
     with Watcher = Notebook() {
-  watching.with_disks(disks.replace("5000", "1000000"), () => {
+  watching.with_disks(shelf_and_a(a: 1_000_000), () => {
     (_, ann) = set_up()
     expect home.upload(ann, "long", 900_000).text_at("disk") == "a"
     Watcher.set_delay(:read, 500ms)
@@ -357,7 +344,7 @@ test "a download that has begun finishes, whether its file is renamed or replace
 }
 
 test "a rename spares the file that its If-Match or If-None-Match protects" {
-  home.with_disks(disks, () => {
+  home.with_disks(shelf_and_a(), () => {
     (ann, bo) = (home.add_member("ann"), home.add_member("bo"))
     for (name, text) in [("f", "one"), ("g", "two")] {
       expect ann.put("/files/{name}", text, :text).status() == 201
@@ -381,7 +368,7 @@ test "a rename spares the file that its If-Match or If-None-Match protects" {
 }
 
 test "a rename's conditions are met just when those of an upload to its new name are" {
-  home.with_disks(disks, () => {
+  home.with_disks(shelf_and_a(), () => {
     ann = home.add_member("ann")
     to = each("taken", "free", "f")
     for name in ["f", "taken"] { expect home.upload(ann, name, 5).status() == 201 }
@@ -408,7 +395,7 @@ test "a rename's conditions are met just when those of an upload to its new name
 }
 
 test "of a rename and an upload that both want a free name, just one gets it" {
-  home.with_disks(disks, () => {
+  home.with_disks(shelf_and_a(), () => {
     (_, ann) = set_up()
     careful = ann.with_header("if-none-match", "*")
     statuses = simulate(

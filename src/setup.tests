@@ -1,8 +1,9 @@
 import server/scenarios { anonymous, kill, start, write_file }
+import ./disks { Awake, Disks, Sleeper, awake_only }
 import ./home { log_in_owner, with_server }
 import ./samples
 
-fn parse(text: Str) -> Setup { json.decode<Setup>(text) }
+fn parse(file: Disks) -> Setup { json.decode<Setup>(json.encode(file)) }
 
 test "the owner sees the disks, and they follow the file at each start" with scenarios {
   with_server(() => {
@@ -12,9 +13,7 @@ test "the owner sees the disks, and they follow the file at each start" with sce
     expect home.report_on(owner, "left").at("power").text() == "asleep"
     expect anonymous().get("/disks").status() == 401
 
-    kill()
-    write_file("disks.json", `{"awake":{"name":"ssd","capacity":7},"sleeping":[]}`)
-    start([])
+    home.restart_with(awake_only(7))
     expect owner.get("/disks").int_at("disks.size") == 1
     expect owner.get("/disks").int_at("disks.0.capacity") == 7
   })
@@ -22,12 +21,16 @@ test "the owner sees the disks, and they follow the file at each start" with sce
 
 test "a disk's name has to suit a folder" {
   name = each("", "..", "a/b", "SSD")
-  expect parse("\{\"awake\":\{\"name\":\"{name}\",\"capacity\":1},\"sleeping\":[]}") fails _
+  expect parse(Disks { awake: Awake { name, capacity: 1 } }) fails _
 }
 
 test "two disks can't share a name" {
   var state = State {}
-  twins = parse(`{"awake":{"name":"a","capacity":1},"sleeping":[{"name":"a","capacity":1}]}`)
+  twins = parse(Disks {
+    awake: Awake { name: "a", capacity: 1 },
+    sleeping: [Sleeper { name: "a", capacity: 1 }],
+  })
+
   expect twins.apply(edit state, samples.noon) fails settings.Invalid { .. }
 }
 
@@ -35,19 +38,14 @@ test "a disk can't be dropped or shrunk from under its files" {
   var state = samples.empty_home()
   samples.add_file(edit state, "a", "ssd", 30)
   samples.add_file(edit state, "empty", "left", 0)
-  too_small =
-    parse(`{"awake":{"name":"ssd","capacity":29},"sleeping":[{"name":"left","capacity":0}]}`)
-  no_left = parse(`{"awake":{"name":"ssd","capacity":30},"sleeping":[]}`)
-  just_enough =
-    parse(`{"awake":{"name":"ssd","capacity":30},"sleeping":[{"name":"left","capacity":0}]}`)
+  left = Sleeper { name: "left", capacity: 0 }
+  too_small = parse(Disks { awake: Awake { capacity: 29 }, sleeping: [left] })
+  no_left = parse(awake_only(30))
+  just_enough = parse(Disks { awake: Awake { capacity: 30 }, sleeping: [left] })
   expect too_small.apply(edit state, samples.noon) fails settings.Invalid { .. }
   expect no_left.apply(edit state, samples.noon) fails settings.Invalid { .. }
   just_enough.apply(edit state, samples.noon)
   expect state.disk("ssd").used == 30
-}
-
-fn with_awake_disk(fields: Str) -> Text {
-  "\{\"awake\":\{\"name\":\"ssd\",{fields}},\"sleeping\":[]}"
 }
 
 test "the awake disk has a shelf, whose size is rounded down and is 0 by default" with scenarios {
@@ -56,24 +54,24 @@ test "the awake disk has a shelf, whose size is rounded down and is 0 by default
     expect home.report_on(owner, "ssd").at("shelf").json() == `{"capacity":0,"used":0}`
     expect owner.get("/disks").body.count("shelf") == 1
 
-    kill()
-    write_file("disks.json", with_awake_disk(`"capacity":999,"shelf_percent":30`))
-    start([])
+    home.restart_with(awake_only(999, shelf_percent: 30))
     expect home.report_on(owner, "ssd").at("shelf").json() == `{"capacity":299,"used":0}`
   })
 }
 
 test "the shelf and the share that's kept can't add up to more than the disk" {
-  for (shares, is_valid) in [
-    (`"shelf_percent":30,"keep_percent":70`, true),
-    (`"shelf_percent":30,"keep_percent":71`, false),
-    (`"shelf_percent":50`, true),
-    (`"shelf_percent":51`, false),
-    (`"shelf_percent":100,"keep_percent":0`, true),
-    (`"shelf_percent":-1`, false),
-  ] {
-    setup = json.try_decode<Setup>(with_awake_disk(`"capacity":1000,` + shares))
-    expect (setup is not none) == is_valid
+  shares: List<(Int, Int?, Bool)> = [
+    (30, 70, true),
+    (30, 71, false),
+    (50, none, true),
+    (51, none, false),
+    (100, 0, true),
+    (-1, none, false),
+  ]
+
+  for (shelf_percent, keep_percent, is_valid) in shares {
+    file = Disks { awake: Awake { capacity: 1000, keep_percent, shelf_percent } }
+    expect (json.try_decode<Setup>(json.encode(file)) is not none) == is_valid
   }
 }
 

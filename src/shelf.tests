@@ -4,20 +4,13 @@ import tasks
 import server/scenarios {
   Reply, TestClient, checkpoint, consistently, kill, start, wait, write_file,
 }
+import ./disks { Disks, drowsy, shelf_and_a }
 import ./home
 import ./watching { Notebook, Watcher }
 
 with scenarios
 
-const usual_shares = `"keep_percent":0,"shelf_percent":30`
-
-// A lone download from a sleeping disk costs 200 + 4 * 5 = 220 joules.
-fn disks_with(shares: Str, sleepers: [Str] = ["a"]) -> Text {
-  sleeping = sleepers.map(name => "\{\"name\":\"{name}\",\"capacity\":5000,\"idle_seconds\":4}")
-  "\{\"awake\":\{\"name\":\"ssd\",\"capacity\":1000,{shares}},\"sleeping\":[{sleeping.join(",")}]}"
-}
-
-fn with_shelf(scene: fn()) { home.with_disks(disks_with(usual_shares), scene) }
+fn with_shelf(scene: fn()) { home.with_disks(shelf_and_a(), scene) }
 
 // Leaves "film" and these files on a, which is asleep.
 fn store_on_a(files: [(Text, Size)]) -> TestClient {
@@ -63,12 +56,6 @@ fn shelf_of(owner: TestClient) -> (Int, Int) {
 
 fn wakeups_of_a(owner: TestClient) -> Int { home.wakeups_of(owner, "a", "total") }
 
-fn restart_with(shares: Str) {
-  kill()
-  write_file("disks.json", disks_with(shares))
-  start([])
-}
-
 fn look_at_list(size: Size = 100) -> TestClient {
   owner = store_on_a([("list", size)])
   visit(owner, ["film"])
@@ -112,10 +99,8 @@ test "a much-read file is shelved when its disk next runs, and then wakes nothin
 }
 
 test "nothing is shelved without a shelf, or if it's too large" {
-  (shares, size) = each((`"keep_percent":0`, 100), (usual_shares, 301))
-  home.with_disks(disks_with(shares), () => {
-    expect plan(look_at_list(size)).json_at("plan") == "null"
-  })
+  (setup, size) = each((shelf_and_a(shelf_percent: none), 100), (shelf_and_a(), 301))
+  home.with_disks(setup, () => { expect plan(look_at_list(size)).json_at("plan") == "null" })
 }
 
 test "a frame's photos are all shelved, though no one of them is worth it" {
@@ -140,7 +125,7 @@ test "a frame's photos are all shelved, though no one of them is worth it" {
 test "a shelved file outlasts a kill, and is no part of the held uploads" {
   with_shelf(() => {
     owner = shelve([("list", 100)])
-    restart_with(`"keep_percent":20,"shelf_percent":30`)
+    home.restart_with(shelf_and_a(keep_percent: 20))
     for i in 1..=4 {
       expect home.upload(owner, "h{i}", 100).json_at("shelved") == "false"
     }
@@ -177,7 +162,7 @@ test "a smaller shelf makes its largest file a held upload, and wakes nothing" {
   with_shelf(() => {
     owner = shelve([("x", 150), ("y", 100), ("z", 50)])
     asleep = home.report_on(owner, "a")
-    restart_with(`"keep_percent":0,"shelf_percent":15`)
+    home.restart_with(shelf_and_a(shelf_percent: 15))
     wait(5s)
     expect ["x", "y", "z"].map(name => place_of(owner, name)) == ["ssd", "shelf", "shelf"]
     expect shelf_of(owner) == (150, 150) and home.report_on(owner, "a") == asleep
@@ -188,7 +173,8 @@ test "a smaller shelf makes its largest file a held upload, and wakes nothing" {
 }
 
 test "one plan both shelves and gathers" {
-  home.with_disks(disks_with(usual_shares, ["b", "a"]), () => {
+  two_sleepers = Disks { ..shelf_and_a(), sleeping: [drowsy("b", 5000), drowsy("a", 5000)] }
+  home.with_disks(two_sleepers, () => {
     owner = home.log_in_owner()
     expect home.upload(owner, "list", 100).status() == 201
     expect home.upload(owner, "film", 2000).text_at("disk") == "a"
@@ -277,7 +263,7 @@ test "a newcomer waits until the shelf has room, and isn't copied meanwhile" {
 test "a shelved file stays if the plan to take it off is withdrawn" {
   with_shelf(() => {
     owner = plan_swap()
-    restart_with(`"keep_percent":0,"shelf_percent":31`)
+    home.restart_with(shelf_and_a(shelf_percent: 31))
     visit(owner, ["film"])
     expect moves_of(owner) == [] and place_of(owner, "old") == "shelf"
   })
@@ -317,7 +303,7 @@ test "whatever fails during a swap, both files are kept and the shelf isn't over
 test "two uploads, a move and a plan that race for the shelf's last room never overfill it"
     with Watcher = Notebook() {
   set_time_limit(5m)
-  watching.with_disks(disks_with(usual_shares), () => {
+  watching.with_disks(shelf_and_a(), () => {
     owner = shelve([("x", 100), ("y", 100)])
     expect home.upload(owner, "new", 100).status() == 201
     visit(owner, ["film"])
@@ -362,7 +348,7 @@ test "after any steps, a file has only left the shelf for a reason, and no move 
   steps: [Step; 12],
 ) with Watcher = Notebook() {
   set_time_limit(5m)
-  watching.with_disks(disks_with(usual_shares), () => {
+  watching.with_disks(shelf_and_a(), () => {
     owner = plan_swap()
     var bodies =
       Map.of([("old", 300), ("new", 200)], ((name, size)) => (name, home.contents(name, size)))
@@ -403,7 +389,7 @@ test "after any steps, a file has only left the shelf for a reason, and no move 
         }
         :resize(percent) => {
           if percent * 10 < shelf_of(owner).0 { may_leave = copy shelved }
-          restart_with("\"keep_percent\":0,\"shelf_percent\":{percent}")
+          home.restart_with(shelf_and_a(shelf_percent: percent))
         }
       }
 

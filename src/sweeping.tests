@@ -2,6 +2,7 @@ import tasks
 import server/scenarios {
   TestClient, close, count_files_containing, kill, move_clock, start, wait, write,
 }
+import ./disks { ssd_and_a }
 import ./home
 import ./watching { Notebook, Watcher }
 
@@ -56,13 +57,6 @@ test "a sweep goes on past its first batch" {
   })
 }
 
-const one_sleeper = `
-  {
-    "awake": { "name": "ssd", "capacity": 1, "keep_percent": 0 },
-    "sleeping": [{ "name": "a", "capacity": 900, "idle_seconds": 4 }]
-  }
-  `
-
 // Leaves a asleep, and full of more than two batches of deleted files. A held file waits for it.
 fn clear_out() -> TestClient {
   owner = home.log_in_owner()
@@ -79,7 +73,7 @@ fn clear_out() -> TestClient {
 test "uploads find the room of deleted files at the first try, whatever happens during the sweep"
     with Watcher = Notebook() {
   set_time_limit(5m)
-  watching.with_disks(one_sleeper, () => {
+  watching.with_disks(ssd_and_a(ssd: 1, a: 900), () => {
     owner = clear_out()
     sizes: List<Size> = each([900], [300, 300, 300], [2, 898])
     wakeups = home.wakeups_of(owner, "a", "total")
@@ -103,7 +97,7 @@ test "uploads find the room of deleted files at the first try, whatever happens 
 
 test "a held file doesn't take the room that an upload has woken a disk for" {
   set_time_limit(5m)
-  home.with_disks(one_sleeper, () => {
+  home.with_disks(ssd_and_a(ssd: 1, a: 900), () => {
     owner = home.log_in_owner()
     expect home.upload(owner, "old", 400).text_at("disk") == "a"
     home.rest()
@@ -120,7 +114,7 @@ test "a held file doesn't take the room that an upload has woken a disk for" {
 
 test "held files that are being passed on don't take the room that's being swept for an upload"
     with Watcher = Notebook() {
-  watching.with_disks(one_sleeper.replace(`"capacity": 1,`, `"capacity": 20,`), () => {
+  watching.with_disks(ssd_and_a(ssd: 20, a: 900), () => {
     owner = home.log_in_owner()
     for i in 0..20 {
       expect home.upload(owner, "old{i}", 40).text_at("disk") == "a"
@@ -148,7 +142,7 @@ test "held files that are being passed on don't take the room that's being swept
 test "an upload only waits for the room that it needs, and the rest is swept afterward"
     with Watcher = Notebook() {
   set_time_limit(5m)
-  watching.with_disks(one_sleeper, () => {
+  watching.with_disks(ssd_and_a(ssd: 1, a: 900), () => {
     owner = clear_out()
     Watcher.set_delay(:remove, 5ms)
     expect home.upload(owner, "small", 5).status() == 201 and home.used_on(owner, "a") > 6
@@ -158,7 +152,7 @@ test "an upload only waits for the room that it needs, and the rest is swept aft
 }
 
 test "a deleted file that's still being read isn't room" {
-  home.with_disks(one_sleeper.replace("900", "900000"), () => {
+  home.with_disks(ssd_and_a(ssd: 1, a: 900_000), () => {
     owner = home.log_in_owner()
     expect home.upload(owner, "film", 900_000).status() == 201
     _ = write("slow", home.head_of_upload(owner, "film").replace("PUT", "GET") + "\r\n", 0s)

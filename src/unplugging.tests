@@ -6,19 +6,13 @@ import tasks
 import server/rules
 import server/saved_state
 import server/scenarios { TestClient, checkpoint, kill, main_host, start, wait }
+import ./disks { Disks, drowsy, small_disks, ssd_and_a }
 import ./home
 import ./main
 import ./state { database }
 import ./watching { Notebook, Watcher }
 
 with scenarios
-
-const one_sleeper = `
-  {
-    "awake": { "name": "ssd", "capacity": 100, "keep_percent": 0 },
-    "sleeping": [{ "name": "a", "capacity": 1000, "idle_seconds": 4 }]
-  }
-  `
 
 // What's left where an unplugged disk's folder was.
 type Gap = nothing | empty_folder | broken_link
@@ -57,7 +51,7 @@ fn let_sleep(owner: TestClient) {
 }
 
 test "an unplugged disk keeps its deleted files' space, and is given nothing until it's back" {
-  home.with_disks(one_sleeper, () => {
+  home.with_disks(ssd_and_a(), () => {
     owner = home.log_in_owner()
     for (name, size) in [("x", 600), ("y", 200)] {
       expect home.upload(owner, name, size).text_at("disk") == "a"
@@ -96,7 +90,7 @@ test "an unplugged disk keeps its deleted files' space, and is given nothing unt
 }
 
 test "a disk that has lost its only copy isn't away" {
-  home.with_disks(one_sleeper, () => {
+  home.with_disks(ssd_and_a(), () => {
     owner = home.log_in_owner()
     expect home.upload(owner, "y", 200).text_at("disk") == "a"
     let_sleep(owner)
@@ -170,7 +164,7 @@ test "whichever disks are unplugged, no file is lost, no room is missed, and no 
   steps: [Step; 14],
 ) with Watcher = Notebook() {
   set_time_limit(5m)
-  watching.with_disks(home.small_disks, () => {
+  watching.with_disks(small_disks(), () => {
     owner = home.log_in_owner()
     var bodies = leave_chores_waiting(owner)
     var away = Map<Text, (Int, Int)>()  // the space on each, as it was unplugged
@@ -233,7 +227,7 @@ test "whichever disks are unplugged, no file is lost, no room is missed, and no 
 fn marker_of(disk: Str) -> Text { "data/disks/{disk}/.disk-{disk}" }
 
 test "a disk whose files have all been swept is still missed" {
-  home.with_disks(one_sleeper, () => {
+  home.with_disks(ssd_and_a(), () => {
     owner = home.log_in_owner()
     expect home.upload(owner, "x", 600).text_at("disk") == "a"
     expect owner.delete("/files/x").status() == 204
@@ -248,7 +242,7 @@ test "a disk whose files have all been swept is still missed" {
 }
 
 test "a new drive takes a dead one's place once it's given the marker" {
-  home.with_disks(one_sleeper, () => {
+  home.with_disks(ssd_and_a(), () => {
     owner = home.log_in_owner()
     expect home.upload(owner, "lost", 600).text_at("disk") == "a"
     unplug("a", :empty_folder)
@@ -263,7 +257,7 @@ test "a new drive takes a dead one's place once it's given the marker" {
 }
 
 test "a folder with no marker is still the disk's if it has all of its copies, but not for a few" {
-  home.with_disks(one_sleeper, () => {
+  home.with_disks(ssd_and_a(), () => {
     owner = home.log_in_owner()
     for name in ["x", "y"] { expect home.upload(owner, name, 200).text_at("disk") == "a" }
     scenarios.remove_file(marker_of("a"))
@@ -278,7 +272,7 @@ test "a folder with no marker is still the disk's if it has all of its copies, b
 }
 
 test "held uploads wait for the awake disk too, and then go on" {
-  home.with_disks(one_sleeper, () => {
+  home.with_disks(ssd_and_a(), () => {
     owner = home.log_in_owner()
     expect home.upload(owner, "y", 200).text_at("disk") == "a"
     let_sleep(owner)
@@ -319,7 +313,7 @@ test "a planned move waits for either of its disks, and lets both sleep meanwhil
 }
 
 test "a sweep frees nothing more once its disk is unplugged" with Watcher = Notebook() {
-  watching.with_disks(one_sleeper, () => {
+  watching.with_disks(ssd_and_a(), () => {
     owner = home.log_in_owner()
     for i in 0..8 {
       expect home.upload(owner, "f{i}", 101).text_at("disk") == "a"
@@ -357,7 +351,7 @@ fn forget_markers() {
 }
 
 test "a disk that was filled before there were markers is missed, and then found by its files" {
-  home.with_program(forgetful_main, one_sleeper, () => {
+  home.with_program(forgetful_main, ssd_and_a(), () => {
     owner = home.log_in_owner()
     for name in ["y", "z"] { expect home.upload(owner, name, 200).text_at("disk") == "a" }
     lost = scenarios.stored_rows("blobs")[each(0, 1)]
@@ -383,7 +377,7 @@ test "a disk that was filled before there were markers is missed, and then found
 }
 
 test "a disk that can't be given its marker can still be read" {
-  home.with_disks(one_sleeper, () => {
+  home.with_disks(ssd_and_a(), () => {
     owner = home.log_in_owner()
     expect home.upload(owner, "y", 200).text_at("disk") == "a"
     scenarios.remove_file(marker_of("a"))
@@ -393,16 +387,8 @@ test "a disk that can't be given its marker can still be read" {
 }
 
 test "uploads go round a disk that's away, and keep no space on it" {
-  disks = `
-    {
-      "awake": { "name": "ssd", "capacity": 100, "keep_percent": 0 },
-      "sleeping": [
-        { "name": "a", "capacity": 5000, "idle_seconds": 4 },
-        { "name": "b", "capacity": 4000, "idle_seconds": 4 }
-      ]
-    }
-    `
-  home.with_disks(disks, () => {
+  two_sleepers = Disks { ..ssd_and_a(), sleeping: [drowsy("a", 5000), drowsy("b", 4000)] }
+  home.with_disks(two_sleepers, () => {
     owner = home.log_in_owner()
     expect home.upload(owner, "y", 200).text_at("disk") == "a"
     let_sleep(owner)

@@ -4,6 +4,7 @@ import sim
 import system { At, FileAccess, FileId, FolderAccess, OpenFile, OpenMode }
 import tasks
 import server/scenarios { wait }
+import ./disks { Disks, small_disks }
 import ./home
 import ./main
 
@@ -169,7 +170,7 @@ fn watched_main() -> u8 {
   with Disk = WatchedDisk {}, Fs = WatchedFs {} { main.main() }
 }
 
-pub fn with_disks(disks: Str, scene: fn()) { home.with_program(watched_main, disks, scene) }
+pub fn with_disks(disks: Disks, scene: fn()) { home.with_program(watched_main, disks, scene) }
 
 // Counts the times that a real drive with this idle time would have had to start.
 pub fn spin_ups(disk: Str, idle: Duration) -> Int {
@@ -183,7 +184,7 @@ pub fn spin_ups(disk: Str, idle: Duration) -> Int {
 }
 
 test "the watcher sees a write, a read and a removal" with scenarios, Watcher = Notebook() {
-  with_disks(home.small_disks, () => {
+  with_disks(small_disks(), () => {
     owner = home.log_in_owner()
     home.spread_two_files(owner)
     expect owner.get("/files/l").status() == 200
@@ -197,7 +198,7 @@ test "the watcher sees a write, a read and a removal" with scenarios, Watcher = 
 }
 
 test "the watcher sees a look for a disk" with scenarios, Watcher = Notebook() {
-  with_disks(home.small_disks, () => {
+  with_disks(small_disks(), () => {
     owner = home.log_in_owner()
     expect home.upload(owner, "l", 200).text_at("disk") == "left"
     scenarios.remove_file("data/disks/left/{scenarios.stored_rows("blobs")[0].key}")
