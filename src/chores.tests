@@ -82,7 +82,7 @@ test "whatever else goes on, a disk is left alone soon after the last request th
           if home.disk_of(owner, "new{i}") == "left" { last_needed = checkpoint().at }
         }
         :list => expect owner.get("/files").status() == 200
-        :plan => expect owner.post("/plans", "").status() == 200
+        :plan => expect home.plan(owner).status() == 200
       }
     }
 
@@ -146,7 +146,7 @@ test "a planned move's old copy is swept, though its disk's last request was a w
     home.spread_two_files(owner)
     for name in ["l", "r"] { _ = owner.get("/files/{name}") }
     home.rest()
-    expect owner.post("/plans", "").int_at("plan.files") == 1
+    expect home.plan(owner).int_at("plan.files") == 1
     for name in ["l", "r"] {
       _ = owner.get("/files/{name}")
       wait(40s)
@@ -177,7 +177,7 @@ fn spread_three_files() -> TestClient {
 fn begin_slow_planned_move(owner: TestClient, takes: Duration = 200s) {
   for name in ["l", "r"] { _ = owner.get("/files/{name}") }
   home.rest()
-  expect owner.post("/plans", "").int_at("plan.files") == 1
+  expect home.plan(owner).int_at("plan.files") == 1
   Watcher.set_delay(:sync, takes)
   for name in ["l", "r"] { _ = owner.get("/files/{name}") }
 }
@@ -225,7 +225,7 @@ test "planning again doesn't throw away a copy for taking the room that it was g
     home.spread_two_files(owner, 400)
     begin_slow_planned_move(owner)
     wait(100s)
-    _ = owner.post("/plans", "")
+    _ = home.plan(owner)
     wait(110s)
     expect home.disk_of(owner, "l") == "right"
   })
@@ -241,11 +241,11 @@ test "whoever plans meanwhile, and whatever the room, a move takes one copy and 
     takes = if is_hourly { 61m } else { 200s }
     begin_slow_planned_move(owner, takes)
     wait(100s)
-    if not is_hourly { _ = owner.post("/plans", "") }
+    if not is_hourly { _ = home.plan(owner) }
     for _ in 0..takes.seconds() / 20 { wait(20s) }
     expect home.disk_of(owner, "l") == "right" and home.used_on(owner, "left") == 0
     for disk in ["left", "right"] { expect home.power_of(owner, disk) == "asleep" }
-    expect owner.post("/plans", "").json_at("plan") == "null"
+    expect home.plan(owner).json_at("plan") == "null"
   })
 }
 
@@ -254,7 +254,7 @@ test "passing held files on doesn't hold up planning" with Watcher = Notebook() 
     owner = spread_three_files()
     begin_slow_batch(owner)
     expect home.used_on(owner, "left") == 280 and home.disk_of(owner, "held") == "ssd"
-    expect owner.post("/plans", "").status() == 200
+    expect home.plan(owner).status() == 200
   })
 }
 
@@ -278,9 +278,9 @@ test "making room for newcomers bit by bit doesn't keep their disk running" {
   home.with_disks(shelf_and_left, () => {
     owner = home.log_in_owner()
     read_from_left(owner, ["list"])
-    expect owner.post("/plans", "").int_at("plan.files") == 1
+    expect home.plan(owner).int_at("plan.files") == 1
     read_from_left(owner, List.filled_by(8, i => "photo{i}"))
-    expect owner.post("/plans", "").int_at("plan.files") == 8
+    expect home.plan(owner).int_at("plan.files") == 8
     expect home.upload(owner, "list", 100).json_at("shelved") == "true"
 
     expect owner.get("/files/film").status() == 200
@@ -304,7 +304,7 @@ test "a new plan shelves a file at once if its disk is still running" {
     read_from_left(owner, ["list"])
     expect owner.get("/files/film").status() == 200
     wait(45s)
-    expect owner.post("/plans", "").int_at("plan.files") == 1
+    expect home.plan(owner).int_at("plan.files") == 1
     wait(3s)
     expect owner.get("/info/list").json_at("shelved") == "true"
     expect home.used_on(owner, "left") == 500
@@ -316,7 +316,7 @@ test "a newcomer takes the room that held uploads leave, however long that took"
   watching.with_disks(shelf_and_left, () => {
     owner = home.log_in_owner()
     read_from_left(owner, ["list"])
-    expect owner.post("/plans", "").int_at("plan.files") == 1
+    expect home.plan(owner).int_at("plan.files") == 1
     expect home.upload(owner, "held", 200).text_at("disk") == "ssd"
     Watcher.set_delay(:sync, 40s)
     expect owner.get("/files/film").status() == 200

@@ -2,27 +2,28 @@
 import tasks
 import server/scenarios { Reply, TestClient, checkpoint, wait }
 import ./disks { awake_only, small_disks }
+import ./folders
 import ./home
 import ./watching { Notebook, Watcher }
 
 with scenarios
 
-// Stores the only file, "tax", and lets its disk fall asleep. Returns the id of its blob.
+// Stores the only file, "tax", and lets its disk fall asleep. Returns the path of its blob.
 fn store_tax(owner: TestClient, disk: Str, size: Size) -> Text {
   expect home.upload(owner, "tax", size).text_at("disk") == disk
   home.rest()
-  scenarios.stored_rows("blobs")[0].key
+  folders.path_of(disk, "tax")
 }
 
-fn set_length(disk: Str, blob: Str, length: Size) {
-  scenarios.write_file("data/disks/{disk}/{blob}", home.contents("tax", length)[..length])
+fn set_length(path: Str, length: Size) {
+  scenarios.write_file(path, home.contents("tax", length)[..length])
 }
 
 test "a copy that's been cut short or has grown is refused, until its file is replaced" {
   disk = each("left", "ssd")
   home.with_disks(if disk == "ssd" { awake_only(2000) } else { small_disks() }, () => {
     owner = home.log_in_owner()
-    set_length(disk, store_tax(owner, disk, 500), each(300, 0, 600))
+    set_length(store_tax(owner, disk, 500), each(300, 0, 600))
 
     asleep = owner.get("/disks").body
     info = owner.get("/info/tax")
@@ -66,14 +67,15 @@ fn ask(owner: TestClient, headers: [(Text, Text)]) -> Reply {
 test "whatever its copy's length, a download gets the file's own bytes, or what a lost copy gets" {
   home.with_server(() => {
     owner = home.log_in_owner()
-    blob = store_tax(owner, "ssd", 3)
+    path = store_tax(owner, "ssd", 3)
+    blob = folders.blob_of("tax")
     ways = ways_to_ask(3, owner.get("/files/tax").header("etag"))
     when_whole = ways.map(way => ask(owner, way))
-    scenarios.remove_file("data/disks/ssd/{blob}")
+    scenarios.remove_file(path)
     when_lost = ways.map(way => ask(owner, way))
 
     length = each(0..=5)
-    set_length("ssd", blob, length)
+    set_length(path, length)
     for i, way in ways {
       since = checkpoint()
       got = ask(owner, way)
@@ -93,7 +95,7 @@ test "a move doesn't turn a copy of the wrong length into one that's sent as the
   home.with_server(() => {
     owner = home.log_in_owner()
     length = each(0, 79, 81)
-    set_length("ssd", store_tax(owner, "ssd", 80), length)
+    set_length(store_tax(owner, "ssd", 80), length)
     expect home.upload(owner, "overflow", 200).text_at("disk") == "left"
     wait(3s)
 
@@ -111,14 +113,14 @@ test "a copy whose length changes while it's being sent doesn't arrive as a whol
     with Watcher = Notebook() {
   watching.with_disks(awake_only(900_000), () => {
     owner = home.log_in_owner()
-    blob = store_tax(owner, "ssd", 900_000)
+    path = store_tax(owner, "ssd", 900_000)
     length = each(500_000, 900_001)
     Watcher.set_delay(:read, 1s)
     (got, _) = tasks.all(
       () => owner.get("/files/tax"),
       () => {
         wait(2s)
-        set_length("ssd", blob, length)
+        set_length(path, length)
       },
     )
 

@@ -136,7 +136,7 @@ fn begin_long_move() -> TestClient {
 
   peek_at(owner, ["film", "notes"])
   home.rest()
-  expect owner.post("/plans", "").int_at("plan.files") == 1
+  expect home.plan(owner).int_at("plan.files") == 1
   peek_at(owner, ["film", "notes"])
   owner
 }

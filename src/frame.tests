@@ -2,7 +2,7 @@
 import tasks
 import server/scenarios { Reply, TestClient, wait }
 import ./disks { Awake, Disks, drowsy }
-import ./home
+import ./home { visit, wakeups_in }
 
 with scenarios
 
@@ -21,20 +21,9 @@ fn store(owner: TestClient, disk: Str, files: [(Text, Size)]) {
   home.rest()
 }
 
-fn download(owner: TestClient, names: [Text]) {
-  for name in names { expect owner.get("/files/{name}").status() == 200 }
-}
-
-fn make_visits(owner: TestClient, visits: [List<Text>]) {
-  for names in visits {
-    download(owner, names)
-    wait(6s)
-  }
-}
-
 // Downloads "photo" each second, from before the scene begins until it's over.
 fn with_frame(owner: TestClient, scene: concurrent fn()) {
-  download(owner, ["photo"])
+  home.download(owner, ["photo"])
   tasks.cancel_when(scene, () => {
     while tasks.sleep(1s) is :woke { _ = owner.get("/files/photo") }
   })
@@ -47,12 +36,12 @@ fn plan_for_set(owner: TestClient, set: [Text], size: Size, old_size: Size) -> R
   store(owner, "a", [("photo", 1000)])
   store(owner, "b", files[..set.size / 2] + [("old1", old_size)])
   store(owner, "c", files[set.size / 2..] + [("old2", old_size)])
-  with_frame(owner, () => make_visits(owner, [["old1"], ["old2"], set, set, set]))
-  owner.post("/plans", "")
-}
+  with_frame(owner, () => {
+    for name in ["old1", "old2"] { visit(owner, [name]) }
+    visit(owner, set, times: 3)
+  })
 
-fn wakeups_in(made: Reply) -> (Int, Int) {
-  (made.int_at("plan.before.wakeups"), made.int_at("plan.after.wakeups"))
+  home.plan(owner)
 }
 
 test "a film and its subtitles are gathered while a frame reads from a third disk" {
@@ -76,7 +65,7 @@ test "an album is gathered under a frame, though no one picture is worth moving"
     expect made.json_at("plan") != "null"
     expect made.int_at("plan.files") == 5 and wakeups_in(made) == (9, 6)
 
-    make_visits(owner, [album])
+    visit(owner, album)
     expect Set.of(album.map(name => home.disk_of(owner, name))).size == 1
   })
 }
@@ -87,27 +76,30 @@ test "nothing is planned under a frame if nothing fits" {
   })
 }
 
-// Returns the visits to make.
-fn store_diary(owner: TestClient) -> List<List<Text>> {
+fn store_diary(owner: TestClient) {
   store(owner, "a", [("photo", 700)])
   store(owner, "b", [("diary", 100), ("old", 600)])
-  [["old"], ["diary"], ["diary"], ["diary"]]
+}
+
+fn read_diary(owner: TestClient) {
+  visit(owner, ["old"])
+  visit(owner, ["diary"], times: 3)
 }
 
 test "a file that's read alone goes to the frame's disk, when it's next downloaded" {
   with_sleepers(["a", "b"], () => {
     owner = home.log_in_owner()
-    visits = store_diary(owner)
+    store_diary(owner)
     with_frame(owner, () => {
-      make_visits(owner, visits)
-      made = owner.post("/plans", "")
+      read_diary(owner)
+      made = home.plan(owner)
       expect made.json_at("plan") != "null"
       expect wakeups_in(made) == (5, 2)
       wait(10s)
       expect owner.get("/moves").json_at("moves")
         == `[{"name":"diary","size":100,"from":"b","to":"a"}]`
 
-      make_visits(owner, [["diary"]])
+      visit(owner, ["diary"])
       expect home.disk_of(owner, "diary") == "a"
     })
 
@@ -119,7 +111,8 @@ test "a file that's read alone goes to the frame's disk, when it's next download
 test "without the frame, a file that's read alone stays" {
   with_sleepers(["a", "b"], () => {
     owner = home.log_in_owner()
-    make_visits(owner, store_diary(owner))
-    expect owner.post("/plans", "").json_at("plan") == "null"
+    store_diary(owner)
+    read_diary(owner)
+    expect home.plan(owner).json_at("plan") == "null"
   })
 }

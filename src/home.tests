@@ -59,10 +59,50 @@ pub fn rename(client: TestClient, from: Str, to: Str) -> Reply {
   client.post("/rename", json.object().put("from", from).put("to", to).finish())
 }
 
-// The first lines of an upload, for a scene that writes the rest by hand.
-pub fn head_of_upload(client: TestClient, name: Str) -> Text {
+// Downloads these files, one straight after another.
+pub fn download(client: TestClient, names: [Str]) {
+  for name in names { expect client.get("/files/{name}").status() == 200 }
+}
+
+// Downloads these files together, and then waits for longer than a drowsy disk stays running.
+pub fn visit(client: TestClient, names: [Str], times: Int = 1) {
+  for _ in 0..times {
+    download(client, names)
+    wait(6s)
+  }
+}
+
+// Downloads these files, each of which has to have what `upload` sent for its name and size.
+pub fn expect_contents(client: TestClient, files: [(Text, Int)]) {
+  for (name, size) in files {
+    expect client.get("/files/{name}").body == contents(name, size)
+  }
+}
+
+// The first lines of a request for a file, for a scene that writes the rest by hand.
+pub fn head_of(client: TestClient, method: Str, name: Str, version: Str = "1.1") -> Text {
   headers = client.headers.map(((header, value)) => "{header}: {value}\r\n").join("")
-  "PUT /files/{name} HTTP/1.1\r\nhost: localhost\r\n{headers}"
+  "{method} /files/{name} HTTP/{version}\r\nhost: localhost\r\n{headers}"
+}
+
+// Asks for a file on a connection of this name, and never reads the reply.
+pub fn begin_download(connection: Str, client: TestClient, name: Str) {
+  _ = scenarios.write(connection, "{head_of(client, "GET", name)}\r\n", 0s)
+}
+
+// Declares `size` bytes on a connection of this name, and sends just the first of them. After a
+// second, the server has to be still waiting for the rest.
+pub fn begin_upload(connection: Str, client: TestClient, name: Str, size: Size, first_bytes: Str) {
+  head = "{head_of(client, "PUT", name)}content-length: {size}\r\n\r\n"
+  replies = scenarios.write(connection, head + first_bytes, 1s)
+  expect replies.all(reply => reply.end is not :status(_))
+}
+
+pub fn plan(owner: TestClient) -> Reply { owner.post("/plans", "") }
+
+// Returns a new plan's wake-ups, before and after its moves.
+pub fn wakeups_in(made: Reply) -> (Int, Int) {
+  (made.int_at("plan.before.wakeups"), made.int_at("plan.after.wakeups"))
 }
 
 // Returns the disk's entry in the owner's report.
@@ -80,9 +120,21 @@ pub fn wakeups_of(owner: TestClient, disk: Str, cause: Str) -> Int {
   report_on(owner, disk).at("wakeups").at(cause).int()
 }
 
+// Returns what's used of the shelf, and its capacity.
+pub fn shelf_of(owner: TestClient) -> (Int, Int) {
+  shelf = report_on(owner, "ssd").at("shelf")
+  (shelf.at("used").int(), shelf.at("capacity").int())
+}
+
 pub fn disk_of(client: TestClient, name: Str) -> Text { client.get("/info/{name}").text_at("disk") }
 
-// Lets every disk fall asleep.
+// Waits until the drowsy disks have had their chores done, and have fallen asleep.
+pub fn let_sleep(owner: TestClient) {
+  wait(8s)
+  expect not owner.get("/disks").contains("running")
+}
+
+// Lets every disk fall asleep, by setting the clock forward.
 pub fn rest() {
   wait(2s)
   move_clock(5m)

@@ -5,6 +5,7 @@ import server/request_search
 import server/scenarios { TestClient, anonymous, kill, main_host, power_loss, start, wait }
 import server/two_worlds
 import ./disks { Awake, Disks, Sleeper, small_disks }
+import ./folders { bytes_on }
 import ./home
 import ./watching { Notebook, Watcher }
 
@@ -12,30 +13,18 @@ with scenarios
 
 const capacities: List<(Text, Int)> = [("ssd", 100), ("left", 1000), ("right", 1000)]
 
-// The bytes that are really in a disk's folder.
-fn bytes_in(disk: Str) -> Int {
-  main_host().edit_disk(fake => {
-    fake.files
-      .map((path, bytes) => if path.contains("disks/{disk}/") { bytes.size } else { 0 })
-      .sum()
-  })
-}
-
 fn expect_within_capacity() {
-  for (disk, capacity) in capacities { expect bytes_in(disk) <= capacity }
+  for (disk, capacity) in capacities { expect bytes_on(disk) <= capacity }
 }
 
 // Reads every file, which wakes their disks, and lets the chores finish. Then nothing may be left
 // on the disks but the files themselves.
 fn expect_just(owner: TestClient, files: [(Text, Int)]) {
-  for (name, size) in files {
-    expect owner.get("/files/{name}").body == home.contents(name, size)
-  }
-
+  home.expect_contents(owner, files)
   wait(4s)
   expect owner.get("/files").int_at("files.size") == files.size
-  for (disk, _) in capacities { expect bytes_in(disk) == home.used_on(owner, disk) }
-  expect capacities.sum(((disk, _)) => bytes_in(disk)) == files.sum(((_, size)) => size)
+  for (disk, _) in capacities { expect bytes_on(disk) == home.used_on(owner, disk) }
+  expect capacities.sum(((disk, _)) => bytes_on(disk)) == files.sum(((_, size)) => size)
 }
 
 test "whatever fails, an upload is whole or absent, and one that was confirmed is kept" {
@@ -67,7 +56,7 @@ test "whatever fails during a move, the file is kept and no space is lost" {
     home.rest()
     for name in ["l", "r"] { _ = owner.get("/files/{name}") }
     home.rest()
-    expect owner.post("/plans", "").int_at("plan.files") == 1
+    expect home.plan(owner).int_at("plan.files") == 1
     simulate(() => {
       for name in ["l", "r"] { _ = owner.get("/files/{name}") }
       wait(2500ms)
@@ -111,18 +100,17 @@ test "a slow download keeps its blob through a move, which still counts against 
   home.with_disks(large_disks, () => {
     owner = home.log_in_owner()
     expect home.upload(owner, "film", 900_000).text_at("disk") == "ssd"
-    request = home.head_of_upload(owner, "film").replace("PUT", "GET") + "\r\n"
-    _ = scenarios.write("slow", request, 0s)  // It never reads the reply.
+    home.begin_download("slow", owner, "film")
     wait(1s)
 
     expect home.upload(owner, "overflow", 200_000).text_at("disk") == "left"
     wait(5s)
     expect home.disk_of(owner, "film") == "left"
-    expect home.used_on(owner, "ssd") == 900_000 and bytes_in("ssd") == 900_000
+    expect home.used_on(owner, "ssd") == 900_000 and bytes_on("ssd") == 900_000
 
     scenarios.close("slow")
     wait(3s)
-    expect home.used_on(owner, "ssd") == 0 and bytes_in("ssd") == 0
+    expect home.used_on(owner, "ssd") == 0 and bytes_on("ssd") == 0
   })
 }
 
@@ -221,7 +209,7 @@ test "after any steps, the files match a plain map, and only transfers have woke
         :plan => {
           // It's only refused if a move gets in the way of the search.
           before = files_and_space(owner)
-          status = owner.post("/plans", "").status()
+          status = home.plan(owner).status()
           expect status == 200 or (status == 409 and files_and_space(owner) != before)
         }
         :pause => wait(1500ms)
@@ -243,7 +231,7 @@ test "after any steps, the files match a plain map, and only transfers have woke
       }
 
       for (disk, capacity) in capacities {
-        expect bytes_in(disk) <= home.used_on(owner, disk) <= capacity
+        expect bytes_on(disk) <= home.used_on(owner, disk) <= capacity
       }
     }
 

@@ -1,5 +1,6 @@
 import tasks
 import server/scenarios { TestClient, set_disk_fault, wait }
+import ./folders
 import ./home
 
 with scenarios
@@ -50,15 +51,15 @@ test "a file that's replaced or deleted during its move stays that way" {
 test "a damaged file isn't moved, and doesn't keep a disk awake with retries" {
   home.with_server(() => {
     owner = set_up()
-    blob = scenarios.stored_rows("blobs").first_where(row => row.value.contains("held"))?.key
-    scenarios.write_file("data/disks/ssd/{blob else ""}", home.contents("rot", 80))
+    path = folders.path_of("ssd", "held")
+    scenarios.write_file(path, home.contents("rot", 80))
     _ = owner.get("/files/l")
     wait(70s)
     expect home.disk_of(owner, "held") == "ssd" and home.power_of(owner, "left") == "asleep"
     expect home.used_on(owner, "left") == 200
 
     // It's tried again at the next wake-up.
-    scenarios.write_file("data/disks/ssd/{blob else ""}", home.contents("held", 80))
+    scenarios.write_file(path, home.contents("held", 80))
     _ = owner.get("/files/l")
     wait(3s)
     expect home.disk_of(owner, "held") == "left"

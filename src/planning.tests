@@ -4,19 +4,17 @@ import ./disks { small_disks }
 import ./home
 import ./samples { add_file, empty_home, noon }
 
-fn visit(client: TestClient, names: [Str]) {
-  for name in names {
-    expect client.get("/files/{name}").body == home.contents(name, 200)
-  }
-
-  home.rest()
-}
+const pair: List<(Text, Int)> = [("l", 200), ("r", 200)]
 
 // Leaves "l" and "r" on two sleeping disks, after three visits that read both.
 fn set_up() -> TestClient {
   owner = home.log_in_owner()
   home.spread_two_files(owner)
-  for _ in 0..3 { visit(owner, ["l", "r"]) }
+  for _ in 0..3 {
+    home.expect_contents(owner, pair)
+    home.rest()
+  }
+
   owner
 }
 
@@ -25,8 +23,8 @@ test "a plan shows its savings, waits for both disks to run, and then saves wake
   home.with_server(() => {
     owner = set_up()
     asleep = owner.get("/disks").body
-    made = owner.post("/plans", "")
-    expect made.int_at("plan.before.wakeups") == 6 and made.int_at("plan.after.wakeups") == 3
+    made = home.plan(owner)
+    expect home.wakeups_in(made) == (6, 3)
     expect made.json_at("plan.before.joules") == "2400.000"
     expect made.text_at("plan.saved_joules").to_float() is some(saved) and 1199.0 < saved < 1200.0
     expect owner.get("/moves").json_at("moves")
@@ -36,8 +34,11 @@ test "a plan shows its savings, waits for both disks to run, and then saves wake
     start([])
     wait(5s)
     expect owner.get("/disks").body == asleep
-    visit(owner, ["l"])
-    visit(owner, ["r"])
+    for file in pair {
+      home.expect_contents(owner, [file])
+      home.rest()
+    }
+
     expect owner.get("/plans").int_at("plans.0.files_waiting") == 1
 
     for name in ["l", "r"] { _ = owner.get("/files/{name}") }
@@ -47,10 +48,11 @@ test "a plan shows its savings, waits for both disks to run, and then saves wake
     expect home.disk_of(owner, "l") == "right" and home.used_on(owner, "left") == 0
 
     home.rest()
-    visit(owner, ["l", "r"])
+    home.expect_contents(owner, pair)
+    home.rest()
     expect home.wakeups_of(owner, "left", "download") == 5
     expect home.wakeups_of(owner, "right", "download") == 6
-    expect owner.post("/plans", "").json_at("plan") == "null"
+    expect home.plan(owner).json_at("plan") == "null"
   })
 }
 
@@ -82,13 +84,13 @@ test "the server plans again when a file that's renamed and back has lost its mo
 test "a move is dropped when its file, its reason or the disks change" with scenarios {
   home.with_server(() => {
     owner = set_up()
-    expect owner.post("/plans", "").int_at("plan.files_waiting") == 1
+    expect home.plan(owner).int_at("plan.files_waiting") == 1
     match each(0..5) {
       0 => expect owner.delete("/files/l").status() == 204
       1 => expect home.upload(owner, "l", 5).status() == 200
       2 => {
         expect owner.delete("/files/r").status() == 204
-        expect owner.post("/plans", "").json_at("plan") == "null"
+        expect home.plan(owner).json_at("plan") == "null"
       }
       3 => home.restart_with(small_disks(shelf_percent: 1))
       else => home.restart_with(small_disks(idle_seconds: 90))
@@ -156,11 +158,10 @@ test "an upload that's half sent doesn't hold up planning" with scenarios {
   home.with_server(() => {
     owner = home.log_in_owner()
     (size, disk) = each((80, "ssd"), (200, "left"))
-    head = "{home.head_of_upload(owner, "a")}content-length: {size}\r\n\r\n"
-    _ = scenarios.write("upload", head + home.contents("a", size / 2), 1s)
+    home.begin_upload("upload", owner, "a", size, home.contents("a", size / 2))
     expect home.used_on(owner, disk) == size
 
-    made = owner.post("/plans", "")
+    made = home.plan(owner)
     expect made.status() == 200 and made.json_at("plan") == "null"
   })
 }

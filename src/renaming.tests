@@ -1,7 +1,7 @@
 import tasks
 import server/scenarios { TestClient, anonymous, checkpoint, kill, start, wait, write_file }
 import ./disks { shelf_and_a, ssd_and_a }
-import ./home
+import ./home { visit }
 import ./watching { Notebook, Watcher }
 
 with scenarios
@@ -16,13 +16,6 @@ fn set_up() -> (TestClient, TestClient) {
   wait(8s)
   expect home.used_on(owner, "a") == 2100 and home.power_of(owner, "a") == "asleep"
   (owner, ann)
-}
-
-fn visit(client: TestClient, names: [Str]) {
-  for name in names {
-    expect client.get("/files/{name}").status() == 200
-    wait(6s)
-  }
 }
 
 fn names_of_files(client: TestClient) -> List<Text> {
@@ -175,14 +168,11 @@ test "a rename takes just the names that an upload does, since no URL reaches th
 
 // Leaves a plan to shelve "list".
 fn plan_for_list(owner: TestClient) {
-  visit(owner, ["film", "list", "list", "list"])
-  expect owner.post("/plans", "").status() == 200
+  visit(owner, ["film"])
+  visit(owner, ["list"], times: 3)
+  expect home.plan(owner).status() == 200
   expect owner.get("/moves").json_at("moves")
     == `[{"name":"list","size":100,"from":"a","to":"ssd"}]`
-}
-
-fn used_on_shelf(owner: TestClient) -> Int {
-  home.report_on(owner, "ssd").at("shelf").at("used").int()
 }
 
 test "a file's move is dropped, but its downloads and its place on the shelf go with it" {
@@ -191,7 +181,7 @@ test "a file's move is dropped, but its downloads and its place on the shelf go 
     plan_for_list(owner)
     expect home.rename(ann, "list", "shopping").status() == 200
     expect owner.get("/moves").json_at("moves") == "[]"
-    made = owner.post("/plans", "")
+    made = home.plan(owner)
     expect made.int_at("plan.downloads_replayed") == 4
     expect made.json_at("plan.saved_joules") == "659.995"
     expect owner.get("/moves").json_at("moves")
@@ -200,14 +190,14 @@ test "a file's move is dropped, but its downloads and its place on the shelf go 
     visit(ann, ["film"])
     expect ann.get("/info/shopping").json_at("shelved") == "true"
     expect home.rename(ann, "shopping", "food").json_at("shelved") == "true"
-    expect used_on_shelf(owner) == 100
+    expect home.shelf_of(owner).0 == 100
     asleep = owner.get("/disks").body
     expect ann.get("/files/food").body == home.contents("list", 100)
     expect owner.get("/disks").body == asleep
 
     replaced = home.rename(ann, "film", "food")
     expect replaced.int_at("size") == 2000 and replaced.text_at("disk") == "a"
-    expect replaced.json_at("shelved") == "false" and used_on_shelf(owner) == 0
+    expect replaced.json_at("shelved") == "false" and home.shelf_of(owner).0 == 0
   })
 }
 
@@ -224,7 +214,7 @@ test "a download that races with a rename is recorded under the new name, or get
     )
 
     expect renamed.status() == 200 and statuses.all(status => status is 200 | 404)
-    expect owner.post("/plans", "").int_at("plan.downloads_replayed")
+    expect home.plan(owner).int_at("plan.downloads_replayed")
       == 1 + statuses.count(status => status == 200)
   })
 }

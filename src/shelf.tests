@@ -5,7 +5,7 @@ import server/scenarios {
   Reply, TestClient, checkpoint, consistently, kill, start, wait, write_file,
 }
 import ./disks { Disks, drowsy, shelf_and_a }
-import ./home
+import ./home { plan, shelf_of, visit, wakeups_in }
 import ./watching { Notebook, Watcher }
 
 with scenarios
@@ -22,19 +22,6 @@ fn store_on_a(files: [(Text, Size)]) -> TestClient {
   owner
 }
 
-fn visit(owner: TestClient, names: [Str], times: Int = 1) {
-  for _ in 0..times {
-    for name in names { expect owner.get("/files/{name}").status() == 200 }
-    wait(6s)
-  }
-}
-
-fn plan(owner: TestClient) -> Reply { owner.post("/plans", "") }
-
-fn wakeups_in(made: Reply) -> (Int, Int) {
-  (made.int_at("plan.before.wakeups"), made.int_at("plan.after.wakeups"))
-}
-
 fn moves_of(owner: TestClient) -> List<Text> {
   moves = json.parse(owner.get("/moves").body).at("moves").items().map(item => item.tree())
   moves.map(move => "{move.at("name").text()}: {move.at("from").text()} > {move.at("to").text()}")
@@ -48,25 +35,19 @@ fn place_of(owner: TestClient, name: Str) -> Text {
   "shelf"
 }
 
-// Returns what's used, and the capacity.
-fn shelf_of(owner: TestClient) -> (Int, Int) {
-  shelf = home.report_on(owner, "ssd").at("shelf")
-  (shelf.at("used").int(), shelf.at("capacity").int())
-}
-
 fn wakeups_of_a(owner: TestClient) -> Int { home.wakeups_of(owner, "a", "total") }
 
 fn look_at_list(size: Size = 100) -> TestClient {
   owner = store_on_a([("list", size)])
   visit(owner, ["film"])
-  visit(owner, ["list"], 3)
+  visit(owner, ["list"], times: 3)
   owner
 }
 
 // Leaves these files on the shelf, and "film" on a.
 fn shelve(files: [(Text, Size)]) -> TestClient {
   owner = store_on_a(files)
-  for (name, _) in files { visit(owner, [name], 3) }
+  for (name, _) in files { visit(owner, [name], times: 3) }
   expect plan(owner).int_at("plan.files") == files.size
   visit(owner, ["film"])
   for (name, _) in files { expect place_of(owner, name) == "shelf" }
@@ -92,7 +73,7 @@ test "a much-read file is shelved when its disk next runs, and then wakes nothin
     expect owner.get("/files?prefix=list").json_at("files.0.shelved") == "true"
     expect home.used_on(owner, "a") == 2000
 
-    visit(owner, ["list"], 3)
+    visit(owner, ["list"], times: 3)
     expect owner.get("/files/list").body == home.contents("list", 100)
     expect wakeups_of_a(owner) == wakeups + 1
   })
@@ -182,8 +163,8 @@ test "one plan both shelves and gathers" {
     expect home.upload(owner, "subs", 400).status() == 201
     expect home.upload(owner, "filler", 1001).text_at("disk") == "b"
     wait(8s)
-    visit(owner, ["film", "subs"], 3)
-    visit(owner, ["list"], 3)
+    visit(owner, ["film", "subs"], times: 3)
+    visit(owner, ["list"], times: 3)
 
     expect wakeups_in(plan(owner)) == (9, 3)
     expect moves_of(owner) is ["film: a > b", "list: a > ssd"] | ["list: a > ssd", "subs: b > a"]
@@ -208,7 +189,7 @@ test "a held upload isn't shelved, but may come back once it's been passed on" {
   with_shelf(() => {
     owner = store_on_a([])
     expect home.upload(owner, "list", 100).text_at("disk") == "ssd"
-    visit(owner, ["list"], 3)
+    visit(owner, ["list"], times: 3)
     expect plan(owner).json_at("plan") == "null"
 
     visit(owner, ["film"])
@@ -220,14 +201,14 @@ test "a held upload isn't shelved, but may come back once it's been passed on" {
 // Leaves "old" on the shelf, which it fills, and a plan to swap it for "new".
 fn plan_swap() -> TestClient {
   owner = store_on_a([("old", 300), ("new", 200)])
-  visit(owner, ["old"], 2)
+  visit(owner, ["old"], times: 2)
   expect plan(owner).int_at("plan.files") == 1
   visit(owner, ["film"])
   expect place_of(owner, "old") == "shelf"
-  visit(owner, ["new"], 2)
+  visit(owner, ["new"], times: 2)
   expect plan(owner).json_at("plan") == "null"
 
-  visit(owner, ["new"], 3)
+  visit(owner, ["new"], times: 3)
   made = plan(owner)
   expect moves_of(owner) == ["new: a > ssd", "old: ssd > a"]
   expect made.int_at("plan.downloads_replayed") == 8 and wakeups_in(made) == (6, 3)
@@ -294,9 +275,7 @@ test "whatever fails during a swap, both files are kept and the shelf isn't over
     visit(owner, ["film"])
     expect check_shelf(owner) == ["new"] and place_of(owner, "old") == "a"
     expect home.used_on(owner, "ssd") == 200 and home.used_on(owner, "a") == 2300
-    for (name, size) in [("old", 300), ("new", 200)] {
-      expect owner.get("/files/{name}").body == home.contents(name, size)
-    }
+    home.expect_contents(owner, [("old", 300), ("new", 200)])
   })
 }
 
@@ -307,7 +286,7 @@ test "two uploads, a move and a plan that race for the shelf's last room never o
     owner = shelve([("x", 100), ("y", 100)])
     expect home.upload(owner, "new", 100).status() == 201
     visit(owner, ["film"])
-    visit(owner, ["new"], 2)
+    visit(owner, ["new"], times: 2)
     expect plan(owner).int_at("plan.files") == 1
 
     // The uploads end before the newcomer's copy begins, during it, or after it.
@@ -324,9 +303,7 @@ test "two uploads, a move and a plan that race for the shelf's last room never o
 
     wait(10s)
     _ = check_shelf(owner)
-    for (name, size) in [("x", 200), ("y", 200), ("new", 100)] {
-      expect owner.get("/files/{name}").body == home.contents(name, size)
-    }
+    home.expect_contents(owner, [("x", 200), ("y", 200), ("new", 100)])
   })
 }
 
@@ -364,7 +341,7 @@ test "after any steps, a file has only left the shelf for a reason, and no move 
         }
         :look(name) => if bodies.has(name.name) {
           may_wake = place_of(owner, name.name) == "a"
-          visit(owner, [name.name], 3)
+          visit(owner, [name.name], times: 3)
         }
         :film => {
           may_wake = true

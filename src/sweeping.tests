@@ -27,7 +27,8 @@ test "the bytes of a replaced or deleted file are removed, and their space is fr
 test "a slow upload keeps its space, and one that breaks off gives it back" {
   home.with_server(() => {
     (owner, ann) = (home.log_in_owner(), home.add_member("ann"))
-    _ = write("slow", "{home.head_of_upload(ann, "a")}content-length: 60\r\n\r\nonly a part", 10s)
+    home.begin_upload("slow", ann, "a", 60, "only a part")
+    wait(9s)
     expect home.used_on(owner, "ssd") == 60 and count_files_containing("only a part") == 1
     expect ann.get("/files/a").status() == 404
 
@@ -155,7 +156,7 @@ test "a deleted file that's still being read isn't room" {
   home.with_disks(ssd_and_a(ssd: 1, a: 900_000), () => {
     owner = home.log_in_owner()
     expect home.upload(owner, "film", 900_000).status() == 201
-    _ = write("slow", home.head_of_upload(owner, "film").replace("PUT", "GET") + "\r\n", 0s)
+    home.begin_download("slow", owner, "film")
     wait(1s)
     expect owner.delete("/files/film").status() == 204
     expect home.upload(owner, "new", 5).status() == 507

@@ -1,54 +1,17 @@
 // Disks whose folders are taken away, and put back.
-import file_details
-import io
 import json
 import tasks
 import server/rules
 import server/saved_state
 import server/scenarios { TestClient, checkpoint, kill, main_host, start, wait }
 import ./disks { Disks, drowsy, small_disks, ssd_and_a }
+import ./folders { Gap, bytes_on, marker_of, plug_in, unplug }
 import ./home
 import ./main
 import ./state { database }
 import ./watching { Notebook, Watcher }
 
 with scenarios
-
-// What's left where an unplugged disk's folder was.
-type Gap = nothing | empty_folder | broken_link
-
-fn unplug(disk: Str, gap: Gap) {
-  main_host().run_function(() => {
-    io.make_folders("data/unplugged")
-    io.rename("data/disks/{disk}", "data/unplugged/{disk}")
-    match gap {
-      :nothing => {}
-      :empty_folder => io.make_folders("data/disks/{disk}")
-      :broken_link => file_details.make_symlink("../nowhere", "data/disks/{disk}")
-    }
-  })
-}
-
-// Nothing may have been written in the disk's place meanwhile.
-fn plug_in(disk: Str) {
-  main_host().run_function(() => {
-    expect not io.exists("data/nowhere")
-    io.remove("data/disks/{disk}")
-    io.rename("data/unplugged/{disk}", "data/disks/{disk}")
-  })
-}
-
-// The bytes that are really on a disk, whether or not it's plugged in.
-fn bytes_on(disk: Str) -> Int {
-  main_host().edit_disk(fake => {
-    fake.files.map((path, bytes) => if path.contains("/{disk}/") { bytes.size } else { 0 }).sum()
-  })
-}
-
-fn let_sleep(owner: TestClient) {
-  wait(8s)
-  expect not owner.get("/disks").contains("running")
-}
 
 test "an unplugged disk keeps its deleted files' space, and is given nothing until it's back" {
   home.with_disks(ssd_and_a(), () => {
@@ -57,7 +20,7 @@ test "an unplugged disk keeps its deleted files' space, and is given nothing unt
       expect home.upload(owner, name, size).text_at("disk") == "a"
     }
 
-    let_sleep(owner)
+    home.let_sleep(owner)
     expect home.upload(owner, "held", 50).text_at("disk") == "ssd"
     expect owner.delete("/files/x").status() == 204
     unplug("a", each(Gap.all))
@@ -69,7 +32,7 @@ test "an unplugged disk keeps its deleted files' space, and is given nothing unt
 
       (since, wakeups) = (checkpoint(), home.wakeups_of(owner, "a", "download"))
       expect owner.get("/files/y").status() == 503
-      let_sleep(owner)
+      home.let_sleep(owner)
       expect home.used_on(owner, "a") == 800 and home.disk_of(owner, "held") == "ssd"
       expect owner.get("/files/held").body == home.contents("held", 50)
       expect home.wakeups_of(owner, "a", "download") == wakeups + 1
@@ -77,12 +40,12 @@ test "an unplugged disk keeps its deleted files' space, and is given nothing unt
 
       expect home.upload(owner, "w", 150).status() == 503
       expect owner.get("/info/w").status() == 404 and home.used_on(owner, "a") == 800
-      let_sleep(owner)
+      home.let_sleep(owner)
     }
 
     plug_in("a")
     expect owner.get("/files/y").body == home.contents("y", 200)
-    let_sleep(owner)
+    home.let_sleep(owner)
     expect home.disk_of(owner, "held") == "a" and home.used_on(owner, "a") == 250
     expect home.upload(owner, "z", 700).status() == 201
     expect home.used_on(owner, "a") == 950 and bytes_on("a") == 950
@@ -93,8 +56,8 @@ test "a disk that has lost its only copy isn't away" {
   home.with_disks(ssd_and_a(), () => {
     owner = home.log_in_owner()
     expect home.upload(owner, "y", 200).text_at("disk") == "a"
-    let_sleep(owner)
-    scenarios.remove_file("data/disks/a/{scenarios.stored_rows("blobs")[0].key}")
+    home.let_sleep(owner)
+    scenarios.remove_file(folders.path_of("a", "y"))
     expect owner.get("/files/y").status() == 503
     expect owner.delete("/files/y").status() == 204
     expect home.upload(owner, "z", 1000).text_at("disk") == "a"
@@ -134,7 +97,7 @@ fn leave_chores_waiting(owner: TestClient) -> Map<Text, Text> {
     if name == "c" {
       for wanted in ["a", "b"] { expect owner.get("/files/{wanted}").status() == 200 }
       home.rest()
-      expect owner.post("/plans", "").int_at("plan.files") == 1
+      expect home.plan(owner).int_at("plan.files") == 1
       expect owner.delete("/files/c").status() == 204
     }
   }
@@ -224,14 +187,12 @@ test "whichever disks are unplugged, no file is lost, no room is missed, and no 
   })
 }
 
-fn marker_of(disk: Str) -> Text { "data/disks/{disk}/.disk-{disk}" }
-
 test "a disk whose files have all been swept is still missed" {
   home.with_disks(ssd_and_a(), () => {
     owner = home.log_in_owner()
     expect home.upload(owner, "x", 600).text_at("disk") == "a"
     expect owner.delete("/files/x").status() == 204
-    let_sleep(owner)
+    home.let_sleep(owner)
     kill()
     start([])
     unplug("a", each(Gap.all))
@@ -262,9 +223,7 @@ test "a folder with no marker is still the disk's if it has all of its copies, b
     for name in ["x", "y"] { expect home.upload(owner, name, 200).text_at("disk") == "a" }
     scenarios.remove_file(marker_of("a"))
     has_all = each(true, false)
-    if not has_all {
-      scenarios.remove_file("data/disks/a/{scenarios.stored_rows("blobs")[0].key}")
-    }
+    if not has_all { scenarios.remove_file(folders.path_of("a", "x")) }
 
     expect home.upload(owner, "w", 150).status() == if has_all { 201 } else { 503 }
     expect (scenarios.read_file(marker_of("a")) is not none) == has_all
@@ -275,18 +234,18 @@ test "held uploads wait for the awake disk too, and then go on" {
   home.with_disks(ssd_and_a(), () => {
     owner = home.log_in_owner()
     expect home.upload(owner, "y", 200).text_at("disk") == "a"
-    let_sleep(owner)
+    home.let_sleep(owner)
     for name in ["held", "gone"] { expect home.upload(owner, name, 40).text_at("disk") == "ssd" }
     unplug("ssd", each(Gap.all))
     since = checkpoint()
     expect owner.delete("/files/gone").status() == 204 and owner.get("/files/y").status() == 200
-    let_sleep(owner)
+    home.let_sleep(owner)
     expect home.used_on(owner, "ssd") == 80 and home.used_on(owner, "a") == 200
     expect since.log_lines().count(line => line.contains("disk ssd is away")) == 1
 
     plug_in("ssd")
     expect owner.get("/files/y").status() == 200
-    let_sleep(owner)
+    home.let_sleep(owner)
     expect home.used_on(owner, "ssd") == 0 and home.used_on(owner, "a") == 240
   })
 }
@@ -306,7 +265,7 @@ test "a planned move waits for either of its disks, and lets both sleep meanwhil
     expect home.disk_of(owner, "d") == if disk == "left" { "right" } else { "left" }
 
     plug_in(disk)
-    for name in ["a", "b"] { expect owner.get("/files/{name}").status() == 200 }
+    home.download(owner, ["a", "b"])
     wait(3s)
     expect home.disk_of(owner, "a") == home.disk_of(owner, "b")
   })
@@ -319,7 +278,7 @@ test "a sweep frees nothing more once its disk is unplugged" with Watcher = Note
       expect home.upload(owner, "f{i}", 101).text_at("disk") == "a"
     }
 
-    let_sleep(owner)
+    home.let_sleep(owner)
     for i in 1..8 { expect owner.delete("/files/f{i}").status() == 204 }
     Watcher.set_delay(:remove, 900ms)
     expect owner.get("/files/f0").status() == 200
@@ -354,11 +313,10 @@ test "a disk that was filled before there were markers is missed, and then found
   home.with_program(forgetful_main, ssd_and_a(), () => {
     owner = home.log_in_owner()
     for name in ["y", "z"] { expect home.upload(owner, name, 200).text_at("disk") == "a" }
-    lost = scenarios.stored_rows("blobs")[each(0, 1)]
-    scenarios.remove_file("data/disks/a/{lost.key}")
-    kept = if lost.value.contains(`"y"`) { "z" } else { "y" }
+    (lost, kept) = each(("y", "z"), ("z", "y"))
+    scenarios.remove_file(folders.path_of("a", lost))
     expect home.upload(owner, "x", 200).text_at("disk") == "a"
-    let_sleep(owner)
+    home.let_sleep(owner)
     expect owner.delete("/files/x").status() == 204
     kill()
     scenarios.remove_file(marker_of("a"))
@@ -366,12 +324,12 @@ test "a disk that was filled before there were markers is missed, and then found
     start(["FORGET=1"])
     expect owner.get("/files/{kept}").status() == 503
     expect home.upload(owner, "w", 150).status() == 503
-    let_sleep(owner)
+    home.let_sleep(owner)
     expect home.used_on(owner, "a") == 600
 
     plug_in("a")
     expect owner.get("/files/{kept}").body == home.contents(kept, 200)
-    let_sleep(owner)
+    home.let_sleep(owner)
     expect home.used_on(owner, "a") == 400 and scenarios.read_file(marker_of("a")) == ""
   })
 }
@@ -391,7 +349,7 @@ test "uploads go round a disk that's away, and keep no space on it" {
   home.with_disks(two_sleepers, () => {
     owner = home.log_in_owner()
     expect home.upload(owner, "y", 200).text_at("disk") == "a"
-    let_sleep(owner)
+    home.let_sleep(owner)
     unplug("a", each(Gap.all))
     for i in 0..10 {
       saved = home.upload(owner, "f{i}", 300)
@@ -403,7 +361,7 @@ test "uploads go round a disk that's away, and keep no space on it" {
     expect home.used_on(owner, "a") == 200 and home.wakeups_of(owner, "a", "upload") == 2
 
     plug_in("a")
-    let_sleep(owner)
+    home.let_sleep(owner)
     expect home.upload(owner, "large", 2000).text_at("disk") == "a"
   })
 }

@@ -52,7 +52,8 @@ test "an upload that's too large or of unknown size is refused" with scenarios {
   home.with_server(() => {
     ann = home.add_member("ann")
     expect home.upload(ann, "a", 1001).status() == 507
-    chunked = "{home.head_of_upload(ann, "a")}transfer-encoding: chunked\r\n\r\n1\r\na\r\n0\r\n\r\n"
+    head = home.head_of(ann, "PUT", "a")
+    chunked = "{head}transfer-encoding: chunked\r\n\r\n1\r\na\r\n0\r\n\r\n"
     expect write("raw", chunked, 2s)[0].status() == 411
   })
 }
@@ -105,14 +106,14 @@ test "an upload with no Content-Length doesn't empty the file" with scenarios {
     ann = home.add_member("ann")
     expect ann.put("/files/f", "precious", :text).status() == 201
     for name in ["f", "g"] {
-      head = "{home.head_of_upload(ann, name)}\r\n"
-      for i, request in [head, "{head}new bytes", "{head.replace("1.1", "1.0")}new bytes"] {
+      for i, (version, body) in [("1.1", ""), ("1.1", "new bytes"), ("1.0", "new bytes")] {
+        request = "{home.head_of(ann, "PUT", name, version)}\r\n{body}"
         expect write("{name}{i}", request, 2s)[0].status() == 411
       }
     }
 
     expect ann.get("/files/f").body == "precious" and ann.get("/files").int_at("files.size") == 1
-    empty = "{home.head_of_upload(ann, "f")}content-length: 0\r\n\r\n"
+    empty = "{home.head_of(ann, "PUT", "f")}content-length: 0\r\n\r\n"
     expect write("empty", empty, 2s)[0].status() == 200 and ann.get("/files/f").body == ""
   })
 }
@@ -122,7 +123,8 @@ test "however an upload is framed, it saves the length that it declares, or chan
   home.with_server(() => {
     owner = home.log_in_owner()
     expect owner.put("/files/f", "precious", :text).status() == 201
-    head = home.head_of_upload(owner, "f").replace("1.1", each("1.1", "1.0"))
+    version = each("1.1", "1.0")
+    head = home.head_of(owner, "PUT", "f", version)
     for i, (framing, body, declared) in framings() {
       before = owner.get("/files").body
       status = write("{i}", "{head}{framing}\r\n{body}", 2s).last()?.end
@@ -131,8 +133,8 @@ test "however an upload is framed, it saves the length that it declares, or chan
         expect owner.put("/files/f", "precious", :text).status() == 200
       } else {
         // The library itself refuses a length that it can't read, and chunks in HTTP/1.0.
-        is_malformed = framing.contains("content-length")
-          or (framing.contains("chunked") and head.contains("1.0"))
+        is_malformed =
+          framing.contains("content-length") or (framing.contains("chunked") and version == "1.0")
         expect status == :status(if is_malformed { 400 } else { 411 })
         expect owner.get("/files").body == before
       }

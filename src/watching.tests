@@ -5,6 +5,7 @@ import system { At, FileAccess, FileId, FolderAccess, OpenFile, OpenMode }
 import tasks
 import server/scenarios { wait }
 import ./disks { Disks, small_disks }
+import ./folders
 import ./home
 import ./main
 
@@ -201,7 +202,7 @@ test "the watcher sees a look for a disk" with scenarios, Watcher = Notebook() {
   with_disks(small_disks(), () => {
     owner = home.log_in_owner()
     expect home.upload(owner, "l", 200).text_at("disk") == "left"
-    scenarios.remove_file("data/disks/left/{scenarios.stored_rows("blobs")[0].key}")
+    scenarios.remove_file(folders.path_of("left", "l"))
 
     // One call looks for the marker, and one fails to open the copy.
     touches = Watcher.touches_of("left").size
