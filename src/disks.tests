@@ -28,6 +28,9 @@ pub fn small_disks(idle_seconds: Int = 60, shelf_percent: Int? = none) -> Disks 
   }
 }
 
+// The name and the capacity of each of `small_disks`.
+pub const capacities: List<(Text, Int)> = [("ssd", 100), ("left", 1000), ("right", 1000)]
+
 // An awake disk that keeps no held file once a runs, and the drowsy disk a.
 pub fn ssd_and_a(ssd: Int = 100, a: Int = 1000) -> Disks {
   Disks { awake: Awake { capacity: ssd, keep_percent: 0 }, sleeping: [drowsy("a", a)] }

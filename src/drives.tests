@@ -1,6 +1,6 @@
 import tasks
 import server/scenarios {
-  TestClient, checkpoint, consistently, kill, move_clock, set_disk_fault, start, wait, write_file,
+  TestClient, checkpoint, consistently, kill, move_clock, set_disk_fault, start, wait,
 }
 import ./disks { Awake, Disks, drowsy, small_disks }
 import ./home { power_of, wakeups_of }

@@ -2,16 +2,15 @@
 import tasks
 import server/access_test { Customer }
 import server/request_search
-import server/scenarios { TestClient, anonymous, kill, main_host, power_loss, start, wait }
+import server/scenarios { TestClient, anonymous, power_loss, start, wait }
 import server/two_worlds
-import ./disks { Awake, Disks, Sleeper, small_disks }
+import ./disks { Awake, Disks, Sleeper, capacities, small_disks }
 import ./folders { bytes_on }
 import ./home
+import ./model { Step, leave_chores_waiting, take_step }
 import ./watching { Notebook, Watcher }
 
 with scenarios
-
-const capacities: List<(Text, Int)> = [("ssd", 100), ("left", 1000), ("right", 1000)]
 
 fn expect_within_capacity() {
   for (disk, capacity) in capacities { expect bytes_on(disk) <= capacity }
@@ -114,59 +113,6 @@ test "a slow download keeps its blob through a move, which still counts against 
   })
 }
 
-type Name = a | b | c | d | e
-type FileSize = tiny | held | large | huge
-
-table size_of(size: FileSize) -> Size {
-  :tiny  => 1
-  :held  => 45
-  :large => 300
-  :huge  => 700
-}
-
-type Step =
-  | put(Name, FileSize)
-  | get(Name, Name)
-  | delete(Name)
-  | rename(Name, Name)
-  | plan
-  | pause
-  | rest
-  | crash
-
-const sleepers: List<Text> = ["left", "right"]
-
-fn count_wakeups(owner: TestClient) -> Int {
-  sleepers.sum(disk => home.wakeups_of(owner, disk, "total"))
-}
-
-// What shows that a disk has been used: its power, its energy and the calls to its folder.
-fn signs_of_use(owner: TestClient, disk: Str) -> (Text, Text, Int) {
-  report = home.report_on(owner, disk)
-  (report.at("power").text(), report.at("joules").json(), Watcher.touches_of(disk).size)
-}
-
-fn files_and_space(owner: TestClient) -> (Text, List<Int>) {
-  (owner.get("/files").body, sleepers.map(disk => home.used_on(owner, disk)))
-}
-
-// These leave chores waiting on sleeping disks, which drawn steps seldom do by themselves: a
-// planned move, a blob to sweep, and a held file to pass on.
-const chores_in_waiting: List<Step> = [
-  :put(:a, :large),
-  :rest,
-  :put(:b, :large),
-  :put(:c, :large),
-  :rest,
-  :get(:a, :b),
-  :rest,
-  :plan,
-  :delete(:c),
-  :put(:d, :held),
-  :put(:e, :held),
-  :pause,
-]
-
 test "after any steps, the files match a plain map, and only transfers have woken a disk" (
   starts_empty: Bool,
   steps: [Step; 16],
@@ -174,67 +120,13 @@ test "after any steps, the files match a plain map, and only transfers have woke
   set_time_limit(5m)
   watching.with_disks(small_disks(), () => {
     owner = home.log_in_owner()
-    var bodies = Map<Text, Text>()
-    for step in (if starts_empty { List<Step>() } else { chores_in_waiting }) + steps {
-      wakeups = count_wakeups(owner)
-      asleep = sleepers
-        .filter(disk => home.power_of(owner, disk) == "asleep")
-        .map(disk => (copy disk, home.wakeups_of(owner, disk, "total"), signs_of_use(owner, disk)))
-      match step {
-        :put(name, size) => {
-          status = home.upload(owner, name.name, size_of(size)).status()
-          if status == 507 {
-            expect capacities.all(
-              ((disk, capacity)) => home.used_on(owner, disk) + size_of(size) > capacity
-            )
-          } else {
-            expect status == if bodies.has(name.name) { 200 } else { 201 }
-            bodies[name.name] = home.contents(name.name, size_of(size))
-          }
-        }
-        :get(first, second) => for name in [first.name, second.name] {
-          got = owner.get("/files/{name}")
-          expect if bodies.get(name) is some(body) { got.body == body } else { got.status() == 404 }
-        }
-        :delete(name) => {
-          expected = if bodies.swap_remove(name.name) is none { 404 } else { 204 }
-          expect owner.delete("/files/{name.name}").status() == expected
-        }
-        :rename(from, to) => {
-          moved = bodies.swap_remove(from.name)
-          expect home.rename(owner, from.name, to.name).status()
-            == if moved is none { 404 } else { 200 }
-          if moved is some(body) { bodies[to.name] = body }
-        }
-        :plan => {
-          // It's only refused if a move gets in the way of the search.
-          before = files_and_space(owner)
-          status = home.plan(owner).status()
-          expect status == 200 or (status == 409 and files_and_space(owner) != before)
-        }
-        :pause => wait(1500ms)
-        :rest => home.rest()
-        :crash => {
-          kill()
-          start([])
-        }
-      }
-
-      expect step is :put(_, _) | :get(_, _) or count_wakeups(owner) == wakeups
-      for (disk, its_wakeups, signs) in asleep {
-        expect home.wakeups_of(owner, disk, "total") > its_wakeups
-          or signs_of_use(owner, disk) == signs
-      }
-
-      for disk in sleepers {
-        expect watching.spin_ups(disk, 60s) == home.wakeups_of(owner, disk, "total")
-      }
-
-      for (disk, capacity) in capacities {
-        expect bytes_on(disk) <= home.used_on(owner, disk) <= capacity
-      }
+    var bodies = if starts_empty {
+      Map<Text, Text>()
+    } else {
+      leave_chores_waiting(owner, disk_to_sweep: "right")
     }
 
+    for step in steps { take_step(owner, edit bodies, step) }
     expect owner.get("/files").int_at("files.size") == bodies.size
     for name, body in bodies { expect owner.get("/files/{name}").body == body }
   })

@@ -1,5 +1,5 @@
 import server/saved_state
-import server/scenarios { TestClient, kill, start, wait, write_file }
+import server/scenarios { TestClient, kill, start, wait }
 import ./disks { small_disks }
 import ./home
 import ./samples { add_file, empty_home, noon }

@@ -1,5 +1,5 @@
 import tasks
-import server/scenarios { TestClient, anonymous, checkpoint, kill, start, wait, write_file }
+import server/scenarios { TestClient, anonymous, checkpoint, kill, start, wait }
 import ./disks { shelf_and_a, ssd_and_a }
 import ./home { visit }
 import ./watching { Notebook, Watcher }

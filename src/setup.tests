@@ -1,4 +1,4 @@
-import server/scenarios { anonymous, kill, start, write_file }
+import server/scenarios { anonymous, start }
 import ./disks { Awake, Disks, Sleeper, awake_only }
 import ./home { log_in_owner, with_server }
 import ./samples

@@ -1,9 +1,7 @@
 // The shelf, as the family and the owner see it.
 import json
 import tasks
-import server/scenarios {
-  Reply, TestClient, checkpoint, consistently, kill, start, wait, write_file,
-}
+import server/scenarios { TestClient, checkpoint, consistently, kill, start, wait }
 import ./disks { Disks, drowsy, shelf_and_a }
 import ./home { plan, shelf_of, visit, wakeups_in }
 import ./watching { Notebook, Watcher }

@@ -1,7 +1,5 @@
 import tasks
-import server/scenarios {
-  TestClient, close, count_files_containing, kill, move_clock, start, wait, write,
-}
+import server/scenarios { TestClient, close, count_files_containing, kill, move_clock, start, wait }
 import ./disks { ssd_and_a }
 import ./home
 import ./watching { Notebook, Watcher }

@@ -3,11 +3,12 @@ import json
 import tasks
 import server/rules
 import server/saved_state
-import server/scenarios { TestClient, checkpoint, kill, main_host, start, wait }
+import server/scenarios { TestClient, checkpoint, kill, start, wait }
 import ./disks { Disks, drowsy, small_disks, ssd_and_a }
 import ./folders { Gap, bytes_on, marker_of, plug_in, unplug }
 import ./home
 import ./main
+import ./model { Name, leave_chores_waiting }
 import ./state { database }
 import ./watching { Notebook, Watcher }
 
@@ -64,8 +65,6 @@ test "a disk that has lost its only copy isn't away" {
   })
 }
 
-type Name = a | b | c | d | e
-
 table FileSize | bytes: Size {
   held         | 45
   large        | 300
@@ -87,23 +86,6 @@ type Step =
   | pause
   | rest
   | crash
-
-// Writes to every disk, and leaves a planned move, a blob to sweep and a held file to pass on.
-fn leave_chores_waiting(owner: TestClient) -> Map<Text, Text> {
-  files: List<(Text, Size)> = [("a", 300), ("b", 300), ("c", 300), ("d", 45), ("e", 45)]
-  for (name, size) in files {
-    expect home.upload(owner, name, size).status() == 201
-    home.rest()
-    if name == "c" {
-      for wanted in ["a", "b"] { expect owner.get("/files/{wanted}").status() == 200 }
-      home.rest()
-      expect home.plan(owner).int_at("plan.files") == 1
-      expect owner.delete("/files/c").status() == 204
-    }
-  }
-
-  Map.of(files.filter(file => file.0 != "c"), ((name, size)) => (name, home.contents(name, size)))
-}
 
 fn space_on(owner: TestClient, disk: Str) -> (Int, Int) {
   (bytes_on(disk), home.used_on(owner, disk))
@@ -129,7 +111,7 @@ test "whichever disks are unplugged, no file is lost, no room is missed, and no 
   set_time_limit(5m)
   watching.with_disks(small_disks(), () => {
     owner = home.log_in_owner()
-    var bodies = leave_chores_waiting(owner)
+    var bodies = leave_chores_waiting(owner, disk_to_sweep: "left")
     var away = Map<Text, (Int, Int)>()  // the space on each, as it was unplugged
     for step in steps {
       match step {
@@ -250,10 +232,11 @@ test "held uploads wait for the awake disk too, and then go on" {
   })
 }
 
-test "a planned move waits for either of its disks, and lets both sleep meanwhile" {
-  home.with_server(() => {
+test "a planned move waits for either of its disks, and lets both sleep meanwhile"
+    with Watcher = Notebook() {
+  watching.with_disks(small_disks(), () => {
     owner = home.log_in_owner()
-    _ = leave_chores_waiting(owner)
+    _ = leave_chores_waiting(owner, disk_to_sweep: "left")
     disk = each("left", "right")
     unplug(disk, each(Gap.all))
     for name in ["a", "b"] { _ = owner.get("/files/{name}") }
