@@ -1,16 +1,12 @@
 #!/usr/bin/env python3
 """Runs the built server on real files, sockets and time, with a large file and a full history.
 
-It starts in an empty folder, with the program in PROGRAM and a free port in PORT. LARGE_MIB sets
-the size of the large file.
+LARGE_MIB sets the size of the large file.
 """
-import concurrent.futures
 import hashlib
-import json
 import os
-import pathlib
 
-from client import all_asleep, call, connect, disks, log_in, send, start, wait_for
+from client import Server, all_asleep, bytes_on, call, disks, download, in_parallel, send, wait_for
 
 MIB = 1 << 20
 LARGE_MIB = int(os.environ.get("LARGE_MIB", 256))
@@ -57,14 +53,11 @@ def check_full_history():
     for number in range(SMALL_FILES):
         call("PUT", f"/files/photos/{number}", b"%1000d" % number)
 
-    def download(first):
-        connection = connect()
-        for turn in range(first, MAX_DOWNLOADS, 32):
-            number = turn % SMALL_FILES
-            assert send("GET", f"/files/photos/{number}", connection=connection).read() == b"%1000d" % number
+    def check_photo(turn, connection):
+        number = turn % SMALL_FILES
+        assert download(f"photos/{number}", connection) == b"%1000d" % number
 
-    with concurrent.futures.ThreadPoolExecutor(32) as pool:
-        list(pool.map(download, range(32)))
+    in_parallel(MAX_DOWNLOADS, check_photo)
     wait_for(lambda: disks()["ssd"]["used"] <= 50_000)
     wait_for(all_asleep)
     call("POST", "/plans")
@@ -72,30 +65,19 @@ def check_full_history():
 
 def check_folders():
     for name, disk in disks().items():
-        size = sum(blob.stat().st_size for blob in pathlib.Path("data/disks", name).iterdir())
+        size = bytes_on(name)
         assert size == disk["used"] <= disk["capacity"], (size, disk)
 
 
-sleeper = {"capacity": 2 * LARGE + MIB, "idle_seconds": 4, "wake_joules": 10_000}
-setup = {
-    "awake": {"name": "ssd", "capacity": 100_000},
-    "sleeping": [{"name": name, **sleeper} for name in ["left", "right"]],
-}
-pathlib.Path("disks.json").write_text(json.dumps(setup))
-server = start()
-try:
-    log_in()
+sleeper = {"capacity": 2 * LARGE + MIB, "wake_joules": 10_000}
+with Server({"capacity": 100_000}, {"left": sleeper, "right": sleeper}) as server:
     check_large_move()
     check_full_history()
 
     before = (disks(), call("GET", "/files?limit=1000"))
-    server.kill()
-    server.wait()
-    server = start()
+    server.restart()
     assert (disks(), call("GET", "/files?limit=1000")) == before
     check_folders()
 
-    server.terminate()
-    assert server.wait(30) == 0
-finally:
-    server.kill()
+    server.process.terminate()
+    assert server.process.wait(30) == 0
