@@ -36,6 +36,11 @@ pub fn ssd_and_a(ssd: Int = 100, a: Int = 1000) -> Disks {
   Disks { awake: Awake { capacity: ssd, keep_percent: 0 }, sleeping: [drowsy("a", a)] }
 }
 
+// The same, with a second drowsy disk, b.
+pub fn ssd_a_and_b(a: Int = 1000, b: Int = 900) -> Disks {
+  Disks { ..ssd_and_a(), sleeping: [drowsy("a", a), drowsy("b", b)] }
+}
+
 // An awake disk of 1,000 bytes with a shelf, and the drowsy disk a.
 pub fn shelf_and_a(keep_percent: Int = 0, shelf_percent: Int? = 30, a: Int = 5000) -> Disks {
   Disks { awake: Awake { capacity: 1000, keep_percent, shelf_percent }, sleeping: [drowsy("a", a)] }

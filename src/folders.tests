@@ -49,3 +49,12 @@ pub fn plug_in(disk: Str) {
     io.rename("data/unplugged/{disk}", "data/disks/{disk}")
   })
 }
+
+// Plugs each of two disks into the other's place.
+pub fn swap_places(first: Str, second: Str) {
+  main_host().run_function(() => {
+    io.rename("data/disks/{first}", "data/swapping")
+    io.rename("data/disks/{second}", "data/disks/{first}")
+    io.rename("data/swapping", "data/disks/{second}")
+  })
+}

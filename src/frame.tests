@@ -14,10 +14,7 @@ fn with_sleepers(names: [Str], scene: fn()) {
 
 // The disk has to be the emptiest. The files after the first then find it running.
 fn store(owner: TestClient, disk: Str, files: [(Text, Size)]) {
-  for (name, size) in files {
-    expect home.upload(owner, name, size).text_at("disk") == disk
-  }
-
+  home.store_on(owner, disk, files)
   home.rest()
 }
 

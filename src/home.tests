@@ -48,11 +48,17 @@ pub fn path_of_member(name: Str) -> Text {
   "/members/{member.at("id").text()}"
 }
 
-// Returns `size` bytes that start with the name, so that each file's are its own.
+// Returns `size` bytes that start with the name, so that each file's are its own. If the name is
+// longer, it returns just that.
 pub fn contents(name: Str, size: Size) -> Text { name.pad_end(size, '.') }
 
 pub fn upload(client: TestClient, name: Str, size: Size) -> Reply {
   client.put("/files/{name}", contents(name, size), :text)
+}
+
+// Uploads these files, each of which has to land on this disk.
+pub fn store_on(client: TestClient, disk: Str, files: [(Text, Size)]) {
+  for (name, size) in files { expect upload(client, name, size).text_at("disk") == disk }
 }
 
 pub fn rename(client: TestClient, from: Str, to: Str) -> Reply {
@@ -98,11 +104,20 @@ pub fn begin_upload(connection: Str, client: TestClient, name: Str, size: Size, 
   expect replies.all(reply => reply.end is not :status(_))
 }
 
+// Sends the rest of an upload that `begin_upload` began, and returns the status of its reply.
+pub fn finish_upload(connection: Str, last_bytes: Str) -> Int {
+  scenarios.write(connection, last_bytes, 2s)[0].status()
+}
+
 pub fn plan(owner: TestClient) -> Reply { owner.post("/plans", "") }
 
 // Returns a new plan's wake-ups, before and after its moves.
 pub fn wakeups_in(made: Reply) -> (Int, Int) {
   (made.int_at("plan.before.wakeups"), made.int_at("plan.after.wakeups"))
+}
+
+pub fn names_of_files(client: TestClient) -> List<Text> {
+  json.parse(client.get("/files").body).at("files").items().map(file => file.at("name").text())
 }
 
 // Returns the disk's entry in the owner's report.

@@ -1,6 +1,7 @@
 import server/saved_state
 import server/scenarios { TestClient, kill, start, wait }
-import ./disks { small_disks }
+import ./disks { small_disks, ssd_a_and_b }
+import ./folders
 import ./home
 import ./samples { add_file, empty_home, noon }
 
@@ -97,6 +98,62 @@ test "a move is dropped when its file, its reason or the disks change" with scen
     }
 
     expect owner.get("/moves").int_at("moves.size") == 0
+  })
+}
+
+test "a plan replays the downloads that used a disk, even if they failed, and no others"
+    with scenarios {
+  home.with_disks(ssd_a_and_b(), () => {
+    owner = home.log_in_owner()
+    expect owner.put("/files/empty", "", :text).int_at("size") == 0
+    for (name, size) in [("h", 50), ("x", 200)] {
+      expect home.upload(owner, name, size).status() == 201
+    }
+
+    home.let_sleep(owner)
+    for name in ["empty", "h", "x"] { expect home.disk_of(owner, name) == "a" }
+    home.store_on(owner, "b", [("y", 200)])
+    home.let_sleep(owner)
+
+    asleep = owner.get("/disks").body
+    etag = "\"{owner.get("/info/x").text_at("sha256")}\""
+    expect owner.get("/files/empty").status() == 200
+    expect owner.with_header("if-none-match", etag).get("/files/x").status() == 304
+    expect owner.with_header("range", "bytes=200-").get("/files/x").status() == 416
+    expect owner.get("/disks").body == asleep
+
+    scenarios.write_file(folders.path_of("b", "y"), home.contents("y", 100))
+    home.expect_contents(owner, [("x", 200)])
+    expect owner.get("/files/y").status() == 503
+    home.let_sleep(owner)
+    made = home.plan(owner)
+    expect made.int_at("plan.downloads_replayed") == 2 and home.wakeups_in(made) == (2, 1)
+  })
+}
+
+test "the waiting moves are listed by name, a page at a time" with scenarios {
+  home.with_disks(ssd_a_and_b(), () => {
+    owner = home.log_in_owner()
+    home.store_on(owner, "a", [("p", 110), ("r", 110), ("q", 110)])
+    home.let_sleep(owner)
+    home.store_on(owner, "b", [("z", 570)])
+    home.let_sleep(owner)
+    home.store_on(owner, "a", [("filler", 600)])
+    home.let_sleep(owner)
+    home.download(owner, ["r", "q", "p", "z"])
+    home.let_sleep(owner)
+    expect home.plan(owner).int_at("plan.files") == 3
+
+    first = owner.get("/moves?limit=2")
+    expect first.int_at("moves.size") == 2
+    expect first.json_at("moves.0") == `{"name":"p","size":110,"from":"a","to":"b"}`
+    expect first.json_at("moves.1") == `{"name":"q","size":110,"from":"a","to":"b"}`
+    rest = owner.get("/moves?limit=2&from={first.text_at("next")}")
+    expect rest.json_at("moves") == `[{"name":"r","size":110,"from":"a","to":"b"}]`
+    expect rest.json_at("next") == "null"
+    for (limit, status) in [(1000, 200), (0, 400), (1001, 400)] {
+      expect owner.get("/moves?limit={limit}").status() == status
+    }
   })
 }
 

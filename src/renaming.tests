@@ -1,7 +1,7 @@
 import tasks
 import server/scenarios { TestClient, anonymous, checkpoint, kill, start, wait }
 import ./disks { shelf_and_a, ssd_and_a }
-import ./home { visit }
+import ./home { names_of_files, visit }
 import ./watching { Notebook, Watcher }
 
 with scenarios
@@ -16,10 +16,6 @@ fn set_up() -> (TestClient, TestClient) {
   wait(8s)
   expect home.used_on(owner, "a") == 2100 and home.power_of(owner, "a") == "asleep"
   (owner, ann)
-}
-
-fn names_of_files(client: TestClient) -> List<Text> {
-  json.parse(client.get("/files").body).at("files").items().map(file => file.at("name").text())
 }
 
 test "a file is renamed while its disk sleeps, and that outlasts a kill" {
@@ -330,6 +326,17 @@ test "a download that has begun finishes, whether its file is renamed or replace
     )
 
     expect got.body == home.contents("long", 900_000) and renamed_at < ended
+  })
+}
+
+test "an upload that has begun is saved under its own name, though the file there is renamed" {
+  home.with_disks(ssd_and_a(), () => {
+    owner = home.log_in_owner()
+    expect owner.put("/files/f", "old", :text).status() == 201
+    home.begin_upload("slow", owner, "f", 6, "new")
+    expect home.rename(owner, "f", "g").status() == 200
+    expect home.finish_upload("slow", "est") == 201
+    expect owner.get("/files/f").body == "newest" and owner.get("/files/g").body == "old"
   })
 }
 

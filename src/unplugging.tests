@@ -4,7 +4,7 @@ import tasks
 import server/rules
 import server/saved_state
 import server/scenarios { TestClient, checkpoint, kill, start, wait }
-import ./disks { Disks, drowsy, small_disks, ssd_and_a }
+import ./disks { small_disks, ssd_a_and_b, ssd_and_a }
 import ./folders { Gap, bytes_on, marker_of, plug_in, unplug }
 import ./home
 import ./main
@@ -272,6 +272,48 @@ test "a sweep frees nothing more once its disk is unplugged" with Watcher = Note
   })
 }
 
+test "an upload whose disk is unplugged midway gets 500, and its space is freed once that's back" {
+  home.with_disks(ssd_and_a(), () => {
+    owner = home.log_in_owner()
+    home.store_on(owner, "a", [("y", 200)])
+    body = home.contents("w", 300)
+    home.begin_upload("slow", owner, "w", 300, body[..150])
+    unplug("a", each(Gap.all))
+    expect home.finish_upload("slow", body[150..]) == 500
+    expect home.names_of_files(owner) == ["y"]
+    home.let_sleep(owner)
+    expect home.used_on(owner, "a") == 500
+
+    plug_in("a")
+    home.expect_contents(owner, [("y", 200)])
+    home.let_sleep(owner)
+    expect home.used_on(owner, "a") == 200 and bytes_on("a") == 200
+  })
+}
+
+test "two disks in each other's places are both away, until they're swapped back" {
+  home.with_disks(ssd_a_and_b(), () => {
+    owner = home.log_in_owner()
+    home.store_on(owner, "a", [("x", 600)])
+    home.store_on(owner, "b", [("y", 600)])
+    home.let_sleep(owner)
+    since = checkpoint()
+    folders.swap_places("a", "b")
+    for name in ["x", "y"] { expect owner.get("/files/{name}").status() == 503 }
+    expect home.upload(owner, "w", 200).status() == 503
+    home.let_sleep(owner)
+
+    folders.swap_places("a", "b")
+    home.expect_contents(owner, [("x", 600), ("y", 600)])
+    for disk in ["a", "b"] {
+      away = "disk {disk} is away: its folder has no .disk-{disk}, and doesn't have its files"
+      for news in ["disk {disk} is away", away, "disk {disk} is back"] {
+        expect since.log_lines().count(line => line.contains(news)) == 1
+      }
+    }
+  })
+}
+
 // With FORGET, it first leaves the records as they were before there were markers.
 fn forgetful_main() -> u8 {
   if Env.get("FORGET") is not none {
@@ -328,8 +370,7 @@ test "a disk that can't be given its marker can still be read" {
 }
 
 test "uploads go round a disk that's away, and keep no space on it" {
-  two_sleepers = Disks { ..ssd_and_a(), sleeping: [drowsy("a", 5000), drowsy("b", 4000)] }
-  home.with_disks(two_sleepers, () => {
+  home.with_disks(ssd_a_and_b(a: 5000, b: 4000), () => {
     owner = home.log_in_owner()
     expect home.upload(owner, "y", 200).text_at("disk") == "a"
     home.let_sleep(owner)

@@ -1,5 +1,6 @@
 import tasks
 import server/scenarios { anonymous, power_loss, start, write }
+import ./disks { ssd_and_a }
 import ./home
 
 test "a name is a relative path with nothing odd in it" {
@@ -45,6 +46,26 @@ test "strangers get nothing, and only its uploader or the owner replaces a file"
     expect home.upload(ann, "a", 7).status() == 200
     expect home.upload(owner, "a", 8).status() == 200
     expect bo.get("/files/a").body == home.contents("a", 8)
+  })
+}
+
+test "a file that the owner replaces is no longer its first uploader's" with scenarios {
+  home.with_disks(ssd_and_a(), () => {
+    (owner, ann) = (home.log_in_owner(), home.add_member("ann"))
+    expect home.upload(ann, "f", 5).status() == 201
+    replaced = home.upload(owner, "f", 6)
+    expect replaced.status() == 200 and replaced.text_at("uploader") == "olga"
+    expect home.upload(ann, "f", 7).status() == 403 and ann.delete("/files/f").status() == 403
+  })
+}
+
+test "a body is stored as it's sent, whatever its Content-Encoding" with scenarios {
+  home.with_disks(ssd_and_a(), () => {
+    owner = home.log_in_owner()
+    saved = owner.with_header("content-encoding", "gzip").put("/files/f", "abc", :text)
+    expect saved.status() == 201 and saved.int_at("size") == 3
+    got = owner.get("/files/f")
+    expect got.body == "abc" and not got.header_text.lower_ascii().contains("content-encoding")
   })
 }
 
