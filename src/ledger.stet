@@ -1,7 +1,9 @@
 // The steps in a blob's life, as edits of the saved state. None of them touches the bytes.
 import error
 import server/saved_state { Tx }
+import ./checks
 import ./state { Blob, ByteCount, Disk, File, Move, State, owner_role }
+import ./wanted_moves
 
 pub fn free_space(disk: Disk) -> Int { disk.capacity - disk.used }
 
@@ -42,23 +44,17 @@ pub fn release(edit state: State, id: Str) {
   state.blobs.remove(id)
 }
 
-pub fn check_may_change(state: State, name: Str, member: Str, role: Int) {
-  if state.files.get(name) is some(file) and file.uploader != member and role < owner_role {
-    fail error.forbidden("only its uploader or the owner can change a file", code: "not_yours")
-  }
-}
-
 // Makes a blob whose bytes are safely on its disk the file of this name. It takes a shelved
 // file's place if it can.
 pub fn publish(edit state: State, tx: Tx, name: Str, id: Str, sha256: Str) {
-  check_may_change(state, name, tx.user_id, tx.role)
+  checks.check_may_change(state, name, tx.user_id, tx.role)
   was_shelved = state.files.get(name) is some(replaced) and state.blob_of(replaced).is_shelved
   file = File { blob: id, sha256, uploader: tx.user_id, uploaded_at: tx.now }
   put_file(edit state, name, file, may_shelve: was_shelved)
 }
 
 pub fn delete(edit state: State, tx: Tx, name: Str) {
-  check_may_change(state, name, tx.user_id, tx.role)
+  checks.check_may_change(state, name, tx.user_id, tx.role)
   discard_blob_of(edit state, name, error.found(state.files.get(name)))
   state.files.remove(name)
   state.moves.remove(name)
@@ -67,13 +63,6 @@ pub fn delete(edit state: State, tx: Tx, name: Str) {
 spec fn may_change(state: State, tx: Tx, name: Str) -> Bool {
   file = state.files.row(name) else return true
   file.uploader == tx.user_id or tx.role >= owner_role
-}
-
-// Returns the file that's to be renamed.
-pub fn check_may_rename(state: State, tx: Tx, from: Str, to: Str) -> File {
-  file = error.found(state.files.get(from))
-  for name in [from, to] { check_may_change(state, name, tx.user_id, tx.role) }
-  file
 }
 
 // Gives a file another name, in place of any file that has it. Its blob stays where it is.
@@ -98,7 +87,7 @@ pub fn rename(edit state: State, tx: Tx, from: Str, to: Str) {
 
   claim identical(state.disks, old state.disks)
 
-  file = check_may_rename(state, tx, from, to)
+  file = checks.check_may_rename(state, tx, from, to)
   if from == to { return }
   if state.files.has(to) { delete(edit state, tx, to) }
   blob = state.blob_of(file)
@@ -110,45 +99,22 @@ pub fn rename(edit state: State, tx: Tx, from: Str, to: Str) {
   state.moves.remove(to)
 }
 
-// Returns the blob that a move copies, or none if the move is no longer wanted. Its file may have
-// changed, and a file only leaves a sleeping disk or the shelf while the latest plan says so. A
-// held upload is passed on under any name, or renames could keep a disk copying it again and again.
-pub fn source_of(state: State, move: Move) -> Blob? {
-  blob = try state.blobs.get(move.blob)
-  is_wanted = blob.status is :holds(_) and (state.is_held(blob) or is_planned(state, move))
-  if is_wanted { blob } else { none }
-}
-
-pub fn is_planned(state: State, move: Move) -> Bool {
-  state.moves.get(move.name) == some(move)
-    and state.blobs.get(move.blob)?.status == some(:holds(move.name))
-}
-
-// A move to the awake disk is always one to the shelf.
-pub fn waits_for_shelf(state: State, move: Move, size: ByteCount) -> Bool {
-  state.disk(move.to).drive is none and size > state.shelf.room()
-}
-
-pub fn is_copying_for_plan(state: State) -> Bool {
-  state.blobs.all_by(it => it.writing).values().any(blob => blob.is_for_plan)
-}
-
 // Switches a file to its copy `id`, whose bytes are safely on their disk and have this hash. A
 // change that left the move unwanted during the copy wins, and so does an upload that took its
 // place on the shelf.
 pub fn finish_move(edit state: State, move: Move, id: Str, sha256: Str) {
-  source = source_of(state, move) else return abandon(edit state, id)
+  source = wanted_moves.source_of(state, move) else return abandon(edit state, id)
   target = state.blobs.get(id) else panic("a blob isn't removed while it's pinned")
   if target.disk != move.to or target.size != source.size {
     panic("the copy was reserved for this move")
   }
 
-  if waits_for_shelf(state, move, source.size) { return abandon(edit state, id) }
+  if wanted_moves.waits_for_shelf(state, move, source.size) { return abandon(edit state, id) }
   name = source.file_name()
   file = state.files.get(name) else panic("a move that's wanted has its file")
   if file.blob != move.blob { panic("a file is held by just one blob") }
   if sha256 != file.sha256 { fail error.other("blob {file.blob} is damaged") }
-  is_for_plan = is_planned(state, move)
+  is_for_plan = wanted_moves.is_planned(state, move)
   if is_for_plan {
     _ = state.plans.update(state.latest_plan, plan => { plan.files_moved += 1 })
   }

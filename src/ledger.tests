@@ -1,4 +1,6 @@
+import ./checks
 import ./samples { add_file, empty_home, home_with_shelf, noon, shelved_in }
+import ./wanted_moves
 
 test "a replaced file takes up space until its old blob is released" {
   var state = empty_home()
@@ -27,7 +29,7 @@ test "a member can't replace or delete someone else's file" {
   bo = saved_state.fake_tx("bo", noon)
   expect publish(edit state, bo, "a", "new", "hash") fails error.Error { status: 403, .. }
   expect delete(edit state, bo, "a") fails error.Error { status: 403, .. }
-  check_may_change(state, "a", "olga", owner_role)
+  checks.check_may_change(state, "a", "olga", owner_role)
 }
 
 test "a new version stays shelved just if it's on the awake disk, and fits in the old one's place" {
@@ -53,13 +55,13 @@ test "a newcomer whose place was taken during its copy goes on waiting" {
   add_file(edit state, "a", "ssd", 16)
   finish_move(edit state, move, "b@shelf", "hash")
   expect state.files.get("b")?.blob == "b@left" and state.blobs.get("b@shelf")?.status == :unwanted
-  expect is_planned(state, move) and state.shelf.used == 16
+  expect wanted_moves.is_planned(state, move) and state.shelf.used == 16
 }
 
 test "a shelved file only moves while a plan says so, and then frees its place" {
   var state = home_with_shelf([("a", 15)])
   move = Move { name: "a", blob: "a@shelf", to: "right" }
-  expect source_of(state, move) is none
+  expect wanted_moves.source_of(state, move) is none
 
   state.moves.put("a", move)
   reserve(edit state, "copy", "right", 15, noon)

@@ -12,9 +12,12 @@ import server/rules
 import server/saved_state
 import ./accounts
 import ./catalog
+import ./checks
 import ./chores
 import ./downloads
 import ./drives
+import ./ledger
+import ./moving
 import ./pins { PinnedBlobs, Pins }
 import ./planning
 import ./power
@@ -23,11 +26,9 @@ import ./renaming
 import ./reports
 import ./setup
 import ./state { State, database, owner_role }
+import ./sweeping { Needs }
 import ./uploads
 import ./volumes
-import ./ledger
-import ./moving
-import ./sweeping { Needs }
 
 // Only a download or an upload wakes a disk. The background chores can't.
 claim never uses power.Drive.wake except [
@@ -92,15 +93,15 @@ claim before volumes.remove(disk, _) inside sweeping.sweep_until {
 
 // A file is only replaced or deleted by a change that has found If-Match and If-None-Match met.
 claim before ledger.publish(_, _, name, _, _) inside uploads.finish {
-  uploads.check_version(_, _, name) returned _
+  checks.check_version(_, _, name) returned _
 }
 
 claim before ledger.rename(_, _, _, name) inside saved_state.Database<State>.write {
-  uploads.check_version(_, _, name) returned _
+  checks.check_version(_, _, name) returned _
 }
 
 claim before ledger.delete(_, _, name) inside saved_state.Database<State>.write {
-  uploads.check_version(_, _, name) returned _
+  checks.check_version(_, _, name) returned _
 }
 
 fn add_routes(edit router: http.Router<Text>) {

@@ -8,13 +8,14 @@ import ./pins { Pins }
 import ./presence
 import ./state { Move, State, database }
 import ./volumes
+import ./wanted_moves
 
 // Returns false unless the move is still wanted, the target has room, and both disks are running.
 fn can_begin(state: State, move: Move, now: Moment) -> Bool {
-  source = ledger.source_of(state, move) else return false
+  source = wanted_moves.source_of(state, move) else return false
   target = state.disk(move.to)
   source.size <= ledger.free_space(target)
-    and not ledger.waits_for_shelf(state, move, source.size)
+    and not wanted_moves.waits_for_shelf(state, move, source.size)
     and target.is_running(now)
     and state.disk(source.disk).is_running(now)
 }
@@ -30,16 +31,16 @@ pub fn try_move(move: Move) -> Text? {
   // Most calls end here, without a turn at the store.
   if not can_begin(database.state(), move, Clock.now()) { return none }
   if pins.is_room_pinned(move.to) { return none }
-  from = (try ledger.source_of(database.state(), move)).disk
+  from = (try wanted_moves.source_of(database.state(), move)).disk
   if not presence.are_ready([from, move.to]) { return none }
 
   source_pin = Pins.add(move.blob)
   target_pin = pins.pin_new_blob()
   source = database.change(rules.no_caller(), (state, tx) => {
     if not can_begin(state, move, tx.now) { return none }
-    blob = try ledger.source_of(state, move)
+    blob = try wanted_moves.source_of(state, move)
     if not drives.use_if_running(edit state, [blob.disk, move.to], tx.now) { return none }
-    is_for_plan = ledger.is_planned(state, move)
+    is_for_plan = wanted_moves.is_planned(state, move)
     ledger.reserve(edit state, target_pin.blob, move.to, blob.size, tx.now, is_for_plan)
     some(blob)
   }) else return none

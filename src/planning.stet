@@ -8,6 +8,7 @@ import ./history { History }
 import ./ledger
 import ./proposals { Finding }
 import ./state { Move, Plan, State, database }
+import ./wanted_moves
 
 const max_plans = 100
 
@@ -33,7 +34,7 @@ pub fn make_plan(recorded: History) -> Int? {
     else fail error.unavailable("the search was interrupted")
   database.change(rules.no_caller(), (state, tx) => {
     // The search takes that copy's room for used, so it might undo the very move that has it.
-    if ledger.is_copying_for_plan(state) {
+    if wanted_moves.is_copying_for_plan(state) {
       fail error.conflict("a planned move is being made, so try again after it", code: "moving")
     }
 
@@ -172,7 +173,7 @@ pub fn moves_to_try(
   awake = state.awake_disk()
   newcomers = moves.filter(move => {
     move.to == awake
-      and ledger.source_of(state, move) is some(blob)
+      and wanted_moves.source_of(state, move) is some(blob)
       and to_shelve_from.has(blob.disk)
   })
 

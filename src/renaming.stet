@@ -1,15 +1,14 @@
 // Renaming a file. It's one change to the saved state, and touches none of the file's bytes.
-import error
 import json { Json }
 import server/http { Request, Response, SignedIn }
 import server/saved_state
 import server/verbs { Verbs }
 import ./catalog
+import ./checks
 import ./history
 import ./ledger
 import ./power
 import ./state { database }
-import ./uploads
 
 pub fn add_routes(edit router: http.Router<Text>) { router.write("POST /rename", rename) }
 
@@ -22,13 +21,13 @@ fn rename(caller: SignedIn<Text>, request: Request, names: Names) -> Response {
   claim never uses power.Drive.keep_running
   claim before ledger.rename { saved_state.Tx.allow_when_full called }
 
-  error.check(uploads.is_file_name(names.to), "that isn't a valid file name", code: "bad_name")
+  checks.check_name(names.to)
   database.write(request, caller, (state, tx) => {
     tx.allow_when_full()
 
     // A 404 or a 403 comes before a 412.
-    _ = ledger.check_may_rename(state, tx, names.from, names.to)
-    uploads.check_version(request, state, names.to)
+    _ = checks.check_may_rename(state, tx, names.from, names.to)
+    checks.check_version(request, state, names.to)
     ledger.rename(edit state, tx, names.from, names.to)
     history.rename(edit state, names.from, names.to)
     file = state.files.get(names.to) else panic("it was just renamed")

@@ -5,11 +5,11 @@ import server/http { Request, Staff }
 import server/verbs { Verbs }
 import ./catalog { PageSize }
 import ./history
-import ./ledger
 import ./planning
 import ./power { Wakeups }
 import ./replay { Cost }
 import ./state { Disk, Plan, Shelf, State, database }
+import ./wanted_moves
 
 pub fn add_routes(edit router: http.Router<Text>) {
   router.read("GET /disks", show_disks)
@@ -152,7 +152,8 @@ data WantedMoves is http.Query { from: Text = "", limit: PageSize = 100 }
 fn list_moves(_: Staff<Text>, request: Request, wanted: WantedMoves) -> MovesView {
   database.read(request, state => {
     page = state.moves.all().page(wanted.from, wanted.limit, (name, move) => {
-      source = ledger.source_of(state, move) else panic("a move is dropped when its file changes")
+      source =
+        wanted_moves.source_of(state, move) else panic("a move is dropped when its file changes")
       MoveView { name, size: source.size, from: source.disk, to: move.to }
     })
 

@@ -65,7 +65,7 @@ pub fn Setup.apply(self, edit state: State, now: Moment) {
     if names.has(name) { continue }
 
     // An empty file uses no space, so `used` doesn't tell.
-    if disk.used > 0 or state.blobs.all().values().any(blob => blob.disk == name) {
+    if disk.used > 0 or state.count_blobs_on(name) > 0 {
       fail settings.invalid("DISKS", "disk {name} is missing, but it has files")
     }
 

@@ -5,6 +5,7 @@ import server/http { Request, Response, SignedIn }
 import server/saved_state { Tx }
 import server/verbs { Verbs }
 import ./catalog
+import ./checks
 import ./drives
 import ./ledger
 import ./pins { Pin }
@@ -21,17 +22,6 @@ pub fn add_routes(edit router: http.Router<Text>) {
   router.with(http.Options { max_body: system.no_limit, stream_body: true }, group => {
     group.write_stream("PUT /files/*", upload)
   })
-}
-
-const max_name_bytes = 1024
-
-// A name is only a key in the catalog, and never a path on a disk. But a client may use it as one.
-pub fn is_file_name(name: Str) -> Bool {
-  name.size <= max_name_bytes
-    and name.bytes.all(byte => byte >= ' ' and byte != 0x7f and byte != '\\')
-    and name.split('/').all(part => part != "")
-    // The library refuses a URL with `.` or `..` as a part, and it also ends a part at a `;`.
-    and name.split_in(ascii_set("/;")).all(part => part != "." and part != "..")
 }
 
 // Space is reserved before the body is read, so its size has to be known. A request with no length
@@ -52,14 +42,6 @@ fn no_room() -> error.Error {
   error.new(507, "no disk has room for this file", code: "full")
 }
 
-// With If-Match or If-None-Match, a client makes sure that it doesn't undo someone else's upload.
-pub fn check_version(request: Request, state: State, name: Str) {
-  current = state.files.get(name).map(file => http.Version { tag: file.sha256 })
-  if request.check_preconditions(current) is :precondition_failed {
-    fail error.new(412, "the file isn't the version that you expected", code: "changed")
-  }
-}
-
 // Returns the disk that the blob is to be written to, which is running and there, or none if only
 // disks that are away have room.
 fn reserve_space(
@@ -77,8 +59,8 @@ fn reserve_space(
     invariant every disk in found { presence.is_there(disk) returned true }
 
     (choice, is_reserved) = database.change(caller, (state, tx) => {
-      ledger.check_may_change(state, name, tx.user_id, tx.role)
-      check_version(request, state, name)
+      checks.check_may_change(state, name, tx.user_id, tx.role)
+      checks.check_version(request, state, name)
       chosen = try placement.choose(state, size, tx.now, swept, away)
 
       // Waking a disk, looking for it and writing to it count as one use.
@@ -126,7 +108,7 @@ fn upload(caller: SignedIn<Text>, edit out: http.Stream, request: Request, path:
   claim never uses volumes.remove
 
   name = path.text
-  error.check(is_file_name(name), "that isn't a valid file name", code: "bad_name")
+  checks.check_name(name)
   size = declared_size(request)
   error.check(is_whole_file(request, size), "an upload has to be the whole file", code: "partial")
   pin = pins.pin_new_blob()
@@ -153,7 +135,7 @@ fn finish(
   blob: Str,
   sha256: Str,
 ) -> Response {
-  check_version(request, state, name)
+  checks.check_version(request, state, name)
   status: u16 = if state.files.has(name) { 200 } else { 201 }
   ledger.publish(edit state, tx, name, blob, sha256)
   file = state.files.get(name) else panic("it was just published")
@@ -163,7 +145,7 @@ fn finish(
 // The bytes are deleted later, when their disk is running anyway.
 fn delete(caller: SignedIn<Text>, request: Request, path: http.Rest) -> Response {
   database.write(request, caller, (state, tx) => {
-    check_version(request, state, path.text)
+    checks.check_version(request, state, path.text)
     ledger.delete(edit state, tx, path.text)
     http.empty(204)
   })

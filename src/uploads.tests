@@ -3,13 +3,6 @@ import server/scenarios { anonymous, power_loss, start, write }
 import ./disks { ssd_and_a }
 import ./home
 
-test "a name is a relative path with nothing odd in it" {
-  expect is_file_name(each("a", "photos/2026/é 1.jpg", ".hidden", "n".repeat(1024)))
-  expect not is_file_name(
-    each("", "/a", "a/", "a//b", "../a", "a/./b", "a\n", "a\\b", "n".repeat(1025))
-  )
-}
-
 test "an upload is held on the awake disk, and outlasts a power loss" with scenarios {
   home.with_server(() => {
     (ann, bo) = (home.add_member("ann"), home.add_member("bo"))
