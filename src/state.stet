@@ -1,5 +1,7 @@
 // The stored data, and the rules that every change to it has to pass. It's all kept beside the
 // awake disk and in memory, so reading it never touches a sleeping one.
+part state_rules
+
 import server/saved_state { Tx }
 import server/store
 import ./power { Drive }
@@ -144,179 +146,96 @@ pub fn State.is_held(self, blob: Blob) -> Bool {
 pub State is saved_state.Stored {
   keeps_members = true
 
+  // Each rule is a function in state_rules.stet. It guards every change, and is also proved.
   fn rules(before: State, after: State, edit tx: Tx) {
-    // A new table won't compile until it's listed here. Give it a rule, or write `name: _`.
+    // A new table won't compile until it's listed here. Give it a rule first, if it needs one.
     State {
-      disks,
-      blobs,
-      files,
+      disks: _,
+      blobs: _,
+      files: _,
       downloads: _,
       downloads_recorded: _,
-      plans,
-      latest_plan,
-      moves,
+      plans: _,
+      latest_plan: _,
+      moves: _,
       bytes_to_keep: _,
-      shelf,
+      shelf: _,
     } = after
 
-    space_adds_up = blobs.totals_match(
-      before.blobs,
-      key: blob => blob.disk,
-      amount: blob => blob.size,
-      totals: disks,
-      totals_before: before.disks,
-      total: disk => disk.used,
+    // The disks
+    kept_space = tx.keeps_rule(
+      "a disk's used space is the size of its blobs",
+      used_space_adds_up(before, after),
     )
-    kept_space_adds_up =
-      tx.keeps_rule("a disk's used space is the size of its blobs", space_adds_up)
-    proved require kept_space_adds_up
+    proved require kept_space
 
-    shelf_adds_up = blobs.total_change(before.blobs, blob => blob.bytes_on_shelf())
-      == i128(shelf.used) - i128(before.shelf.used)
-    kept_shelf_adds_up =
-      tx.keeps_rule("the shelf's used space is the size of its blobs", shelf_adds_up)
-    proved require kept_shelf_adds_up
+    kept_wakeups = tx.keeps_rule(
+      "a sleeping drive only starts by a wake-up that's counted",
+      drives_start_by_wakeups(before, after, tx.now),
+    )
+    proved require kept_wakeups
 
-    starts_by_wakeup = disks.all_changes(before.disks, (_, was, now) => {
-      drive = now?.drive else return true
-      if not drive.is_running(tx.now) { return true }
-      old_drive = was?.drive else return false
-      old_drive.is_running(tx.now) or drive.wakeups != old_drive.wakeups
-    })
+    // The blobs
+    kept_order = tx.keeps_rule(
+      "a blob is written, then used, then unwanted, then gone",
+      blobs_go_forward(before, after),
+    )
+    proved require kept_order
 
-    kept_starts_by_wakeup =
-      tx.keeps_rule("a sleeping drive only starts by a wake-up that's counted", starts_by_wakeup)
-    proved require kept_starts_by_wakeup
+    kept_holding = tx.keeps_rule("a file's blob holds it", files_have_blobs(before, after))
+    proved require kept_holding
 
-    blobs_go_forward = blobs.all_changes(before.blobs, (_, was, now) => is_next_step(was, now))
-    kept_blobs_go_forward =
-      tx.keeps_rule("a blob is written, then used, then unwanted, then gone", blobs_go_forward)
-    proved require kept_blobs_go_forward
+    kept_needed =
+      tx.keeps_rule("a blob is kept while its file needs it", needed_blobs_are_kept(before, after))
+    proved require kept_needed
 
-    has_blob = files.all_changes(before.files, (name, _, now) => {
-      file = now else return true
-      blobs.get(file.blob)?.status == some(:holds(name))
-    })
-
-    kept_has_blob = tx.keeps_rule("a file's blob holds it", has_blob)
-    proved require kept_has_blob
-
-    keeps_blob = blobs.all_changes(before.blobs, (id, was, now) => {
-      if was is some(blob) and blob.status is :holds(name) and now?.status != blob.status {
-        files.get(name)?.blob != some(id)
-      } else {
-        true
-      }
-    })
-
-    kept_keeps_blob = tx.keeps_rule("a blob is kept while its file needs it", keeps_blob)
-    proved require kept_keeps_blob
-
-    renamed_whole = blobs.all_changes(before.blobs, (id, was, now) => {
-      (old_blob, blob) = (was else return true, now else return true)
-      (:holds(from), :holds(to)) = (old_blob.status, blob.status) else return true
-      if from == to { return true }
-      file = before.files.get(from) else return false
-      file.blob == id
-        and files.get(to) == some(file)
-        and not files.has(from)
-        and blob.is_shelved == old_blob.is_shelved
-    })
-
-    kept_renamed_whole = tx.keeps_rule(
+    // The files
+    kept_renames = tx.keeps_rule(
       "a renamed file has just its new name, and keeps its record and its place",
-      renamed_whole,
+      renames_are_whole(before, after),
     )
-    proved require kept_renamed_whole
+    proved require kept_renames
 
-    by_uploader = files.all_changes(before.files, (_, was, now) => {
-      old_file = was else return true
-      is_just_moved = now is some(file) and file == File { ..old_file, blob: file.blob }
-      is_just_moved or old_file.uploader == tx.user_id or tx.role >= owner_role
-    })
+    kept_uploader = tx.keeps_rule(
+      "only its uploader or the owner replaces or deletes a file",
+      only_uploader_or_owner_changes(before, after, tx),
+    )
+    proved require kept_uploader
 
-    kept_by_uploader =
-      tx.keeps_rule("only its uploader or the owner replaces or deletes a file", by_uploader)
-    proved require kept_by_uploader
+    // The plans and their moves
+    kept_saving = tx.keeps_rule(
+      "a plan saves more than its copying takes, and its figures stay",
+      plans_save_energy(before, after),
+    )
+    proved require kept_saving
 
-    plans_save = plans.all_changes(before.plans, (_, was, now) => {
-      plan = now else return true
-      match was {
-        none => i128(plan.after.millijoules) + plan.moving_millijoules < plan.before.millijoules
-        some(old_plan) => plan == Plan { ..old_plan, files_moved: plan.files_moved }
-      }
-    })
+    kept_new_moves =
+      tx.keeps_rule("moves only come with a new plan", moves_come_with_plan(before, after))
+    proved require kept_new_moves
 
-    kept_plans_save =
-      tx.keeps_rule("a plan saves more than its copying takes, and its figures stay", plans_save)
-    proved require kept_plans_save
-
-    moves_have_plan = moves.all_changes(before.moves, (_, _, now) => {
-      now is none or (latest_plan != before.latest_plan and plans.has(latest_plan))
-    })
-
-    kept_moves_have_plan = tx.keeps_rule("moves only come with a new plan", moves_have_plan)
-    proved require kept_moves_have_plan
-
-    moved_as_planned = files.all_changes(before.files, (name, was, now) => {
-      old_file = was else return true
-      file = now else return true
-      is_upload = file.uploader == tx.user_id and file.uploaded_at == tx.now
-      is_renamed_onto = before.blobs.get(file.blob)?.status is some(:holds(from)) and from != name
-      if is_upload or is_renamed_onto or file.blob == old_file.blob { return true }
-      source = before.blobs.get(old_file.blob) else return false
-      target = blobs.get(file.blob) else return false
-      was_held = before.disks.get(source.disk)?.drive is none and not source.is_shelved
-      target.size == source.size and (was_held or before.moves.get(name)?.to == target.disk)
-    })
-
-    kept_moved_as_planned = tx.keeps_rule(
+    kept_moving = tx.keeps_rule(
       "a file moves whole, and only leaves a sleeping disk or the shelf as planned",
-      moved_as_planned,
+      files_move_as_planned(before, after, tx),
     )
-    proved require kept_moved_as_planned
+    proved require kept_moving
 
-    shelved_as_planned = blobs.all_changes(before.blobs, (_, was, now) => {
-      blob = now else return true
-      if not blob.is_shelved or was?.is_shelved == true { return true }
-      :holds(name) = blob.status else return false
-      old_file = before.files.get(name) else return false
-      has_place = before.moves.get(name)?.to == blob.disk
-        or before.blobs.get(old_file.blob)?.is_shelved == true
-      has_place and disks.get(blob.disk)?.drive is none
-    })
+    // The shelf
+    kept_shelf_space = tx.keeps_rule(
+      "the shelf's used space is the size of its blobs",
+      shelf_space_adds_up(before, after),
+    )
+    proved require kept_shelf_space
 
-    kept_shelved_as_planned = tx.keeps_rule(
+    kept_shelving = tx.keeps_rule(
       "a file is only shelved on the awake disk, as planned or in its old version's place",
-      shelved_as_planned,
+      files_are_shelved_as_planned(before, after),
     )
-    proved require kept_shelved_as_planned
+    proved require kept_shelving
 
-    stays_shelved = blobs.all_changes(before.blobs, (_, was, now) => {
-      blob = now else return true
-      if was?.is_shelved != true or blob.is_shelved or blob.status is :unwanted { return true }
-      shelf.capacity < before.shelf.used or disks.get(blob.disk)?.drive is not none
-    })
-
-    kept_stays_shelved = tx.keeps_rule(
+    kept_staying = tx.keeps_rule(
       "a file's blob stays shelved, unless the shelf is made too small or its disk can sleep",
-      stays_shelved,
+      blobs_stay_shelved(before, after),
     )
-    proved require kept_stays_shelved
-  }
-}
-
-fn is_next_step(was: Blob?, now: Blob?) -> Bool {
-  match (was, now) {
-    (none, none) => true
-    (none, some(blob)) => blob.status is :writing
-    (some(blob), none) => blob.status is :unwanted
-    (some(first), some(second)) => second
-        == Blob { ..first, status: second.status, is_shelved: second.is_shelved }
-      and match first.status {
-        :writing => true
-        :holds(_) => second.status is not :writing
-        :unwanted => second.status is :unwanted
-      }
+    proved require kept_staying
   }
 }
