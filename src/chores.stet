@@ -44,10 +44,10 @@ fn do_chores() {
   claim never uses files except [
     volumes.copy_blob,
     volumes.remove,
-    presence.is_there,
+    presence.look_for,
     saved_state.Store,
   ]
-  claim before presence.is_there(disk) { was_found_running(disk) }
+  claim before presence.look_for(disk) { was_found_running(disk) }
   claim before volumes.open(disk, _) { was_found_running(disk) }
   claim before volumes.write(disk, _, _, _) { was_found_running(disk) }
   claim before volumes.remove(disk, _) { was_found_running(disk) }
@@ -65,7 +65,7 @@ fn do_chores() {
 
     // The awake disk has no wake-up at which to be found again.
     awake = database.state().awake_disk()
-    if Away.has(awake) and drives.may_go_on([awake]) { _ = presence.is_there(awake) }
+    if Away.has(awake) and drives.may_go_on([awake]) { _ = presence.look_for(awake) }
 
     to_tidy = disks_to_tidy(database.state(), Clock.now(), has_backlog)
     for disk in to_tidy { sweeping.sweep(disk, edit failed) }

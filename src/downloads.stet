@@ -76,8 +76,8 @@ fn download(caller: SignedIn<Text>, edit out: http.Stream, request: Request, pat
   disk = found.blob.disk
   record_download(caller, path.text, found.pin.blob, disk)
   drives.while_busy(disk, :download, () => {
-    // This tells the log and the chores whether the disk is away. If it is, the copy is missing.
-    _ = presence.is_there(disk)
+    // The blob is tried even if its disk is away, as one that can't be given its marker is.
+    _ = presence.look_for(disk)
     out.send_file(request, volumes.open_whole(disk, found.pin.blob, found.blob.size), head)
   })
 }

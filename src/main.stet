@@ -84,11 +84,11 @@ claim before ledger.release(_, blob) inside sweeping.sweep_until {
 
 // Space is only reserved or freed on a disk that was found to be there.
 claim before ledger.reserve(_, _, disk, _, _) inside uploads.upload, moving.try_move {
-  presence.is_there(disk) returned true
+  presence.look_for(disk) returned :there
 }
 
 claim before volumes.remove(disk, _) inside sweeping.sweep_until {
-  presence.is_there(disk) returned true
+  presence.look_for(disk) returned :there
 }
 
 // A file is only replaced or deleted by a change that has found If-Match and If-None-Match met.

@@ -22,66 +22,88 @@ pub fn AwayDisks.note(edit self, disk: Str, is_away: Bool) -> Bool {
 
 pub fn AwayDisks.has(self, disk: Str) -> Bool { @names.has(disk) }
 
-// Looks for a disk, which has to be running. If it's there, its folder then has its marker.
-pub fn is_there(disk: Str) -> Bool {
-  claim if succeeds and result {
+pub type Presence = there | away
+
+// Looks for a disk, which has to be running, and tells the log and the chores if it has gone away
+// or come back. If the folder is the disk's own but has no marker, this makes one, and makes a new
+// disk's folder too.
+pub fn look_for(disk: Str) -> Presence {
+  claim if succeeds and result is :there {
     volumes.has_marker(disk) returned true or volumes.mark(disk) returned _
   }
 
-  recognize(disk) catch e {
+  find_or_make_marker(disk) catch e {
     if tasks.is_canceled() { fail error.stopped("the look for a disk was canceled") }
     if Away.note(disk, true) { Log.line("disk {disk} is away: {e}") }
-    return false
+    return :away
   }
 
   if Away.note(disk, false) { Log.line("disk {disk} is back") }
-  true
+  :there
+}
+
+// What the saved records say of a disk, which decides how its folder is known without a marker.
+type Past = unused | marked | filled_before_markers
+
+fn past_of(state: State, disk: Str) -> Past {
+  if state.disk(disk).is_marked { return :marked }
+  if state.count_blobs_on(disk) == 0 { :unused } else { :filled_before_markers }
 }
 
 // Fails unless the folder is the disk's own.
-fn recognize(disk: Str) {
+fn find_or_make_marker(disk: Str) {
   // This comes first, or another upload could make the disk look used after its marker was missed.
   state = database.state()
+  past = past_of(state, disk)
 
-  // A new disk's marker is made even if it's there, since it may not be durable yet.
-  if not state.disk(disk).is_marked and state.count_blobs_on(disk) == 0 {
-    return volumes.mark(disk)
+  // An unused disk's marker is made even if it's there, since it may not be durable yet.
+  if past is not :unused and volumes.has_marker(disk) { return }
+  is_own_folder = match past {
+    :unused => true
+    :marked => has_every_blob(state, disk, volumes.list(disk))
+    :filled_before_markers =>
+      has_first_blob(state, disk) or has_any_blob(state, disk, volumes.list(disk))
   }
 
-  if volumes.has_marker(disk) { return }
-  if not has_first_old_blob(state, disk) and not has_its_blobs(state, disk, volumes.list(disk)) {
-    fail error.other("its folder has no .disk-{disk}, and doesn't have its files")
+  if not is_own_folder {
+    fail error.other("its folder has no {volumes.marker_name(disk)}, and doesn't have its files")
   }
 
   volumes.mark(disk)
 }
 
-// This usually settles it for a disk that was filled before there were markers. Listing a million
-// blobs would take more CPU time than a request has.
-fn has_first_old_blob(state: State, disk: Str) -> Bool {
-  if state.disk(disk).is_marked { return false }
+// A disk that has lost its marker needs all of its blobs, or a few strays in a mount point could be
+// taken for it. If it has no blobs, nothing tells it from an empty mount point.
+fn has_every_blob(state: State, disk: Str, names: [Text]) -> Bool {
+  found = names.count(name => is_blob_on(state, disk, name))
+  found > 0 and found == state.count_blobs_on(disk)
+}
+
+// One blob is enough for a disk that never had a marker to lose.
+fn has_any_blob(state: State, disk: Str, names: [Text]) -> Bool {
+  names.any(name => is_blob_on(state, disk, name))
+}
+
+// This usually settles `has_any_blob` without a listing. Listing a million blobs would take more
+// CPU time than a request has.
+fn has_first_blob(state: State, disk: Str) -> Bool {
   first = state.blobs.all_with_key(it => it.holding, disk).limit(1).keys().first() else return false
   volumes.has_blob(disk, first)
 }
 
-// One blob is enough for a disk that was filled before there were markers. Otherwise a few strays
-// in a mount point could be taken for the disk.
-fn has_its_blobs(state: State, disk: Str, names: [Text]) -> Bool {
-  if not state.disk(disk).is_marked { return names.any(id => state.blobs.get(id)?.disk == disk) }
-  0 < names.count(id => state.blobs.get(id)?.disk == disk) == state.count_blobs_on(disk)
-}
+fn is_blob_on(state: State, disk: Str, id: Str) -> Bool { state.blobs.get(id)?.disk == disk }
 
 // Returns true if a chore's disks are all running and there. Looking uses a disk, so a chore leaves
 // one that was away alone, until a download or an upload has found it.
 pub fn are_ready(disks: [Text]) -> Bool {
   claim if succeeds and result {
-    every disk in disks { is_there(disk) returned true }
+    every disk in disks { look_for(disk) returned :there }
   }
 
   if disks.any(disk => Away.has(disk)) { return false }
   for disk in disks {
     if not drives.may_go_on(disks) { return false }
-    if not drives.while_running(disks, () => is_there(disk)) { return false }
+    if drives.while_running(disks, () => look_for(disk)) is :away { return false }
   }
 
   true

@@ -56,7 +56,7 @@ fn reserve_space(
   var found = look_ahead(size), away = List<Text>(), swept = List<Text>()
   var woken: Choice? = none, room: Pin? = none
   loop {
-    invariant every disk in found { presence.is_there(disk) returned true }
+    invariant every disk in found { presence.look_for(disk) returned :there }
 
     (choice, is_reserved) = database.change(caller, (state, tx) => {
       checks.check_may_change(state, name, tx.user_id, tx.role)
@@ -80,7 +80,7 @@ fn reserve_space(
     if is_reserved { return disk }
     woken = choice
     room = pins.pin_room(disk)
-    if not drives.while_busy(disk, choice.cause(), () => presence.is_there(disk)) {
+    if drives.while_busy(disk, choice.cause(), () => presence.look_for(disk)) is :away {
       away.push(disk)
       continue
     }
@@ -94,13 +94,13 @@ fn reserve_space(
 // spares most uploads a change just to wake their disk, which has to come before looking for it.
 fn look_ahead(size: ByteCount) -> List<Text> {
   claim if succeeds {
-    every disk in result { presence.is_there(disk) returned true }
+    every disk in result { presence.look_for(disk) returned :there }
   }
 
   (state, now) = (database.state(), Clock.now())
   disk = placement.choose(state, size, now, [])?.disk else return []
   if not drives.was_just_used(state, [disk], now) { return [] }
-  if drives.while_running([disk], () => presence.is_there(disk)) { [disk] } else { [] }
+  if drives.while_running([disk], () => presence.look_for(disk)) is :there { [disk] } else { [] }
 }
 
 fn upload(caller: SignedIn<Text>, edit out: http.Stream, request: Request, path: http.Rest) {

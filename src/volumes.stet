@@ -20,7 +20,9 @@ fn folder_of(disk: Str) -> Path { "{settings.Given<Root>.get().folder}/{disk}" }
 
 fn path_of(disk: Str, blob: Str) -> Path { "{folder_of(disk)}/{blob}" }
 
-fn marker_of(disk: Str) -> Path { path_of(disk, ".disk-{disk}") }
+pub fn marker_name(disk: Str) -> Text { ".disk-{disk}" }
+
+fn marker_of(disk: Str) -> Path { path_of(disk, marker_name(disk)) }
 
 pub fn has_marker(disk: Str) -> Bool { io.exists(marker_of(disk)) }
 
