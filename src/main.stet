@@ -24,6 +24,7 @@ import ./power
 import ./presence { Away, AwayDisks }
 import ./renaming
 import ./reports
+import ./room_pins { PinnedRooms, RoomPins }
 import ./setup
 import ./state { State, database, owner_role }
 import ./sweeping { Needs }
@@ -140,6 +141,7 @@ pub fn main() {
   with saved_state.Store = database.open(),
       settings.Given = settings.give(root),
       Pins = PinnedBlobs(),
+      RoomPins = PinnedRooms(),
       Away = AwayDisks(),
       Needs = mailbox.new() {
     database.change(rules.no_caller(), (state, tx) => disks.apply(edit state, tx.now))

@@ -6,6 +6,7 @@ import ./drives
 import ./ledger
 import ./pins { Pins }
 import ./presence
+import ./room_pins { RoomPins }
 import ./state { Move, State, database }
 import ./volumes
 import ./wanted_moves
@@ -30,7 +31,7 @@ pub fn try_move(move: Move) -> Text? {
 
   // Most calls end here, without a turn at the store.
   if not can_begin(database.state(), move, Clock.now()) { return none }
-  if pins.is_room_pinned(move.to) { return none }
+  if RoomPins.has(move.to) { return none }
   from = (try wanted_moves.source_of(database.state(), move)).disk
   if not presence.are_ready([from, move.to]) { return none }
 

@@ -22,9 +22,3 @@ pub fn PinnedBlobs.has(self, blob: Str) -> Bool { @blobs.any((_, pinned) => pinn
 
 // Makes an id for a new blob. It's pinned before it's saved, or it could be taken for abandoned.
 pub fn pin_new_blob() -> Pin { Pins.add("{uuid.v4(Random.bytes(16))}") }
-
-// While an upload is getting a disk ready, it pins that disk's room, and no move to it begins. No
-// blob has such an id.
-pub fn pin_room(disk: Str) -> Pin { Pins.add("room on {disk}") }
-
-pub fn is_room_pinned(disk: Str) -> Bool { Pins.has("room on {disk}") }

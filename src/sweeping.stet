@@ -57,14 +57,16 @@ pub locked port Needs = mailbox.Mailbox<Need, Outcome>
 
 pub data Need { disk: Text, size: ByteCount }
 
-pub type Outcome = stopped_early | finished | failed(error.Error)
+// Whether a disk still has unwanted blobs that another sweep could delete.
+pub type Leftovers = more_to_sweep | nothing_to_sweep
 
-// Sweeps a disk that an upload has just woken, until it has `size` bytes free. Returns false if
-// that left nothing more to sweep.
-pub fn make_room(disk: Str, size: ByteCount) -> Bool {
+pub type Outcome = swept(Leftovers) | failed(error.Error)
+
+// Sweeps a disk that an upload has just woken, until it has `size` bytes free. The result doesn't
+// say whether it has: the sweep may stop short, and another upload may take the room.
+pub fn sweep_for_upload(disk: Str, size: ByteCount) -> Leftovers {
   match mailbox.call(Needs, Need { disk, size }) {
-    :stopped_early => true
-    :finished => false
+    :swept(leftovers) => leftovers
     :failed(e) => fail e
   }
 }
@@ -73,7 +75,8 @@ pub fn serve_cleanups() {
   mailbox.serve_each(Needs, need => {
     var failed = Set<Text>()
     sweep_until(need.disk, edit failed, enough: need.size) catch e { return :failed(e) }
-    if unwanted_on(need.disk, failed).all(id => Pins.has(id)) { :finished } else { :stopped_early }
+    has_more = unwanted_on(need.disk, failed).any(id => not Pins.has(id))
+    :swept(if has_more { :more_to_sweep } else { :nothing_to_sweep })
   })
 }
 

@@ -8,9 +8,10 @@ import ./catalog
 import ./checks
 import ./drives
 import ./ledger
-import ./pins { Pin }
+import ./pins
 import ./placement { Choice }
 import ./presence
+import ./room_pins { RoomPin, RoomPins }
 import ./state { ByteCount, State, database }
 import ./sweeping
 import ./volumes
@@ -42,65 +43,8 @@ fn no_room() -> error.Error {
   error.new(507, "no disk has room for this file", code: "full")
 }
 
-// Returns the disk that the blob is to be written to, which is running and there, or none if only
-// disks that are away have room.
-fn reserve_space(
-  caller: SignedIn<Text>,
-  request: Request,
-  name: Str,
-  blob: Str,
-  size: ByteCount,
-) -> Text? {
-  // If this is a retry, the first try may still have its space.
-  sweeping.abandon_unfinished()
-  var found = look_ahead(size), away = List<Text>(), swept = List<Text>()
-  var woken: Choice? = none, room: Pin? = none
-  loop {
-    invariant every disk in found { presence.look_for(disk) returned :there }
-
-    (choice, is_reserved) = database.change(caller, (state, tx) => {
-      checks.check_may_change(state, name, tx.user_id, tx.role)
-      checks.check_version(request, state, name)
-      chosen = try placement.choose(state, size, tx.now, swept, away)
-
-      // Waking a disk, looking for it and writing to it count as one use.
-      if woken != chosen or not drives.was_just_used(state, [chosen.disk], tx.now) {
-        drives.wake(edit state, chosen.disk, chosen.cause(), tx.now)
-      }
-
-      is_ready = found.has(chosen.disk) and not chosen.needs_sweep
-      if is_ready { ledger.reserve(edit state, blob, chosen.disk, size, tx.now) }
-      some((chosen, is_ready))
-    }) else {
-      if away.is_empty() { fail no_room() }
-      return none
-    }
-
-    disk = choice.disk
-    if is_reserved { return disk }
-    woken = choice
-    room = pins.pin_room(disk)
-    if drives.while_busy(disk, choice.cause(), () => presence.look_for(disk)) is :away {
-      away.push(disk)
-      continue
-    }
-
-    found.push(disk)
-    if choice.needs_sweep and not sweeping.make_room(disk, size) { swept.push(disk) }
-  }
-}
-
-// Returns the disk that an upload is likely to take, if it's in use anyway and is there. That
-// spares most uploads a change just to wake their disk, which has to come before looking for it.
-fn look_ahead(size: ByteCount) -> List<Text> {
-  claim if succeeds {
-    every disk in result { presence.look_for(disk) returned :there }
-  }
-
-  (state, now) = (database.state(), Clock.now())
-  disk = placement.choose(state, size, now, [])?.disk else return []
-  if not drives.was_just_used(state, [disk], now) { return [] }
-  if drives.while_running([disk], () => presence.look_for(disk)) is :there { [disk] } else { [] }
+fn disks_away() -> error.Error {
+  error.unavailable("the disks with room for this file are away", code: "away")
 }
 
 fn upload(caller: SignedIn<Text>, edit out: http.Stream, request: Request, path: http.Rest) {
@@ -112,10 +56,11 @@ fn upload(caller: SignedIn<Text>, edit out: http.Stream, request: Request, path:
   size = declared_size(request)
   error.check(is_whole_file(request, size), "an upload has to be the whole file", code: "partial")
   pin = pins.pin_new_blob()
-  disk = reserve_space(caller, request, name, pin.blob, size) else {
+  disk = match reserve_space(caller, request, name, pin.blob, size) {
+    :reserved(on_disk) => on_disk
+    :no_room => fail no_room()
     // As a failure, this would be sent as 500, since the wake-up was saved.
-    away = error.unavailable("the disks with room for this file are away", code: "away")
-    return out.send(http.coded_errors(request, away))
+    :only_away => return out.send(http.coded_errors(request, disks_away()))
   }
 
   sha256 = drives.while_busy(disk, :upload, () => {
@@ -125,6 +70,99 @@ fn upload(caller: SignedIn<Text>, edit out: http.Stream, request: Request, path:
   out.send(
     database.change(caller, (state, tx) => finish(edit state, tx, request, name, pin.blob, sha256))
   )
+}
+
+// A disk that's `reserved` is running and there. With `only_away`, just disks that are away have
+// room.
+type Reservation = reserved(disk: Text) | no_room | only_away
+
+// What an upload has learned of the disks while it looks for room.
+type Attempts {
+  found: List<Text> = [],  // those that were there
+  away: List<Text> = [],
+  swept: List<Text> = [],  // those that have nothing left to sweep
+  latest: Preparation? = none,
+}
+
+// A disk that was woken for an upload. Nothing reads `room_pin`. It's kept here so that no move
+// takes the disk's room before the next attempt has had its turn.
+type Preparation { choice: Choice, room_pin: RoomPin }
+
+// What an attempt comes to. A disk that's `woken` still has to be looked for, and perhaps swept.
+type Attempt = ended(Reservation) | woken(Choice)
+
+// Sets a blob's space aside. A disk can't be looked for or swept inside a change, or before it's
+// woken, so this goes back and forth between a change and getting the chosen disk ready.
+fn reserve_space(
+  caller: SignedIn<Text>,
+  request: Request,
+  name: Str,
+  blob: Str,
+  size: ByteCount,
+) -> Reservation {
+  // If this is a retry, the first try may still have its space.
+  sweeping.abandon_unfinished()
+  var attempts = Attempts {}
+  if look_ahead(size) is some(disk) { attempts.found.push(disk) }
+  loop {
+    invariant every disk in attempts.found { presence.look_for(disk) returned :there }
+
+    attempt = database.change(caller, (state, tx) => {
+      checks.check_may_change(state, name, tx.user_id, tx.role)
+      checks.check_version(request, state, name)
+      attempts.try_to_reserve(edit state, blob, size, tx.now)
+    })
+
+    match attempt {
+      :ended(reservation) => return reservation
+      :woken(choice) => attempts.prepare(choice, size)
+    }
+  }
+}
+
+// Returns the disk that an upload is likely to take, if it's in use anyway and is there. That
+// spares most uploads a change just to wake their disk, which has to come before looking for it.
+fn look_ahead(size: ByteCount) -> Text? {
+  claim if succeeds and result is some(disk) { presence.look_for(disk) returned :there }
+
+  (state, now) = (database.state(), Clock.now())
+  disk = (try placement.choose(state, size, now, [])).disk
+  if not drives.was_just_used(state, [disk], now) { return none }
+  if drives.while_running([disk], () => presence.look_for(disk)) is :there { disk } else { none }
+}
+
+// Chooses a disk and wakes it, and reserves the blob's space there if it's ready.
+fn Attempts.try_to_reserve(
+  self,
+  edit state: State,
+  blob: Str,
+  size: ByteCount,
+  now: Moment,
+) -> Attempt {
+  choice = placement.choose(state, size, now, @swept, @away)
+    else return :ended(if @away.is_empty() { :no_room } else { :only_away })
+
+  // Waking a disk, looking for it and writing to it count as one use.
+  is_same_use = @latest?.choice == choice and drives.was_just_used(state, [choice.disk], now)
+  if not is_same_use { drives.wake(edit state, choice.disk, choice.cause(), now) }
+
+  if choice.needs_sweep or not @found.has(choice.disk) { return :woken(choice) }
+  ledger.reserve(edit state, blob, choice.disk, size, now)
+  :ended(:reserved(choice.disk))
+}
+
+// Looks for a disk that has just been woken, and sweeps it if the upload needs that.
+fn Attempts.prepare(edit self, choice: Choice, size: ByteCount) {
+  disk = choice.disk
+  @latest = Preparation { choice, room_pin: RoomPins.add(disk) }
+  if drives.while_busy(disk, choice.cause(), () => presence.look_for(disk)) is :away {
+    return @away.push(disk)
+  }
+
+  @found.push(disk)
+  if choice.needs_sweep and sweeping.sweep_for_upload(disk, size) is :nothing_to_sweep {
+    @swept.push(disk)
+  }
 }
 
 fn finish(
