@@ -157,25 +157,3 @@ fn add_moves(edit state: State, recorded: History, layout: [Size]) {
     })
   }
 }
-
-// Returns the plan's moves that are still to be made, if any could be: each takes two sleeping
-// disks, or one and the shelf. Newcomers to the shelf come last, once the others have made room.
-pub fn moves_to_try(
-  state: State,
-  now: Moment,
-  to_shelve_from: [Text],
-  failed: Set<Text>,
-) -> List<Move> {
-  running = state.disks.all().values().count(disk => disk.drive?.is_running(now) == true)
-  needed = if state.shelf.capacity > 0 { 1 } else { 2 }
-  if running < needed { return [] }
-  moves = state.moves.all().values().filter(move => not failed.has(move.blob))
-  awake = state.awake_disk()
-  newcomers = moves.filter(move => {
-    move.to == awake
-      and wanted_moves.source_of(state, move) is some(blob)
-      and to_shelve_from.has(blob.disk)
-  })
-
-  moves.filter(move => move.to != awake) + newcomers
-}

@@ -93,14 +93,23 @@ fn has_first_blob(state: State, disk: Str) -> Bool {
 
 fn is_blob_on(state: State, disk: Str, id: Str) -> Bool { state.blobs.get(id)?.disk == disk }
 
-// Returns true if a chore's disks are all running and there. Looking uses a disk, so a chore leaves
-// one that was away alone, until a download or an upload has found it.
+// Looking for a disk uses it, so the chores leave one that was away alone, until a download or an
+// upload has found it. This touches no disk.
+pub fn are_open_to_chores(disks: [Text]) -> Bool { not disks.any(disk => Away.has(disk)) }
+
+// The chores do look for the awake disk, since it has no wake-up at which to be found again.
+pub fn look_for_awake_disk_if_away() {
+  awake = database.state().awake_disk()
+  if Away.has(awake) and drives.may_go_on([awake]) { _ = look_for(awake) }
+}
+
+// Returns true if a chore's disks are all running and there.
 pub fn are_ready(disks: [Text]) -> Bool {
   claim if succeeds and result {
     every disk in disks { look_for(disk) returned :there }
   }
 
-  if disks.any(disk => Away.has(disk)) { return false }
+  if not are_open_to_chores(disks) { return false }
   for disk in disks {
     if not drives.may_go_on(disks) { return false }
     if drives.while_running(disks, () => look_for(disk)) is :away { return false }

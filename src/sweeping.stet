@@ -5,7 +5,7 @@ import server/rules
 import ./drives
 import ./ledger
 import ./pins { Pins }
-import ./presence { Away }
+import ./presence
 import ./state { ByteCount, database }
 import ./volumes
 
@@ -24,7 +24,8 @@ const blobs_per_batch = 200
 // Deletes the disk's unwanted blobs if it's running and there, except for those that someone is
 // still reading and those in `failed`, to which it adds any that can't be deleted.
 pub fn sweep(disk: Str, edit failed: Set<Text>) {
-  if Away.has(disk) or not database.state().disk(disk).is_running(Clock.now()) { return }
+  if not presence.are_open_to_chores([disk]) { return }
+  if not database.state().disk(disk).is_running(Clock.now()) { return }
   sweep_until(disk, edit failed, enough: none)
 }
 
