@@ -1,10 +1,11 @@
 // The rules that every change has to pass, in the order in which `State.rules` lists them. Each
 // compares the state before a change with the state after it, and only reads the rows that changed.
+// They have to be `inline`, or the prover can't follow them through a change that has a loop.
 part of state
 
 // The disks
 
-fn used_space_adds_up(before: State, after: State) -> Bool {
+inline fn used_space_adds_up(before: State, after: State) -> Bool {
   after.blobs.totals_match(
     before.blobs,
     key: blob => blob.disk,
@@ -15,7 +16,7 @@ fn used_space_adds_up(before: State, after: State) -> Bool {
   )
 }
 
-fn drives_start_by_wakeups(before: State, after: State, at: Moment) -> Bool {
+inline fn drives_start_by_wakeups(before: State, after: State, at: Moment) -> Bool {
   after.disks.all_changes(before.disks, (_, was, now) => {
     drive = now?.drive else return true
     if not drive.is_running(at) { return true }
@@ -26,7 +27,7 @@ fn drives_start_by_wakeups(before: State, after: State, at: Moment) -> Bool {
 
 // The blobs
 
-fn blobs_go_forward(before: State, after: State) -> Bool {
+inline fn blobs_go_forward(before: State, after: State) -> Bool {
   after.blobs.all_changes(before.blobs, (_, was, now) => is_next_step(was, now))
 }
 
@@ -45,7 +46,7 @@ fn is_next_step(was: Blob?, now: Blob?) -> Bool {
   }
 }
 
-fn files_have_blobs(before: State, after: State) -> Bool {
+inline fn files_have_blobs(before: State, after: State) -> Bool {
   after.files.all_changes(before.files, (name, _, now) => {
     file = now else return true
     after.blobs.get(file.blob)?.status == some(:holds(name))
@@ -53,7 +54,7 @@ fn files_have_blobs(before: State, after: State) -> Bool {
 }
 
 // This is the other half of `files_have_blobs`, for a change that edits a blob and not its file.
-fn needed_blobs_are_kept(before: State, after: State) -> Bool {
+inline fn needed_blobs_are_kept(before: State, after: State) -> Bool {
   after.blobs.all_changes(before.blobs, (id, was, now) => {
     if was is some(blob) and blob.status is :holds(name) and now?.status != blob.status {
       after.files.get(name)?.blob != some(id)
@@ -66,7 +67,7 @@ fn needed_blobs_are_kept(before: State, after: State) -> Bool {
 // The files
 
 // A rename is a change in which a blob goes from holding one name to holding another.
-fn renames_are_whole(before: State, after: State) -> Bool {
+inline fn renames_are_whole(before: State, after: State) -> Bool {
   after.blobs.all_changes(before.blobs, (id, was, now) => {
     (old_blob, blob) = (was else return true, now else return true)
     (:holds(from), :holds(to)) = (old_blob.status, blob.status) else return true
@@ -79,7 +80,7 @@ fn renames_are_whole(before: State, after: State) -> Bool {
   })
 }
 
-fn only_uploader_or_owner_changes(before: State, after: State, tx: Tx) -> Bool {
+inline fn only_uploader_or_owner_changes(before: State, after: State, tx: Tx) -> Bool {
   after.files.all_changes(before.files, (_, was, now) => {
     old_file = was else return true
 
@@ -91,7 +92,7 @@ fn only_uploader_or_owner_changes(before: State, after: State, tx: Tx) -> Bool {
 
 // The plans and their moves
 
-fn plans_save_energy(before: State, after: State) -> Bool {
+inline fn plans_save_energy(before: State, after: State) -> Bool {
   after.plans.all_changes(before.plans, (_, was, now) => {
     plan = now else return true
     match was {
@@ -101,13 +102,13 @@ fn plans_save_energy(before: State, after: State) -> Bool {
   })
 }
 
-fn moves_come_with_plan(before: State, after: State) -> Bool {
+inline fn moves_come_with_plan(before: State, after: State) -> Bool {
   after.moves.all_changes(before.moves, (_, _, now) => {
     now is none or (after.latest_plan != before.latest_plan and after.plans.has(after.latest_plan))
   })
 }
 
-fn files_move_as_planned(before: State, after: State, tx: Tx) -> Bool {
+inline fn files_move_as_planned(before: State, after: State, tx: Tx) -> Bool {
   after.files.all_changes(before.files, (name, was, now) => {
     (old_file, file) = (was else return true, now else return true)
     if not is_move(before, tx, name, old_file, file) { return true }
@@ -130,12 +131,12 @@ fn is_move(before: State, tx: Tx, name: Str, old_file: File, file: File) -> Bool
 
 // The shelf
 
-fn shelf_space_adds_up(before: State, after: State) -> Bool {
+inline fn shelf_space_adds_up(before: State, after: State) -> Bool {
   after.blobs.total_change(before.blobs, blob => blob.bytes_on_shelf())
     == i128(after.shelf.used) - i128(before.shelf.used)
 }
 
-fn files_are_shelved_as_planned(before: State, after: State) -> Bool {
+inline fn files_are_shelved_as_planned(before: State, after: State) -> Bool {
   after.blobs.all_changes(before.blobs, (_, was, now) => {
     blob = now else return true
     if not blob.is_shelved or was?.is_shelved == true { return true }
@@ -147,7 +148,7 @@ fn files_are_shelved_as_planned(before: State, after: State) -> Bool {
   })
 }
 
-fn blobs_stay_shelved(before: State, after: State) -> Bool {
+inline fn blobs_stay_shelved(before: State, after: State) -> Bool {
   after.blobs.all_changes(before.blobs, (_, was, now) => {
     blob = now else return true
 
