@@ -87,8 +87,9 @@ There are none.
 - A move or a removal that fails is logged, and is tried again after the next wake-up or restart.
 
 ### Plans
-- The recorded downloads follow a file's name, and a replay takes each as an instant. A renamed
-  file's downloads join any that its new name had, and a rename isn't one itself.
+- The recorded requests are the latest 20,000 downloads. They follow a file's name, and a replay
+  takes each as an instant. A renamed file's join any that its new name had, and a rename isn't one
+  itself.
 - A plan doesn't wait for the owner's approval. The latest 100 are kept.
 - Plans only move files into space that's already free, so two full disks can't swap files. Only the
   shelf's own limit counts the files that a plan takes off it.
@@ -96,7 +97,8 @@ There are none.
   start again. A copy to or from the shelf is priced by the sleeping disk's speed and watts alone. A
   file that the search moves more than once is copied, and priced, straight to where it ends up.
 - Planning again withdraws the moves that are still waiting, and so does a change to the disks'
-  setup or the shelf's size. Replacing or deleting a file drops its own move.
+  setup or the shelf's size. Replacing or deleting a file drops its own move, which the next plan
+  may propose again.
 - A plan's savings are as of when it was made, and it isn't withdrawn for being out of date. If one
   file of a pair is deleted, the other's move waits until the next plan, and may be made for nothing
   before that. The same goes for a leaver whose newcomer is deleted or renamed.
